@@ -4,7 +4,7 @@
 import error
 import json { Json }
 import keys
-import sql { Everyone, Row, Writable }
+import sql { Everyone, Row, Rows, Writable }
 import server/auth
 import server/http { SignedIn }
 import server/tables
@@ -20,12 +20,22 @@ pub Role is Row
 // The first migration adds this account.
 const admin_id: Str = "1"
 
+data TokenOwner is Row { id: Int, role: Role }
+
+// The admin's token is a setting. Every other is stored, as its hash.
 pub fn sign_in(request: http.SignInRequest, admin_token: keys.Key) -> auth.SignIn<Text> {
   proof = auth.verify_key("ADMIN_TOKEN", request.bearer(), admin_token) catch e {
     return auth.key_unavailable(e)
   }
 
-  auth.by_proof_lookup(proof, _ => :found(copy admin_id, Int(Role.admin)))
+  if proof is not none {
+    return auth.by_proof_lookup(proof, _ => :found(copy admin_id, Int(Role.admin)))
+  }
+
+  auth.by_hash(request.bearer(), hash => {
+    owner = Accounts.whole().find_by_token<TokenOwner>("token_hash", hash) else return :unknown
+    :found("{owner.id}", Int(owner.role))
+  })
 }
 
 // ## Callers
@@ -56,6 +66,16 @@ pub Admin is Caller<Text> {
   }
 }
 
+// Supervisors need the accounts too, to say who owns a kitchen.
+pub check AdminOrSupervisor { pub user: User }
+
+pub AdminOrSupervisor is Caller<Text> {
+  checks = all_but([:admin, :supervisor])
+  fn admit(take by: SignedIn<Text>, _given: (), edit _tx: NoDatabase) -> AdminOrSupervisor {
+    AdminOrSupervisor { user: user_among([:admin, :supervisor], by) }
+  }
+}
+
 // ## Accounts
 
 pub type Accounts {}
@@ -65,7 +85,10 @@ Accounts is tables.Shared {
   fixed = ["role"]
 }
 
-// The admin's own account isn't among these, so nobody can add a second admin.
+// The admin's own account isn't among these, so there's never a second admin, or a stored token
+// for the first.
 pub fn accounts_to_manage(_: Admin) -> Writable<Accounts, Everyone> {
   Accounts.rows().restrict_to("role <> 'admin'")
 }
+
+pub fn account_directory(_: AdminOrSupervisor) -> Rows<Accounts> { Accounts.rows().read_only() }

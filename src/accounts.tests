@@ -1,6 +1,6 @@
 import keys
 import server/scenarios { anonymous }
-import ./county { post_account, admin, test_keys, with_server, with_token }
+import ./county { admin, new_person, post_account, test_keys, with_server, with_token }
 
 with scenarios
 with Keys, keys.KeyChecks = test_keys()
@@ -13,5 +13,37 @@ test "the admin adds accounts, but never another admin" {
     expect post_account(admin(), " ", "owner").status() == 400
     expect post_account(anonymous(), "Eve", "owner").status() == 401
     expect post_account(with_token("eve", "a guess"), "Eve", "owner").status() == 401
+  })
+}
+
+test "a token works until it's replaced or revoked" {
+  with_server(() => {
+    sue = new_person("Sue", "supervisor")
+    expect sue.client.get("/accounts").text_at("items.1.name") == "Sue"
+
+    replaced = with_token("Sue", admin().post("/accounts/{sue.id}/token", "").text_at("token"))
+    expect sue.client.get("/accounts").status() == 401
+    expect replaced.get("/accounts").status() == 200
+
+    expect admin().delete("/accounts/{sue.id}/token").status() == 204
+    expect replaced.get("/accounts").status() == 401
+  })
+}
+
+test "only the admin manages accounts" {
+  with_server(() => {
+    role = each("owner", "inspector", "supervisor")
+    eve = new_person("Eve", role)
+    expect post_account(eve.client, "Mal", "inspector").status() == 403
+    expect eve.client.post("/accounts/{eve.id}/token", "").status() == 403
+    expect eve.client.delete("/accounts/{eve.id}/token").status() == 403
+    expect eve.client.get("/accounts").status() == if role == "supervisor" { 200 } else { 403 }
+  })
+}
+
+test "neither the admin nor an unknown account gets a stored token" {
+  with_server(() => {
+    expect admin().post("/accounts/1/token", "").status() == 404
+    expect admin().post("/accounts/99/token", "").status() == 404
   })
 }

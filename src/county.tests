@@ -26,3 +26,10 @@ pub fn admin() -> TestClient { with_token("admin", admin_token) }
 pub fn post_account(client: TestClient, name: Str, role: Str) -> Reply {
   client.post("/accounts", json.object().text("name", name).text("role", role).finish())
 }
+
+pub data Person { id: Int, client: TestClient }
+
+pub fn new_person(name: Str, role: Str) -> Person {
+  id = post_account(admin(), name, role).int_at("id")
+  Person { id, client: with_token(name, admin().post("/accounts/{id}/token", "").text_at("token")) }
+}
