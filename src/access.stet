@@ -7,6 +7,7 @@ import keys
 import sql { Everyone, Row, Rows, Writable }
 import server/auth
 import server/http { SignedIn }
+import server/row_ids
 import server/tables
 import server/verbs { Caller, NoDatabase }
 
@@ -66,6 +67,25 @@ pub Admin is Caller<Text> {
   }
 }
 
+pub check Supervisor { pub user: User }
+
+pub Supervisor is Caller<Text> {
+  checks = all_but([:supervisor])
+  fn admit(take by: SignedIn<Text>, _given: (), edit _tx: NoDatabase) -> Supervisor {
+    Supervisor { user: user_among([:supervisor], by) }
+  }
+}
+
+// Anyone who has a part in inspections, which the admin doesn't.
+pub check Viewer { pub user: User }
+
+pub Viewer is Caller<Text> {
+  checks = all_but([:owner, :inspector, :supervisor])
+  fn admit(take by: SignedIn<Text>, _given: (), edit _tx: NoDatabase) -> Viewer {
+    Viewer { user: user_among([:owner, :inspector, :supervisor], by) }
+  }
+}
+
 // Supervisors need the accounts too, to say who owns a kitchen.
 pub check AdminOrSupervisor { pub user: User }
 
@@ -92,3 +112,25 @@ pub fn accounts_to_manage(_: Admin) -> Writable<Accounts, Everyone> {
 }
 
 pub fn account_directory(_: AdminOrSupervisor) -> Rows<Accounts> { Accounts.rows().read_only() }
+
+// ## Checklists
+// They're no secret, since owners have to know what they're graded on.
+
+pub type Checklists {}
+Checklists is tables.Shared { name = "checklist" }
+
+pub Checklists is row_ids.Table {
+  Key = Int
+  fn column() -> row_ids.Column { Checklists.whole().ids_in("id") }
+}
+
+pub type ChecklistItems {}
+ChecklistItems is tables.Shared { name = "checklist_item" }
+
+pub fn checklists() -> Rows<Checklists> { Checklists.rows().read_only() }
+pub fn checklist_items() -> Rows<ChecklistItems> { ChecklistItems.rows().read_only() }
+pub fn checklists_to_publish(_: Supervisor) -> Writable<Checklists, Everyone> { Checklists.rows() }
+
+pub fn items_to_publish(_: Supervisor) -> Writable<ChecklistItems, Everyone> {
+  ChecklistItems.rows()
+}

@@ -15,7 +15,11 @@ pub fn test_keys() -> FakeKeys {
   FakeKeys.with_keys([("DATABASE_URL", "".bytes), ("ADMIN_TOKEN", admin_token.bytes)])
 }
 
-pub fn with_server(scene: fn()) { test_db.run(main.main, database.Migrations.steps, scene) }
+pub fn with_server(scene: fn()) { with_settings([], scene) }
+
+pub fn with_settings(settings: [Str], scene: fn()) {
+  test_db.run(main.main, database.Migrations.steps, settings: settings, scene)
+}
 
 pub fn with_token(name: Str, token: Str) -> TestClient {
   as_user(name).with_header("authorization", "Bearer {token}")
@@ -33,3 +37,24 @@ pub fn new_person(name: Str, role: Str) -> Person {
   id = post_account(admin(), name, role).int_at("id")
   Person { id, client: with_token(name, admin().post("/accounts/{id}/token", "").text_at("token")) }
 }
+
+// ## Checklists
+
+// It's out of 100, and its first two items are critical.
+pub fn checklist_json(effective_from: Str) -> Text {
+  `{"effective_from":"DAY","thresholds":{"a":90,"b":80,"c":70},"critical_cap":"C","items":[`.replace(
+    "DAY",
+    effective_from,
+  )
+    + `{"code":"raw-meat","title":"Raw meat is below salad","points":2,"is_critical":true},`
+    + `{"code":"pests","title":"No sign of pests","points":3,"is_critical":true},`
+    + `{"code":"floors","title":"Floors are clean","points":15,"is_critical":false},`
+    + `{"code":"walls","title":"Walls are clean","points":80,"is_critical":false}]}`
+}
+
+pub fn post_checklist(by: Person, effective_from: Str) -> Reply {
+  by.client.post("/checklists", checklist_json(effective_from))
+}
+
+// Returns a refusal's status and code, as in "409 day_taken".
+pub fn refusal(reply: Reply) -> Text { "{reply.status()} {reply.text_at("code")}" }

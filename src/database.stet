@@ -1,5 +1,6 @@
 // The tables. `stet test` checks every statement in the program against them.
 import server/db
+import server/db_rules
 import server/idempotency_sql
 
 pub type Migrations {}
@@ -23,6 +24,42 @@ pub Migrations is db.Schema {
           token_hash bytea unique);
         insert into account (name, role) values ('admin', 'admin')
         """,
+    ),
+    db.step(
+      "create_checklist",
+      """
+        create domain grade as text check (value in ('A', 'B', 'C', 'F'));
+        create table checklist (
+          id bigserial primary key,
+          effective_from date not null unique,
+          least_for_a bigint not null,
+          least_for_b bigint not null,
+          least_for_c bigint not null,
+          critical_cap grade not null,
+          item_count bigint not null,
+          published_by bigint not null references account,
+          published_at timestamptz not null default now());
+        create table checklist_item (
+          checklist_id bigint not null references checklist on delete cascade,
+          code text not null,
+          position bigint not null,
+          title text not null,
+          points bigint not null,
+          is_critical boolean not null,
+          primary key (checklist_id, code))
+        """,
+    ),
+    db_rules.on_update("checklist_is_final", "checklist", "false"),
+    db_rules.on_update("checklist_item_is_final", "checklist_item", "false"),
+    db_rules.on_delete(
+      "item_stays_with_its_checklist",
+      "checklist_item",
+      "not exists (select 1 from checklist where id = old.checklist_id)",
+    ),
+    db_rules.always(
+      "checklist_gains_no_items",
+      "checklist",
+      "item_count = (select count(*) from checklist_item where checklist_id = checklist.id)",
     ),
   ]
 }

@@ -36,8 +36,14 @@ pub type Points = Int where 0 <= it <= 1_000_000
 pub data Item is Json, Row { code: Code, title: Prose, points: Points, is_critical: Bool }
 
 // The least score that earns each grade. Any lower is an F.
-pub data Thresholds is Json, Row { a: Int, b: Int, c: Int }
+pub data Thresholds is Json { a: Int, b: Int, c: Int }
   where @a > @b > @c > 0, "must have a > b > c > 0"
+
+pub Thresholds is Row {
+  a as "least_for_a"
+  b as "least_for_b"
+  c as "least_for_c"
+}
 
 // The best grade that a kitchen with a critical breach can get.
 pub type Cap = Grade where it != :a, "must be B, C or F"

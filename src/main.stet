@@ -11,14 +11,17 @@ import server/db { Db }
 import server/http
 import ./access
 import ./accounts
+import ./calendar
+import ./checklists
 import ./database
 
 fn add_routes(edit router: http.Router<Text>) {
   accounts.add_routes(edit router)
+  checklists.add_routes(edit router)
   router.health("/healthz", () => true)
 }
 
-// HOSTS lists the names that the server answers to, and DATABASE_URL names the database.
+// README.md lists the settings.
 pub fn main() {
   system.private_file_modes()  // so that this machine's other users can't read what it saves
   host = settings.host("HOST") else "127.0.0.1"
@@ -28,6 +31,7 @@ pub fn main() {
     fail config.invalid("ADMIN_TOKEN", "it's under 16 bytes, so it could be guessed")
   }
 
+  county_zone = calendar.zone_from_settings()
   http_config = http.Config { max_body: 65_536 }
 
   // Check the settings first, since a migration can't be undone.
@@ -42,7 +46,7 @@ pub fn main() {
   // connections. Each has its own copy of anything that's created inside this call
   // (`stet doc SERVICE.cores`).
   cores.each(config.core_count(port), _ => {
-    with Db = opened {
+    with Db = opened, settings.Given = settings.give(county_zone) {
       http.serve(
         host,
         port,

@@ -1,0 +1,107 @@
+// Supervisors publish versions of the county's checklist. Each is in force from its first day until
+// the next version's.
+import error
+import format
+import json { Json }
+import sql { Row }
+import time { Date }
+import server/db { Page, Tx }
+import server/http { Created }
+import server/row_ids { Id }
+import server/verbs { Verbs }
+import ./access { Checklists, Supervisor, Viewer }
+import ./calendar
+import ./grading { Cap, Item, Rubric, Thresholds }
+import ./inputs { Paging }
+
+pub fn add_routes(edit router: http.Router<Text>) {
+  router.with(inputs.large_body, group => group.change("POST /checklists", publish))
+  router.read("GET /checklists", list_versions)
+  router.query("GET /checklists/:id", show_checklist)
+}
+
+data Version is Json, Row {
+  id: Id<Checklists>,
+  effective_from: Date,
+  thresholds: Thresholds,
+  critical_cap: Cap,
+  published_by: Int,
+  published_at: Moment,
+}
+
+pub data Checklist is Json { version: format.Flat<Version>, items: List<Item> }
+
+// The items are kept and withdrawn with their version.
+pub Checklist is row_ids.Searchable { skip items }
+
+// ## Publishing
+
+data NewChecklist is Json {
+  effective_from: Date,
+  items: inputs.ItemList<Item>,
+  thresholds: Thresholds,
+  critical_cap: Cap,
+}
+
+data ItemRow is Row { checklist_id: Id<Checklists>, position: Int, item: Item }
+
+fn publish(supervisor: Supervisor, edit tx: Tx, new: NewChecklist) -> Created<Checklist> {
+  if inputs.has_repeats(new.items.map(item => item.code)) {
+    fail error.bad_request("Two items have the same code.", code: "repeated_item")
+  }
+
+  if new.thresholds.a > new.items.sum(item => item.points) {
+    fail error.bad_request("A perfect score has to earn an A.", code: "unreachable_grade")
+  }
+
+  check_start(edit tx, new.effective_from)
+  version = tx.execute_one<Version>("""
+    insert into {access.checklists_to_publish(supervisor)}
+      (effective_from, least_for_a, least_for_b, least_for_c, critical_cap, item_count, published_by)
+    values ({new.effective_from}, {new.thresholds.a}, {new.thresholds.b}, {new.thresholds.c},
+      {new.critical_cap}, {new.items.size}, {supervisor.user.id})
+    on conflict (effective_from) do nothing returning *
+    """)
+    else fail error.conflict("Another version starts on that day.", code: "day_taken")
+
+  rows = List.filled_by(new.items.size, position => {
+    ItemRow { checklist_id: version.id, position, item: new.items[position] }
+  })
+
+  _ = tx.insert_all(access.items_to_publish(supervisor), rows)
+  Created(with_items(edit tx, version))
+}
+
+// A day that has begun keeps its version, since a visit may have been made and not yet reported.
+// But no visit can be graded until a first version is in force, so that one may start on any day.
+fn check_start(edit tx: Tx, effective_from: Date) {
+  today = calendar.today()
+  if effective_from <= today and version_on(edit tx, today) is not none {
+    fail error.conflict("A new version has to start after today.", code: "starts_too_soon")
+  }
+}
+
+// ## Reading
+
+fn list_versions(_: Viewer, paging: Paging) -> Page<Version> {
+  db.page<Version>(access.checklists(), "effective_from desc", paging.page())
+}
+
+fn show_checklist(_: Viewer, edit tx: Tx, id: Id<Checklists>) -> Checklist {
+  version = error.found(tx.find<Version>(access.checklists(), id))
+  with_items(edit tx, version)
+}
+
+fn version_on(edit tx: Tx, day: Date) -> Version? {
+  tx.one<Version>("""
+    select * from {access.checklists()} where effective_from <= {day}
+    order by effective_from desc limit 1
+    """)
+}
+
+fn with_items(edit tx: Tx, version: Version) -> Checklist {
+  items = tx.all<Item>(
+    "select * from {access.checklist_items()} where checklist_id = {version.id} order by position"
+  )
+  Checklist { version: format.Flat(version), items }
+}
