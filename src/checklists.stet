@@ -18,6 +18,8 @@ pub fn add_routes(edit router: http.Router<Text>) {
   router.with(inputs.large_body, group => group.change("POST /checklists", publish))
   router.read("GET /checklists", list_versions)
   router.query("GET /checklists/:id", show_checklist)
+  router.query("GET /checklists/in-force", show_in_force)
+  router.change("DELETE /checklists/:id", withdraw)
 }
 
 data Version is Json, Row {
@@ -81,6 +83,16 @@ fn check_start(edit tx: Tx, effective_from: Date) {
   }
 }
 
+// This is how a mistake is mended, up to the day before it would come into force.
+fn withdraw(supervisor: Supervisor, edit tx: Tx, id: Id<Checklists>) {
+  version = error.found(tx.find<Version>(access.checklists(), id))
+  if version.effective_from <= calendar.today() {
+    fail error.conflict("That version has already come into force.", code: "already_started")
+  }
+
+  tx.must_change("delete from {access.checklists_to_publish(supervisor)} where id = {id}")
+}
+
 // ## Reading
 
 fn list_versions(_: Viewer, paging: Paging) -> Page<Version> {
@@ -89,6 +101,18 @@ fn list_versions(_: Viewer, paging: Paging) -> Page<Version> {
 
 fn show_checklist(_: Viewer, edit tx: Tx, id: Id<Checklists>) -> Checklist {
   version = error.found(tx.find<Version>(access.checklists(), id))
+  with_items(edit tx, version)
+}
+
+data OnDay is http.Query { on: Date? = none }
+
+fn show_in_force(_: Viewer, edit tx: Tx, query: OnDay) -> Checklist {
+  error.found(in_force(edit tx, query.on else calendar.today()))
+}
+
+// Returns none for a day before the first version's.
+pub fn in_force(edit tx: Tx, day: Date) -> Checklist? {
+  version = try version_on(edit tx, day)
   with_items(edit tx, version)
 }
 

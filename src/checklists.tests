@@ -78,3 +78,39 @@ test "of two first versions that are published at once, only one is backdated" {
     expect statuses.sorted() == [201, 409]
   })
 }
+
+test "the version in force is the last to have started, in whatever order they were published" {
+  with_server(() => {
+    sue = new_person("Sue", "supervisor")
+    [june, january, april] = ["2027-06-01", "2027-01-01", "2027-04-01"].map(
+      day => post_checklist(sue, day).int_at("id")
+    ) else panic("there are three")
+
+    for (day, id) in [
+      ("2027-01-01", january),
+      ("2027-03-31", january),
+      ("2027-04-01", april),
+      ("2027-05-31", april),
+      ("9999-12-31", june),
+    ] {
+      expect sue.client.get("/checklists/in-force?on={day}").int_at("id") == id
+    }
+
+    expect sue.client.get("/checklists/in-force").int_at("id") == january
+    expect sue.client.get("/checklists/in-force?on=2026-12-31").status() == 404
+  })
+}
+
+test "a version can be withdrawn only before its first day" {
+  with_server(() => {
+    sue = new_person("Sue", "supervisor")
+    today = post_checklist(sue, "2027-03-01").int_at("id")
+    tomorrow = post_checklist(sue, "2027-03-02").int_at("id")
+
+    expect refusal(sue.client.delete("/checklists/{today}")) == "409 already_started"
+    expect new_person("Ida", "inspector").client.delete("/checklists/{tomorrow}").status() == 403
+    expect sue.client.delete("/checklists/{tomorrow}").status() == 204
+    expect sue.client.get("/checklists/in-force?on=2027-03-02").int_at("id") == today
+    expect post_checklist(sue, "2027-03-02").status() == 201
+  })
+}
