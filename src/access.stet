@@ -113,6 +113,10 @@ pub fn accounts_to_manage(_: Admin) -> Writable<Accounts, Everyone> {
 
 pub fn account_directory(_: AdminOrSupervisor) -> Rows<Accounts> { Accounts.rows().read_only() }
 
+pub fn owners(_: Supervisor) -> Rows<Accounts> {
+  Accounts.rows().where("role = 'owner'").read_only()
+}
+
 // ## Checklists
 // They're no secret, since owners have to know what they're graded on.
 
@@ -134,3 +138,29 @@ pub fn checklists_to_publish(_: Supervisor) -> Writable<Checklists, Everyone> { 
 pub fn items_to_publish(_: Supervisor) -> Writable<ChecklistItems, Everyone> {
   ChecklistItems.rows()
 }
+
+// ## Premises
+
+pub type Premises {}
+
+Premises is tables.Shared {
+  name = "premises"
+  fixed = ["owner_id"]
+}
+
+pub Premises is row_ids.Table {
+  Key = Int
+  fn column() -> row_ids.Column { Premises.whole().ids_in("id") }
+}
+
+// This is the one rule for who sees a kitchen, and with it everything about that kitchen.
+fn premises_of(user: User) -> Writable<Premises, Everyone> {
+  match user.role {
+    :owner => Premises.rows().where("owner_id = {user.id}")
+    :inspector | :supervisor => Premises.rows()
+    :admin => Premises.rows().where("false")
+  }
+}
+
+pub fn premises(user: User) -> Rows<Premises> { premises_of(user).read_only() }
+pub fn premises_to_register(_: Supervisor) -> Writable<Premises, Everyone> { Premises.rows() }

@@ -56,5 +56,18 @@ pub fn post_checklist(by: Person, effective_from: Str) -> Reply {
   by.client.post("/checklists", checklist_json(effective_from))
 }
 
+// ## Premises
+
+pub fn post_premises(by: Person, name: Str, owner_id: Int) -> Reply {
+  body = json.object().text("name", name).text("address", "1 Main St").int("owner_id", owner_id)
+  by.client.post("/premises", body.finish())
+}
+
+pub fn new_kitchen(by: Person, name: Str, owner: Person) -> Int {
+  post_premises(by, name, owner.id).int_at("id")
+}
+
+// ## Replies
+
 // Returns a refusal's status and code, as in "409 day_taken".
 pub fn refusal(reply: Reply) -> Text { "{reply.status()} {reply.text_at("code")}" }

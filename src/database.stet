@@ -61,5 +61,16 @@ pub Migrations is db.Schema {
       "checklist",
       "item_count = (select count(*) from checklist_item where checklist_id = checklist.id)",
     ),
+    db.step(
+      "create_premises",
+      """
+        create table premises (
+          id bigserial primary key,
+          name text not null,
+          address text not null,
+          owner_id bigint not null references account);
+        create index premises_by_owner on premises (owner_id, id)
+        """,
+    ),
   ]
 }

@@ -14,10 +14,12 @@ import ./accounts
 import ./calendar
 import ./checklists
 import ./database
+import ./premises
 
 fn add_routes(edit router: http.Router<Text>) {
   accounts.add_routes(edit router)
   checklists.add_routes(edit router)
+  premises.add_routes(edit router)
   router.health("/healthz", () => true)
 }
 

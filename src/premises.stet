@@ -1,0 +1,39 @@
+// Supervisors register the county's kitchens.
+import error
+import json { Json }
+import sql { Row }
+import server/db { Page, Tx }
+import server/http { Created }
+import server/row
+import server/row_ids { Id }
+import server/verbs { Verbs }
+import ./access { Premises, Supervisor, Viewer }
+import ./inputs { Name, Paging }
+
+pub fn add_routes(edit router: http.Router<Text>) {
+  router.change("POST /premises", register)
+  router.read("GET /premises", list_premises)
+  router.read("GET /premises/:id", show_premises)
+}
+
+data Kitchen is Json, Row { id: Id<Premises>, name: Text, address: Text, owner_id: Int }
+data NewKitchen is Json { name: Name, address: Name, owner_id: Int }
+
+fn register(supervisor: Supervisor, edit tx: Tx, new: NewKitchen) -> Created<Kitchen> {
+  if tx.one<Int>("select id from {access.owners(supervisor)} where id = {new.owner_id}") is none {
+    fail error.bad_request("No owner has that id.", code: "unknown_owner")
+  }
+
+  Created(row.required(tx.execute_one<Kitchen>("""
+    insert into {access.premises_to_register(supervisor)} (name, address, owner_id)
+    values ({new.name}, {new.address}, {new.owner_id}) returning *
+    """)))
+}
+
+fn list_premises(viewer: Viewer, paging: Paging) -> Page<Kitchen> {
+  db.page<Kitchen>(access.premises(viewer.user), "id", paging.page())
+}
+
+fn show_premises(viewer: Viewer, id: Id<Premises>) -> Kitchen {
+  error.found(db.find<Kitchen>(access.premises(viewer.user), id))
+}
