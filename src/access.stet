@@ -76,6 +76,15 @@ pub Supervisor is Caller<Text> {
   }
 }
 
+pub check Inspector { pub user: User }
+
+pub Inspector is Caller<Text> {
+  checks = all_but([:inspector])
+  fn admit(take by: SignedIn<Text>, _given: (), edit _tx: NoDatabase) -> Inspector {
+    Inspector { user: user_among([:inspector], by) }
+  }
+}
+
 // Anyone who has a part in inspections, which the admin doesn't.
 pub check Viewer { pub user: User }
 
@@ -164,3 +173,34 @@ fn premises_of(user: User) -> Writable<Premises, Everyone> {
 
 pub fn premises(user: User) -> Rows<Premises> { premises_of(user).read_only() }
 pub fn premises_to_register(_: Supervisor) -> Writable<Premises, Everyone> { Premises.rows() }
+
+// ## Inspections
+
+pub type Inspections {}
+Inspections is tables.Shared { name = "inspection" }
+
+pub Inspections is row_ids.Table {
+  Key = Int
+  fn column() -> row_ids.Column { Inspections.whole().ids_in("id") }
+}
+
+pub type Findings {}
+Findings is tables.Shared { name = "finding" }
+
+pub fn inspections(user: User) -> Rows<Inspections> {
+  Inspections.rows()
+    .read_only()
+    .where("exists (select 1 from {premises(user)} where premises.id = inspection.premises_id)")
+}
+
+pub fn findings(user: User) -> Rows<Findings> {
+  Findings.rows()
+    .read_only()
+    .where("exists (select 1 from {inspections(user)} where inspection.id = finding.inspection_id)")
+}
+
+pub fn inspections_to_record(inspector: Inspector) -> Writable<Inspections, Everyone> {
+  Inspections.rows().restrict_to("inspector_id = {inspector.user.id}")
+}
+
+pub fn findings_to_record(_: Inspector) -> Writable<Findings, Everyone> { Findings.rows() }

@@ -36,6 +36,13 @@ pub data Checklist is Json { version: format.Flat<Version>, items: List<Item> }
 // The items are kept and withdrawn with their version.
 pub Checklist is row_ids.Searchable { skip items }
 
+pub fn Checklist.id(self) -> Int { @version.value.id.value }
+
+pub fn Checklist.rubric(self) -> Rubric {
+  version = @version.value
+  Rubric { items: @items, thresholds: version.thresholds, critical_cap: version.critical_cap }
+}
+
 // ## Publishing
 
 data NewChecklist is Json {

@@ -67,7 +67,39 @@ pub fn new_kitchen(by: Person, name: Str, owner: Person) -> Int {
   post_premises(by, name, owner.id).int_at("id")
 }
 
+// ## Inspections
+
+// Sue supervises Ida and Jon, Olga owns the kitchen, and a checklist has been in force all year.
+pub data County { sue: Person, ida: Person, jon: Person, olga: Person, kitchen: Int }
+
+pub fn new_county() -> County {
+  (sue, olga) = (new_person("Sue", "supervisor"), new_person("Olga", "owner"))
+  expect post_checklist(sue, "2027-01-01").status() == 201
+  kitchen = new_kitchen(sue, "Olga's", olga)
+  County {
+    sue,
+    ida: new_person("Ida", "inspector"),
+    jon: new_person("Jon", "inspector"),
+    olga,
+    kitchen,
+  }
+}
+
+pub fn report_json(visited_on: Str, failed: [Str]) -> Text {
+  answers = ["raw-meat", "pests", "floors", "walls"].map(
+    item => json.object().text("item", item).put("passed", not failed.has(item)).finish()
+  )
+  "\{\"visited_on\":\"{visited_on}\",\"findings\":[{answers.join(",")}]}"
+}
+
+pub fn County.inspect(self, by: Person, visited_on: Str, failed: [Str]) -> Reply {
+  by.client.post("/premises/{@kitchen}/inspections", report_json(visited_on, failed))
+}
+
 // ## Replies
+
+// Returns an inspection's score and grade, as in "85 B".
+pub fn result_of(reply: Reply) -> Text { "{reply.int_at("score")} {reply.text_at("grade")}" }
 
 // Returns a refusal's status and code, as in "409 day_taken".
 pub fn refusal(reply: Reply) -> Text { "{reply.status()} {reply.text_at("code")}" }

@@ -72,5 +72,34 @@ pub Migrations is db.Schema {
         create index premises_by_owner on premises (owner_id, id)
         """,
     ),
+    db.step(
+      "create_inspection",
+      """
+        create table inspection (
+          id bigserial primary key,
+          premises_id bigint not null references premises,
+          inspector_id bigint not null references account,
+          visited_on date not null,
+          recorded_at timestamptz not null default now(),
+          checklist_id bigint not null references checklist,
+          score bigint not null,
+          grade grade not null,
+          has_critical_breach boolean not null,
+          unique (checklist_id, id));
+        create index inspection_by_premises on inspection (premises_id, visited_on, id);
+        create index inspection_by_day on inspection (visited_on, id);
+        create table finding (
+          inspection_id bigint not null,
+          checklist_id bigint not null,
+          item text not null,
+          position bigint not null,
+          passed boolean not null,
+          note text,
+          primary key (inspection_id, item),
+          foreign key (checklist_id, inspection_id) references inspection (checklist_id, id),
+          foreign key (checklist_id, item) references checklist_item);
+        create index finding_by_item on finding (checklist_id, item)
+        """,
+    ),
   ]
 }

@@ -14,12 +14,16 @@ import ./accounts
 import ./calendar
 import ./checklists
 import ./database
+import ./inspections
 import ./premises
+import ./results
 
 fn add_routes(edit router: http.Router<Text>) {
   accounts.add_routes(edit router)
   checklists.add_routes(edit router)
   premises.add_routes(edit router)
+  inspections.add_routes(edit router)
+  results.add_routes(edit router)
   router.health("/healthz", () => true)
 }
 

@@ -1,0 +1,76 @@
+// Inspectors report their visits. results.stet reads them back.
+import error
+import json { Json }
+import sql { Row }
+import time { Date }
+import server/db { Tx }
+import server/http { Created }
+import server/row
+import server/row_ids { Id }
+import server/verbs { Verbs }
+import ./access { Inspections, Inspector, Premises }
+import ./calendar
+import ./checklists
+import ./findings { Finding, Mismatch }
+import ./inputs { ItemList }
+import ./results { Inspection }
+
+pub fn add_routes(edit router: http.Router<Text>) {
+  router.with(inputs.large_body, group => group.change("POST /premises/:id/inspections", record))
+}
+
+// The inspector chooses neither the version nor the grade.
+data Report is Json { visited_on: Date, findings: ItemList<Finding> }
+
+data FindingRow is Row {
+  inspection_id: Id<Inspections>,
+  checklist_id: Int,
+  position: Int,
+  finding: Finding,
+}
+
+fn record(
+  inspector: Inspector,
+  edit tx: Tx,
+  id: Id<Premises>,
+  report: Report,
+) -> Created<Inspection> {
+  _ = error.found(tx.one<Int>("select id from {access.premises(inspector.user)} where id = {id}"))
+  if report.visited_on > calendar.today() {
+    fail error.bad_request("That day hasn't come yet.", code: "future_visit")
+  }
+
+  checklist = checklists.in_force(edit tx, report.visited_on)
+    else fail error.conflict("No checklist was in force on that day.", code: "no_checklist")
+  findings.check_complete(report.findings, checklist.items) catch e { fail mismatch_error(e) }
+  outcome = checklist.rubric().assess(findings.breaches(report.findings))
+
+  inspection_id = row.required(tx.execute_one<Id<Inspections>>("""
+    insert into {access.inspections_to_record(inspector)}
+      (premises_id, inspector_id, visited_on, checklist_id, score, grade, has_critical_breach)
+    values ({id}, {inspector.user.id}, {report.visited_on}, {checklist.id()},
+      {outcome.score}, {outcome.grade}, {outcome.has_critical_breach})
+    returning id
+    """))
+
+  rows = List.filled_by(report.findings.size, position => FindingRow {
+    inspection_id,
+    checklist_id: checklist.id(),
+    position,
+    finding: report.findings[position],
+  })
+
+  _ = tx.insert_all(access.findings_to_record(inspector), rows)
+  Created(results.load(edit tx, inspector.user, inspection_id))
+}
+
+fn mismatch_error(mismatch: Mismatch) -> error.Error {
+  (item, refusal) = match mismatch {
+    :unknown_item(item) =>
+      (item, error.bad_request("isn't on that day's checklist", code: "unknown_item"))
+    :missing_item(item) => (item, error.bad_request("needs a finding", code: "missing_item"))
+    :repeated_item(item) => (item, error.bad_request("has several findings", code: "repeated_item"))
+  }
+
+  error.with_field(refusal, item)
+}

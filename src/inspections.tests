@@ -1,0 +1,73 @@
+import keys
+import server/scenarios { day, kill, start, wait }
+import ./county {
+  checklist_json, new_county, new_person, refusal, report_json, result_of, test_keys, with_server,
+}
+
+with scenarios
+with Keys, keys.KeyChecks = test_keys()
+
+test "an inspection is graded, and a critical breach holds it to the cap" {
+  with_server(() => {
+    here = new_county()
+    expect result_of(here.inspect(here.ida, "2027-02-01", [])) == "100 A"
+    expect result_of(here.inspect(here.ida, "2027-02-02", ["floors"])) == "85 B"
+    expect result_of(here.inspect(here.ida, "2027-02-03", ["raw-meat"])) == "98 C"
+    expect result_of(here.inspect(here.jon, "2027-02-04", ["raw-meat", "walls"])) == "18 F"
+  })
+}
+
+test "a late report is graded by the version of its day, and a later one changes no grade" {
+  with_server(() => {
+    here = new_county()
+    earlier = here.inspect(here.ida, "2027-02-01", ["floors"]).int_at("id")
+    stricter = checklist_json("2027-03-02").replace(`"a":90,"b":80`, `"a":95,"b":90`)
+    new_version = here.sue.client.post("/checklists", stricter).int_at("id")
+
+    kill()
+    wait(day * 3)
+    start([])
+    expect result_of(here.inspect(here.ida, "2027-03-01", ["floors"])) == "85 B"
+    on_first_day = here.inspect(here.ida, "2027-03-02", ["floors"])
+    expect result_of(on_first_day) == "85 C" and on_first_day.int_at("checklist_id") == new_version
+    expect result_of(here.olga.client.get("/inspections/{earlier}")) == "85 B"
+  })
+}
+
+test "findings read back in the inspector's own order and words" {
+  with_server(() => {
+    here = new_county()
+    written = `[{"item":"walls","passed":true},{"item":"pests","passed":true,"note":"Traps set"},`
+      + `{"item":"raw-meat","passed":false,"note":"  Über the \"salad\";\n 🥗 "},`
+      + `{"item":"floors","passed":true}]`
+    body = `{"visited_on":"2027-03-01","findings":` + written + "}"
+    id = here.ida.client.post("/premises/{here.kitchen}/inspections", body).int_at("id")
+
+    expect here.olga.client.get("/inspections/{id}").json_at("findings") == written
+    expect new_person("Omar", "owner").client.get("/inspections/{id}").status() == 404
+  })
+}
+
+test "a report needs an inspector, a kitchen, a day with a checklist, and that checklist's items" {
+  with_server(() => {
+    here = new_county()
+    for other in [here.sue, here.olga] {
+      expect here.inspect(other, "2027-03-01", []).status() == 403
+    }
+
+    expect refusal(here.inspect(here.ida, "2027-03-02", [])) == "400 future_visit"
+    expect refusal(here.inspect(here.ida, "2026-12-31", [])) == "409 no_checklist"
+
+    complete = report_json("2027-03-01", [])
+    expect here.ida.client.post("/premises/99/inspections", complete).status() == 404
+    for (instead, code) in [
+      ("", "missing_item"),
+      (`{"item":"rats","passed":true},`, "unknown_item"),
+      (`{"item":"pests","passed":true},{"item":"pests","passed":false},`, "repeated_item"),
+    ] {
+      body = complete.replace(`{"item":"pests","passed":true},`, instead)
+      expect refusal(here.ida.client.post("/premises/{here.kitchen}/inspections", body))
+        == "400 {code}"
+    }
+  })
+}
