@@ -101,5 +101,37 @@ pub Migrations is db.Schema {
         create index finding_by_item on finding (checklist_id, item)
         """,
     ),
+
+    // What was submitted never changes. No finding can be added either, since every item has one.
+    db_rules.on_update("inspection_is_final", "inspection", "false"),
+    db_rules.on_delete("inspection_is_kept", "inspection", "false"),
+    db_rules.on_update("finding_is_final", "finding", "false"),
+    db_rules.on_delete("finding_is_kept", "finding", "false"),
+    db_rules.on_insert(
+      "every_item_has_a_finding",
+      "inspection",
+      """
+        (select count(*) from finding where inspection_id = new.id)
+          = (select item_count from checklist where id = new.checklist_id)
+        """,
+    ),
+
+    // A visit's version is the one in force on its day, and stays so. The routes see to that by the
+    // clock, and these rules still hold if two servers disagree about which day it is.
+    db_rules.on_insert(
+      "graded_by_version_in_force",
+      "inspection",
+      """
+        new.checklist_id = (
+          select id from checklist where effective_from <= new.visited_on
+          order by effective_from desc limit 1)
+        """,
+    ),
+    db_rules.on_insert(
+      "version_starts_after_every_visit",
+      "checklist",
+      "not exists (select 1 from inspection where visited_on >= new.effective_from)",
+      message: "A visit has been recorded on or after that day.",
+    ),
   ]
 }

@@ -1,7 +1,9 @@
 import keys
 import server/scenarios { day, kill, start, wait }
+import server/test_db
 import ./county {
-  checklist_json, new_county, new_person, refusal, report_json, result_of, test_keys, with_server,
+  Person, checklist_json, new_county, new_person, refusal, report_json, result_of, test_keys,
+  with_server,
 }
 
 with scenarios
@@ -69,5 +71,17 @@ test "a report needs an inspector, a kitchen, a day with a checklist, and that c
       expect refusal(here.ida.client.post("/premises/{here.kitchen}/inspections", body))
         == "400 {code}"
     }
+  })
+}
+
+test "a retry doesn't record a visit twice, whatever fails" {
+  set_time_limit(5m)
+  with_server(() => {
+    here = new_county()
+    ida = Person { ..here.ida, client: here.ida.client.with_header("idempotency-key", "k") }
+    _ = simulate(() => here.inspect(ida, "2027-03-01", ["floors"]))
+    expect result_of(here.inspect(ida, "2027-03-01", ["floors"])) == "85 B"
+    expect test_db.rows("select id from inspection").size == 1
+    expect test_db.rows("select item from finding").size == 4
   })
 }
