@@ -13,6 +13,7 @@ import ./calendar
 import ./checklists
 import ./findings { Finding, Mismatch }
 import ./inputs { ItemList }
+import ./premises
 import ./results { Inspection }
 
 pub fn add_routes(edit router: http.Router<Text>) {
@@ -35,7 +36,7 @@ fn record(
   id: Id<Premises>,
   report: Report,
 ) -> Created<Inspection> {
-  _ = error.found(tx.one<Int>("select id from {access.premises(inspector.user)} where id = {id}"))
+  premises.check_visible(edit tx, inspector.user, id)
   if report.visited_on > calendar.today() {
     fail error.bad_request("That day hasn't come yet.", code: "future_visit")
   }

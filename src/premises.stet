@@ -7,7 +7,8 @@ import server/http { Created }
 import server/row
 import server/row_ids { Id }
 import server/verbs { Verbs }
-import ./access { Premises, Supervisor, Viewer }
+import ./access { Premises, Supervisor, User, Viewer }
+import ./grading { Grade }
 import ./inputs { Name, Paging }
 
 pub fn add_routes(edit router: http.Router<Text>) {
@@ -16,7 +17,19 @@ pub fn add_routes(edit router: http.Router<Text>) {
   router.read("GET /premises/:id", show_premises)
 }
 
-data Kitchen is Json, Row { id: Id<Premises>, name: Text, address: Text, owner_id: Int }
+// The grade is that of its latest visit, and is null until it has had one.
+data Kitchen is Row { id: Id<Premises>, name: Text, address: Text, owner_id: Int, grade: Grade? }
+Kitchen is Json { writes_null = true }
+
+fn kitchens(user: User) -> sql.Rows<Kitchen> {
+  """
+    select id, name, address, owner_id, (
+      select grade from {access.inspections(user)} where inspection.premises_id = kitchen.id
+      order by visited_on desc, inspection.id desc limit 1) as grade
+    from {access.premises(user)} kitchen
+    """
+}
+
 data NewKitchen is Json { name: Name, address: Name, owner_id: Int }
 
 fn register(supervisor: Supervisor, edit tx: Tx, new: NewKitchen) -> Created<Kitchen> {
@@ -26,14 +39,19 @@ fn register(supervisor: Supervisor, edit tx: Tx, new: NewKitchen) -> Created<Kit
 
   Created(row.required(tx.execute_one<Kitchen>("""
     insert into {access.premises_to_register(supervisor)} (name, address, owner_id)
-    values ({new.name}, {new.address}, {new.owner_id}) returning *
+    values ({new.name}, {new.address}, {new.owner_id}) returning *, null as grade
     """)))
 }
 
 fn list_premises(viewer: Viewer, paging: Paging) -> Page<Kitchen> {
-  db.page<Kitchen>(access.premises(viewer.user), "id", paging.page())
+  db.page<Kitchen>(kitchens(viewer.user), "id", paging.page())
 }
 
 fn show_premises(viewer: Viewer, id: Id<Premises>) -> Kitchen {
-  error.found(db.find<Kitchen>(access.premises(viewer.user), id))
+  error.found(db.find<Kitchen>(kitchens(viewer.user), id))
+}
+
+// Fails with 404 if there's no such kitchen, or it's another owner's.
+pub fn check_visible(edit tx: Tx, user: User, id: Id<Premises>) {
+  _ = error.found(tx.one<Int>("select id from {access.premises(user)} where id = {id}"))
 }

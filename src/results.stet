@@ -4,16 +4,19 @@ import format
 import json { Json }
 import sql { Row }
 import time { Date }
-import server/db { Tx }
+import server/db { Page, Tx }
 import server/http
 import server/row_ids { Id }
 import server/verbs { Verbs }
-import ./access { Inspections, User, Viewer }
+import ./access { Inspections, Premises, User, Viewer }
 import ./findings { Finding }
 import ./grading { Grade }
+import ./inputs { Paging }
+import ./premises
 
 pub fn add_routes(edit router: http.Router<Text>) {
   router.query("GET /inspections/:id", show_inspection)
+  router.query("GET /premises/:id/inspections", list_history)
 }
 
 pub data Summary is Json, Row {
@@ -35,6 +38,13 @@ pub Inspection is row_ids.Searchable { skip findings }
 
 fn show_inspection(viewer: Viewer, edit tx: Tx, id: Id<Inspections>) -> Inspection {
   load(edit tx, viewer.user, id)
+}
+
+// The latest visit comes first. Visits on one day count in the order that they were recorded.
+fn list_history(viewer: Viewer, edit tx: Tx, id: Id<Premises>, paging: Paging) -> Page<Summary> {
+  premises.check_visible(edit tx, viewer.user, id)
+  visits = access.inspections(viewer.user).where("premises_id = {id}")
+  tx.page<Summary>(visits, "visited_on desc, id desc", paging.page())
 }
 
 // Fails with 404 if it's another owner's.

@@ -1,0 +1,27 @@
+import keys
+import server/scenarios
+import ./county { new_county, new_person, test_keys, with_server }
+
+with scenarios
+with Keys, keys.KeyChecks = test_keys()
+
+test "a kitchen's history and grade go by the day of each visit, not by when it was reported" {
+  with_server(() => {
+    here = new_county()
+    (olga, path) = (here.olga.client, "/premises/{here.kitchen}")
+    expect olga.get(path).json_at("grade") == "null"
+
+    morning = here.inspect(here.ida, "2027-02-10", []).int_at("id")
+    afternoon = here.inspect(here.ida, "2027-02-10", ["floors"]).int_at("id")
+    late = here.inspect(here.jon, "2027-02-01", ["walls"]).int_at("id")
+    expect olga.get(path).text_at("grade") == "B"
+    expect olga.get("/premises").text_at("items.0.grade") == "B"
+
+    first_page = olga.get("{path}/inspections?limit=2")
+    expect first_page.int_at("items.0.id") == afternoon
+      and first_page.int_at("items.1.id") == morning
+    expect olga.get("{path}/inspections?after={first_page.text_at("next")}").int_at("items.0.id")
+      == late
+    expect new_person("Omar", "owner").client.get("{path}/inspections").status() == 404
+  })
+}
