@@ -133,5 +133,40 @@ pub Migrations is db.Schema {
       "not exists (select 1 from inspection where visited_on >= new.effective_from)",
       message: "A visit has been recorded on or after that day.",
     ),
+
+    // The next visit after a poor result is its re-inspection, and needs a different inspector. A
+    // late report lands between two visits, so both of a new visit's neighbors are looked at.
+    db.step(
+      "mark_poor_results",
+      """
+        alter table inspection add is_poor boolean not null
+          generated always as (has_critical_breach or grade in ('C', 'F')) stored
+        """,
+    ),
+    db_rules.on_insert(
+      "reinspector_differs_from_previous",
+      "inspection",
+      """
+        true is distinct from (
+          select previous.is_poor and previous.inspector_id = new.inspector_id
+          from inspection previous
+          where previous.premises_id = new.premises_id
+            and (previous.visited_on, previous.id) < (new.visited_on, new.id)
+          order by previous.visited_on desc, previous.id desc limit 1)
+        """,
+      message: "You gave the last poor result, so another inspector has to re-inspect.",
+    ),
+    db_rules.on_insert(
+      "reinspector_differs_from_next",
+      "inspection",
+      """
+        not new.is_poor or new.inspector_id is distinct from (
+          select following.inspector_id from inspection following
+          where following.premises_id = new.premises_id
+            and (following.visited_on, following.id) > (new.visited_on, new.id)
+          order by following.visited_on, following.id limit 1)
+        """,
+      message: "You made the next visit too, which can't be the re-inspection of your poor result.",
+    ),
   ]
 }

@@ -46,6 +46,7 @@ fn record(
   findings.check_complete(report.findings, checklist.items) catch e { fail mismatch_error(e) }
   outcome = checklist.rubric().assess(findings.breaches(report.findings))
 
+  // The database refuses this with 409 if it has an inspector follow their own poor result.
   inspection_id = row.required(tx.execute_one<Id<Inspections>>("""
     insert into {access.inspections_to_record(inspector)}
       (premises_id, inspector_id, visited_on, checklist_id, score, grade, has_critical_breach)

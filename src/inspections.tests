@@ -1,4 +1,5 @@
 import keys
+import tasks
 import server/scenarios { day, kill, start, wait }
 import server/test_db
 import ./county {
@@ -83,5 +84,58 @@ test "a retry doesn't record a visit twice, whatever fails" {
     expect result_of(here.inspect(ida, "2027-03-01", ["floors"])) == "85 B"
     expect test_db.rows("select id from inspection").size == 1
     expect test_db.rows("select item from finding").size == 4
+  })
+}
+
+// ## Re-inspections
+
+test "the visit after a poor result goes to a different inspector" {
+  with_server(() => {
+    here = new_county()
+    poor = here.inspect(here.ida, "2027-02-01", [each("pests", "walls")]).int_at("id")
+    for later in ["2027-02-01", "2027-03-01"] {
+      refused = here.inspect(here.ida, later, [])
+      expect refused.status() == 409 and refused.contains("another inspector")
+    }
+
+    expect here.inspect(here.jon, "2027-02-08", []).int_at("reinspection_of") == poor
+    expect here.inspect(here.ida, "2027-02-15", []).json_at("reinspection_of") == "null"
+  })
+}
+
+test "a C is poor, and so is a critical breach that's capped at B" {
+  with_server(() => {
+    here = new_county()
+    lenient = checklist_json("2027-03-02").replace(`"b":80`, `"b":86`).replace(`"C"`, `"B"`)
+    expect here.sue.client.post("/checklists", lenient).status() == 201
+    kill()
+    wait(day)
+    start([])
+
+    (item, result) = each(("floors", "85 C"), ("pests", "97 B"))
+    expect result_of(here.inspect(here.ida, "2027-03-02", [item])) == result
+    expect here.inspect(here.ida, "2027-03-02", []).status() == 409
+  })
+}
+
+test "a late report can't make an inspector follow their own poor result" {
+  with_server(() => {
+    here = new_county()
+    _ = here.inspect(here.ida, "2027-02-01", ["pests"])
+    _ = here.inspect(here.jon, "2027-02-20", [])
+    expect here.inspect(here.ida, "2027-02-10", []).status() == 409
+    expect here.inspect(here.jon, "2027-02-10", ["pests"]).status() == 409
+    expect here.inspect(here.jon, "2027-02-10", []).status() == 201
+  })
+}
+
+test "of two poor reports that an inspector sends at once, one is refused" {
+  with_server(() => {
+    here = new_county()
+    statuses = simulate(only: [], () => {
+      tasks.map_index(2, i => here.inspect(here.ida, "2027-02-0{i + 1}", ["pests"]).status())
+    })
+
+    expect statuses.sorted() == [201, 409]
   })
 }

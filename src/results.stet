@@ -17,9 +17,10 @@ import ./premises
 pub fn add_routes(edit router: http.Router<Text>) {
   router.query("GET /inspections/:id", show_inspection)
   router.query("GET /premises/:id/inspections", list_history)
+  router.read("GET /reinspections-due", list_due)
 }
 
-pub data Summary is Json, Row {
+pub data Summary is Row {
   id: Id<Inspections>,
   premises_id: Int,
   inspector_id: Int,
@@ -29,6 +30,27 @@ pub data Summary is Json, Row {
   score: Int,
   grade: Grade,
   has_critical_breach: Bool,
+  needs_reinspection: Bool,  // It was poor, and there's been no visit since.
+  reinspection_of: Int?,     // The visit before this one, if that was poor.
+}
+
+pub Summary is Json { writes_null = true }
+
+fn summaries(user: User) -> sql.Rows<Summary> {
+  visits = access.inspections(user)
+  """
+    select id, premises_id, inspector_id, visited_on, recorded_at, checklist_id,
+      score, grade, has_critical_breach,
+      is_poor and not exists (
+        select 1 from {visits} later
+        where later.premises_id = visit.premises_id
+          and (later.visited_on, later.id) > (visit.visited_on, visit.id)) as needs_reinspection,
+      (select case when previous.is_poor then previous.id end from {visits} previous
+        where previous.premises_id = visit.premises_id
+          and (previous.visited_on, previous.id) < (visit.visited_on, visit.id)
+        order by previous.visited_on desc, previous.id desc limit 1) as reinspection_of
+    from {visits} visit
+    """
 }
 
 pub data Inspection is Json { summary: format.Flat<Summary>, findings: List<Finding> }
@@ -43,13 +65,20 @@ fn show_inspection(viewer: Viewer, edit tx: Tx, id: Id<Inspections>) -> Inspecti
 // The latest visit comes first. Visits on one day count in the order that they were recorded.
 fn list_history(viewer: Viewer, edit tx: Tx, id: Id<Premises>, paging: Paging) -> Page<Summary> {
   premises.check_visible(edit tx, viewer.user, id)
-  visits = access.inspections(viewer.user).where("premises_id = {id}")
+  visits = summaries(viewer.user).where("premises_id = {id}")
   tx.page<Summary>(visits, "visited_on desc, id desc", paging.page())
+}
+
+// Lists the poor results that await a re-inspection, oldest first. An inspector isn't shown their
+// own, which they may not follow up.
+fn list_due(viewer: Viewer, paging: Paging) -> Page<Summary> {
+  due = summaries(viewer.user).where("needs_reinspection and inspector_id <> {viewer.user.id}")
+  db.page<Summary>(due, "visited_on, id", paging.page())
 }
 
 // Fails with 404 if it's another owner's.
 pub fn load(edit tx: Tx, user: User, id: Id<Inspections>) -> Inspection {
-  summary = error.found(tx.find<Summary>(access.inspections(user), id))
+  summary = error.found(tx.find<Summary>(summaries(user), id))
   findings = tx.all<Finding>(
     "select * from {access.findings(user)} where inspection_id = {id} order by position"
   )

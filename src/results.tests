@@ -25,3 +25,23 @@ test "a kitchen's history and grade go by the day of each visit, not by when it 
     expect new_person("Omar", "owner").client.get("{path}/inspections").status() == 404
   })
 }
+
+test "a re-inspection is due until the next visit, and is offered only to other inspectors" {
+  with_server(() => {
+    here = new_county()
+    _ = here.inspect(here.ida, "2027-01-10", ["floors"])
+    expect here.sue.client.get("/reinspections-due").int_at("items.size") == 0
+
+    poor = here.inspect(here.ida, "2027-02-01", ["pests"]).int_at("id")
+    for person in [here.sue, here.jon, here.olga] {
+      expect person.client.get("/reinspections-due").int_at("items.0.id") == poor
+    }
+
+    for person in [here.ida, new_person("Omar", "owner")] {
+      expect person.client.get("/reinspections-due").int_at("items.size") == 0
+    }
+
+    _ = here.inspect(here.jon, "2027-02-08", [])
+    expect here.sue.client.get("/reinspections-due").int_at("items.size") == 0
+  })
+}
