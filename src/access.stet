@@ -85,6 +85,15 @@ pub Inspector is Caller<Text> {
   }
 }
 
+pub check Owner { pub user: User }
+
+pub Owner is Caller<Text> {
+  checks = all_but([:owner])
+  fn admit(take by: SignedIn<Text>, _given: (), edit _tx: NoDatabase) -> Owner {
+    Owner { user: user_among([:owner], by) }
+  }
+}
+
 // Anyone who has a part in inspections, which the admin doesn't.
 pub check Viewer { pub user: User }
 
@@ -204,3 +213,18 @@ pub fn inspections_to_record(inspector: Inspector) -> Writable<Inspections, Ever
 }
 
 pub fn findings_to_record(_: Inspector) -> Writable<Findings, Everyone> { Findings.rows() }
+
+// ## Appeals
+
+pub type Appeals {}
+Appeals is tables.Shared { name = "appeal" }
+
+pub fn appeals(user: User) -> Rows<Appeals> {
+  Appeals.rows()
+    .read_only()
+    .where("exists (select 1 from {inspections(user)} where inspection.id = appeal.inspection_id)")
+}
+
+pub fn appeals_to_file(owner: Owner) -> Writable<Appeals, Everyone> {
+  Appeals.rows().restrict_to("inspection_id in (select id from {inspections(owner.user)})")
+}

@@ -55,10 +55,7 @@ data NewChecklist is Json {
 data ItemRow is Row { checklist_id: Id<Checklists>, position: Int, item: Item }
 
 fn publish(supervisor: Supervisor, edit tx: Tx, new: NewChecklist) -> Created<Checklist> {
-  if inputs.has_repeats(new.items.map(item => item.code)) {
-    fail error.bad_request("Two items have the same code.", code: "repeated_item")
-  }
-
+  inputs.check_distinct(new.items.map(item => item.code))
   if new.thresholds.a > new.items.sum(item => item.points) {
     fail error.bad_request("A perfect score has to earn an A.", code: "unreachable_grade")
   }

@@ -3,7 +3,7 @@
 import json
 import keys { FakeKeys }
 import server/db { Schema }
-import server/scenarios { Reply, TestClient, as_user }
+import server/scenarios { Reply, TestClient, as_user, day, kill, start, wait }
 import server/test_db
 import ./database
 import ./main
@@ -19,6 +19,13 @@ pub fn with_server(scene: fn()) { with_settings([], scene) }
 
 pub fn with_settings(settings: [Str], scene: fn()) {
   test_db.run(main.main, database.Migrations.steps, settings: settings, scene)
+}
+
+// Time passes quickest while the server is off.
+pub fn skip_days(count: Int) {
+  kill()
+  wait(day * count)
+  start([])
 }
 
 pub fn with_token(name: Str, token: Str) -> TestClient {
@@ -94,6 +101,13 @@ pub fn report_json(visited_on: Str, failed: [Str]) -> Text {
 
 pub fn County.inspect(self, by: Person, visited_on: Str, failed: [Str]) -> Reply {
   by.client.post("/premises/{@kitchen}/inspections", report_json(visited_on, failed))
+}
+
+// ## Appeals
+
+pub fn post_appeal(by: Person, inspection_id: Int, items: [Text]) -> Reply {
+  body = json.object().put("items", items).text("reason", "That isn't what happened.").finish()
+  by.client.post("/inspections/{inspection_id}/appeal", body)
 }
 
 // ## Replies

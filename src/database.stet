@@ -81,6 +81,7 @@ pub Migrations is db.Schema {
           inspector_id bigint not null references account,
           visited_on date not null,
           recorded_at timestamptz not null default now(),
+          appeal_by date not null,
           checklist_id bigint not null references checklist,
           score bigint not null,
           grade grade not null,
@@ -168,5 +169,19 @@ pub Migrations is db.Schema {
         """,
       message: "You made the next visit too, which can't be the re-inspection of your poor result.",
     ),
+    db.step(
+      "create_appeal",
+      """
+        create table appeal (
+          inspection_id bigint primary key references inspection,
+          items text[] not null,
+          reason text not null,
+          filed_by bigint not null references account,
+          filed_at timestamptz not null default now());
+        create index appeal_by_time on appeal (filed_at, inspection_id)
+        """,
+    ),
+    db_rules.on_update("appeal_is_final", "appeal", "false"),
+    db_rules.on_delete("appeal_is_kept", "appeal", "false"),
   ]
 }

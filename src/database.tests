@@ -32,8 +32,9 @@ test "the database keeps findings as they were submitted" {
       "every_item_has_a_finding",
       """
         insert into inspection
-          (premises_id, inspector_id, visited_on, checklist_id, score, grade, has_critical_breach)
-        values ({here.kitchen}, {here.jon.id}, '2027-02-02', 1, 100, 'A', false)
+          (premises_id, inspector_id, visited_on, appeal_by, checklist_id,
+            score, grade, has_critical_breach)
+        values ({here.kitchen}, {here.jon.id}, '2027-02-02', now(), 1, 100, 'A', false)
         """,
     )
   })
@@ -81,8 +82,9 @@ test "the database keeps each visit under the version of its day" {
       """
         with added as (
           insert into inspection
-            (premises_id, inspector_id, visited_on, checklist_id, score, grade, has_critical_breach)
-          values ({here.kitchen}, {here.jon.id}, '2027-04-01', 1, 100, 'A', false) returning id)
+            (premises_id, inspector_id, visited_on, appeal_by, checklist_id,
+              score, grade, has_critical_breach)
+          values ({here.kitchen}, {here.jon.id}, '2027-04-01', now(), 1, 100, 'A', false) returning id)
         insert into finding (inspection_id, checklist_id, item, position, passed)
         select added.id, 1, code, position, true from added, checklist_item where checklist_id = 1
         """,

@@ -1,4 +1,5 @@
 // What several routes read from a request.
+import error
 import server/http
 import server/owned
 
@@ -17,4 +18,18 @@ pub type ItemList<T> = List<T> where 1 <= it.size <= 300, "must have 1 to 300 en
 // This fits an ItemList that has the longest Prose in every entry.
 pub const large_body = http.Options { max_body: 8 << 20 }
 
-pub fn has_repeats(codes: [Text]) -> Bool { Set.of(codes).size < codes.size }
+// A 400 that has the item's code as its field.
+pub fn wrong_item(item: Str, reason: error.Sentence, code: error.Sentence) -> error.Error {
+  error.with_field(error.bad_request(reason, code), item)
+}
+
+pub fn check_distinct(items: [Text]) {
+  var seen = Set<Text>()
+  for item in items {
+    if seen.has(item) {
+      fail wrong_item(item, "is listed twice", code: "repeated_item")
+    }
+
+    seen.add(item)
+  }
+}

@@ -9,6 +9,7 @@ import server/row
 import server/row_ids { Id }
 import server/verbs { Verbs }
 import ./access { Inspections, Inspector, Premises }
+import ./appeal_rules
 import ./calendar
 import ./checklists
 import ./findings { Finding, Mismatch }
@@ -37,7 +38,8 @@ fn record(
   report: Report,
 ) -> Created<Inspection> {
   premises.check_visible(edit tx, inspector.user, id)
-  if report.visited_on > calendar.today() {
+  today = calendar.today()
+  if report.visited_on > today {
     fail error.bad_request("That day hasn't come yet.", code: "future_visit")
   }
 
@@ -45,12 +47,14 @@ fn record(
     else fail error.conflict("No checklist was in force on that day.", code: "no_checklist")
   findings.check_complete(report.findings, checklist.items) catch e { fail mismatch_error(e) }
   outcome = checklist.rubric().assess(findings.breaches(report.findings))
+  appeal_by = appeal_rules.last_day_to_appeal(today)
 
   // The database refuses this with 409 if it has an inspector follow their own poor result.
   inspection_id = row.required(tx.execute_one<Id<Inspections>>("""
     insert into {access.inspections_to_record(inspector)}
-      (premises_id, inspector_id, visited_on, checklist_id, score, grade, has_critical_breach)
-    values ({id}, {inspector.user.id}, {report.visited_on}, {checklist.id()},
+      (premises_id, inspector_id, visited_on, appeal_by, checklist_id,
+        score, grade, has_critical_breach)
+    values ({id}, {inspector.user.id}, {report.visited_on}, {appeal_by}, {checklist.id()},
       {outcome.score}, {outcome.grade}, {outcome.has_critical_breach})
     returning id
     """))
@@ -67,12 +71,10 @@ fn record(
 }
 
 fn mismatch_error(mismatch: Mismatch) -> error.Error {
-  (item, refusal) = match mismatch {
+  match mismatch {
     :unknown_item(item) =>
-      (item, error.bad_request("isn't on that day's checklist", code: "unknown_item"))
-    :missing_item(item) => (item, error.bad_request("needs a finding", code: "missing_item"))
-    :repeated_item(item) => (item, error.bad_request("has several findings", code: "repeated_item"))
+      inputs.wrong_item(item, "isn't on that day's checklist", code: "unknown_item")
+    :missing_item(item) => inputs.wrong_item(item, "needs a finding", code: "missing_item")
+    :repeated_item(item) => inputs.wrong_item(item, "has several findings", code: "repeated_item")
   }
-
-  error.with_field(refusal, item)
 }

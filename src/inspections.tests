@@ -1,10 +1,10 @@
 import keys
 import tasks
-import server/scenarios { day, kill, start, wait }
+import server/scenarios
 import server/test_db
 import ./county {
-  Person, checklist_json, new_county, new_person, refusal, report_json, result_of, test_keys,
-  with_server,
+  Person, checklist_json, new_county, new_person, refusal, report_json, result_of, skip_days,
+  test_keys, with_server,
 }
 
 with scenarios
@@ -27,9 +27,7 @@ test "a late report is graded by the version of its day, and a later one changes
     stricter = checklist_json("2027-03-02").replace(`"a":90,"b":80`, `"a":95,"b":90`)
     new_version = here.sue.client.post("/checklists", stricter).int_at("id")
 
-    kill()
-    wait(day * 3)
-    start([])
+    skip_days(3)
     expect result_of(here.inspect(here.ida, "2027-03-01", ["floors"])) == "85 B"
     on_first_day = here.inspect(here.ida, "2027-03-02", ["floors"])
     expect result_of(on_first_day) == "85 C" and on_first_day.int_at("checklist_id") == new_version
@@ -108,9 +106,7 @@ test "a C is poor, and so is a critical breach that's capped at B" {
     here = new_county()
     lenient = checklist_json("2027-03-02").replace(`"b":80`, `"b":86`).replace(`"C"`, `"B"`)
     expect here.sue.client.post("/checklists", lenient).status() == 201
-    kill()
-    wait(day)
-    start([])
+    skip_days(1)
 
     (item, result) = each(("floors", "85 C"), ("pests", "97 B"))
     expect result_of(here.inspect(here.ida, "2027-03-02", [item])) == result

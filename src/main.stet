@@ -11,6 +11,7 @@ import server/db { Db }
 import server/http
 import ./access
 import ./accounts
+import ./appeals
 import ./calendar
 import ./checklists
 import ./database
@@ -24,6 +25,7 @@ fn add_routes(edit router: http.Router<Text>) {
   premises.add_routes(edit router)
   inspections.add_routes(edit router)
   results.add_routes(edit router)
+  appeals.add_routes(edit router)
   router.health("/healthz", () => true)
 }
 

@@ -10,7 +10,7 @@ import server/row_ids { Id }
 import server/verbs { Verbs }
 import ./access { Inspections, Premises, User, Viewer }
 import ./findings { Finding }
-import ./grading { Grade }
+import ./grading { Code, Grade }
 import ./inputs { Paging }
 import ./premises
 
@@ -26,6 +26,7 @@ pub data Summary is Row {
   inspector_id: Int,
   visited_on: Date,
   recorded_at: Moment,
+  appeal_by: Date,
   checklist_id: Int,
   score: Int,
   grade: Grade,
@@ -39,7 +40,7 @@ pub Summary is Json { writes_null = true }
 fn summaries(user: User) -> sql.Rows<Summary> {
   visits = access.inspections(user)
   """
-    select id, premises_id, inspector_id, visited_on, recorded_at, checklist_id,
+    select id, premises_id, inspector_id, visited_on, recorded_at, appeal_by, checklist_id,
       score, grade, has_critical_breach,
       is_poor and not exists (
         select 1 from {visits} later
@@ -53,7 +54,19 @@ fn summaries(user: User) -> sql.Rows<Summary> {
     """
 }
 
-pub data Inspection is Json { summary: format.Flat<Summary>, findings: List<Finding> }
+pub data Appeal is Json, Row {
+  inspection_id: Id<Inspections>,
+  items: List<Code>,
+  reason: Text,
+  filed_by: Int,
+  filed_at: Moment,
+}
+
+pub data Inspection is Json {
+  summary: format.Flat<Summary>,
+  findings: List<Finding>,
+  appeal: Appeal?,
+}
 
 // An inspection's parts are never deleted without it.
 pub Inspection is row_ids.Searchable { skip findings }
@@ -82,5 +95,6 @@ pub fn load(edit tx: Tx, user: User, id: Id<Inspections>) -> Inspection {
   findings = tx.all<Finding>(
     "select * from {access.findings(user)} where inspection_id = {id} order by position"
   )
-  Inspection { summary: format.Flat(summary), findings }
+  appeal = tx.one<Appeal>("select * from {access.appeals(user)} where inspection_id = {id}")
+  Inspection { summary: format.Flat(summary), findings, appeal }
 }
