@@ -6,8 +6,9 @@ import json { Json }
 import keys
 import sql { Everyone, Row, Rows, Writable }
 import server/auth
+import server/db { Tx }
 import server/http { SignedIn }
-import server/row_ids
+import server/row_ids { Id }
 import server/tables
 import server/verbs { Caller, NoDatabase }
 
@@ -183,6 +184,11 @@ fn premises_of(user: User) -> Writable<Premises, Everyone> {
 pub fn premises(user: User) -> Rows<Premises> { premises_of(user).read_only() }
 pub fn premises_to_register(_: Supervisor) -> Writable<Premises, Everyone> { Premises.rows() }
 
+// Fails with 404 if there's no such kitchen, or it's another owner's.
+pub fn check_sees_premises(edit tx: Tx, user: User, id: Id<Premises>) {
+  _ = error.found(tx.one<Int>("select id from {premises(user)} where id = {id}"))
+}
+
 // ## Inspections
 
 pub type Inspections {}
@@ -228,3 +234,16 @@ pub fn appeals(user: User) -> Rows<Appeals> {
 pub fn appeals_to_file(owner: Owner) -> Writable<Appeals, Everyone> {
   Appeals.rows().restrict_to("inspection_id in (select id from {inspections(owner.user)})")
 }
+
+pub type Decisions {}
+Decisions is tables.Shared { name = "decision" }
+
+pub fn decisions(user: User) -> Rows<Decisions> {
+  Decisions.rows()
+    .read_only()
+    .where(
+      "exists (select 1 from {inspections(user)} where inspection.id = decision.inspection_id)"
+    )
+}
+
+pub fn decisions_to_make(_: Supervisor) -> Writable<Decisions, Everyone> { Decisions.rows() }

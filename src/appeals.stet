@@ -6,9 +6,10 @@ import server/db { Page, Tx }
 import server/http { Created }
 import server/row_ids { Id }
 import server/verbs { Verbs }
-import ./access { Inspections, Owner, Viewer }
+import ./access { Inspections, Owner, Supervisor, Viewer }
 import ./appeal_rules
 import ./calendar
+import ./checklists
 import ./findings
 import ./grading { Code }
 import ./inputs { ItemList, Paging, Prose }
@@ -16,6 +17,7 @@ import ./results { Appeal, Inspection }
 
 pub fn add_routes(edit router: http.Router<Text>) {
   router.change("POST /inspections/:id/appeal", file_appeal)
+  router.change("POST /inspections/:id/appeal/decision", decide_appeal)
   router.read("GET /appeals", list_appeals)
 }
 
@@ -49,6 +51,50 @@ fn file_appeal(
   Created(results.load(edit tx, owner.user, id))
 }
 
-fn list_appeals(viewer: Viewer, paging: Paging) -> Page<Appeal> {
-  db.page<Appeal>(access.appeals(viewer.user), "filed_at, inspection_id", paging.page())
+// To reject the appeal, overturn nothing.
+data NewDecision is Json { overturned: List<Code>, reason: Prose }
+
+fn decide_appeal(
+  supervisor: Supervisor,
+  edit tx: Tx,
+  id: Id<Inspections>,
+  new: NewDecision,
+) -> Created<Inspection> {
+  inspection = results.load(edit tx, supervisor.user, id)
+  appeal = inspection.appeal else fail error.not_found("That inspection hasn't been appealed.")
+  if inspection.decision is not none {
+    fail error.conflict("That appeal has already been decided.", code: "already_decided")
+  }
+
+  inputs.check_distinct(new.overturned)
+  rubric = checklists.load(edit tx, inspection.summary.value.checklist_id).rubric()
+  breaches = findings.breaches(inspection.findings)
+  outcome = appeal_rules.decide(rubric, breaches, appeal.items, new.overturned) catch e {
+    fail inputs.wrong_item(e.item, "isn't part of the appeal", code: "not_contested")
+  }
+
+  tx.execute("""
+    insert into {access.decisions_to_make(supervisor)}
+      (inspection_id, overturned, reason, score, grade, has_critical_breach, decided_by)
+    values ({id}, {new.overturned}::text[], {new.reason},
+      {outcome.score}, {outcome.grade}, {outcome.has_critical_breach}, {supervisor.user.id})
+    """)
+  Created(results.load(edit tx, supervisor.user, id))
+}
+
+type Status = pending | decided
+data Filter is http.Query { status: Status? = none }
+
+// The oldest comes first.
+fn list_appeals(viewer: Viewer, filter: Filter, paging: Paging) -> Page<Appeal> {
+  var appeals = access.appeals(viewer.user)
+  if filter.status is some(status) {
+    appeals = appeals.where("""
+      {status == :decided} = exists (
+        select 1 from {access.decisions(viewer.user)}
+        where decision.inspection_id = appeal.inspection_id)
+      """)
+  }
+
+  db.page<Appeal>(appeals, "filed_at, inspection_id", paging.page())
 }

@@ -1,7 +1,10 @@
 import keys
 import tasks
 import server/scenarios
-import ./county { new_county, new_person, post_appeal, refusal, skip_days, test_keys, with_server }
+import ./county {
+  checklist_json, new_county, new_person, post_appeal, post_decision, refusal, result_of, skip_days,
+  test_keys, with_server,
+}
 
 with scenarios
 with Keys, keys.KeyChecks = test_keys()
@@ -54,5 +57,87 @@ test "an inspection is appealed once, even if two appeals arrive together" {
     statuses = tasks.map_index(2, _ => post_appeal(here.olga, id, ["pests"]).status())
     expect statuses.sorted() == [201, 409]
     expect refusal(post_appeal(here.olga, id, ["pests"])) == "409 already_appealed"
+  })
+}
+
+// ## Decisions
+
+test "a decision changes the grade, and leaves the findings as they were submitted" {
+  with_server(() => {
+    here = new_county()
+    submitted = here.inspect(here.ida, "2027-03-01", ["pests", "floors"])
+    id = submitted.int_at("id")
+    _ = post_appeal(here.olga, id, ["pests", "floors"])
+    expect post_decision(here.sue, id, ["pests"]).status() == 201
+
+    shown = here.olga.client.get("/inspections/{id}")
+    expect result_of(shown) == "85 B" and shown.json_at("has_critical_breach") == "false"
+    expect shown.int_at("original_score") == 82 and shown.text_at("original_grade") == "C"
+    expect shown.json_at("findings") == submitted.json_at("findings")
+    expect shown.json_at("decision.overturned") == `["pests"]`
+    expect shown.int_at("decision.decided_by") == here.sue.id
+    expect here.olga.client.get("/premises/{here.kitchen}").text_at("grade") == "B"
+
+    // The re-inspection is still owed, and still isn't Ida's.
+    expect shown.json_at("needs_reinspection") == "true"
+    expect here.inspect(here.ida, "2027-03-01", []).status() == 409
+  })
+}
+
+test "an appeal is decided by the visit's version, even after another has come into force" {
+  with_server(() => {
+    here = new_county()
+    id = here.inspect(here.ida, "2027-03-01", ["pests", "raw-meat"]).int_at("id")
+    _ = post_appeal(here.olga, id, ["pests"])
+    harsher = checklist_json("2027-03-02").replace(`"C"`, `"F"`)
+    expect here.sue.client.post("/checklists", harsher).status() == 201
+
+    skip_days(30)
+    expect result_of(post_decision(here.sue, id, ["pests"])) == "98 C"
+  })
+}
+
+test "only a supervisor decides, only on what was contested, and only once" {
+  with_server(() => {
+    here = new_county()
+    id = here.inspect(here.ida, "2027-03-01", ["pests", "floors"]).int_at("id")
+    expect post_decision(here.sue, id, []).status() == 404
+
+    _ = post_appeal(here.olga, id, ["pests"])
+    for other in [here.olga, here.ida] {
+      expect post_decision(other, id, ["pests"]).status() == 403
+    }
+
+    expect refusal(post_decision(here.sue, id, ["floors"])) == "400 not_contested"
+    expect count_appeals(here, "pending") == 1 and count_appeals(here, "decided") == 0
+
+    expect result_of(post_decision(here.sue, id, [])) == "82 C"
+    expect refusal(post_decision(here.sue, id, ["pests"])) == "409 already_decided"
+    expect count_appeals(here, "pending") == 0 and count_appeals(here, "decided") == 1
+  })
+}
+
+fn count_appeals(here: county.County, status: Str) -> Int {
+  here.sue.client.get("/appeals?status={status}").int_at("items.size")
+}
+
+test "when two supervisors decide at once, the grade is the one whose decision was accepted" {
+  with_server(() => {
+    here = new_county()
+    sam = new_person("Sam", "supervisor")
+    id = here.inspect(here.ida, "2027-03-01", ["pests"]).int_at("id")
+    _ = post_appeal(here.olga, id, ["pests"])
+
+    statuses = simulate(only: [], () => tasks.map_index(2, i => {
+      (if i == 0 {
+        post_decision(here.sue, id, ["pests"])
+      } else {
+        post_decision(sam, id, [])
+      }).status()
+    }))
+
+    expect statuses.sorted() == [201, 409]
+    expect result_of(here.olga.client.get("/inspections/{id}"))
+      == if statuses[0] == 201 { "100 A" } else { "97 C" }
   })
 }

@@ -103,7 +103,9 @@ fn list_versions(_: Viewer, paging: Paging) -> Page<Version> {
   db.page<Version>(access.checklists(), "effective_from desc", paging.page())
 }
 
-fn show_checklist(_: Viewer, edit tx: Tx, id: Id<Checklists>) -> Checklist {
+fn show_checklist(_: Viewer, edit tx: Tx, id: Id<Checklists>) -> Checklist { load(edit tx, id) }
+
+pub fn load(edit tx: Tx, id: Id<Checklists>) -> Checklist {
   version = error.found(tx.find<Version>(access.checklists(), id))
   with_items(edit tx, version)
 }

@@ -110,6 +110,11 @@ pub fn post_appeal(by: Person, inspection_id: Int, items: [Text]) -> Reply {
   by.client.post("/inspections/{inspection_id}/appeal", body)
 }
 
+pub fn post_decision(by: Person, inspection_id: Int, overturned: [Text]) -> Reply {
+  body = json.object().put("overturned", overturned).text("reason", "I saw the photos.").finish()
+  by.client.post("/inspections/{inspection_id}/appeal/decision", body)
+}
+
 // ## Replies
 
 // Returns an inspection's score and grade, as in "85 B".

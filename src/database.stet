@@ -183,5 +183,21 @@ pub Migrations is db.Schema {
     ),
     db_rules.on_update("appeal_is_final", "appeal", "false"),
     db_rules.on_delete("appeal_is_kept", "appeal", "false"),
+    db.step(
+      "create_decision",
+      """
+        create table decision (
+          inspection_id bigint primary key references appeal,
+          overturned text[] not null,
+          reason text not null,
+          score bigint not null,
+          grade grade not null,
+          has_critical_breach boolean not null,
+          decided_by bigint not null references account,
+          decided_at timestamptz not null default now())
+        """,
+    ),
+    db_rules.on_update("decision_is_final", "decision", "false"),
+    db_rules.on_delete("decision_is_kept", "decision", "false"),
   ]
 }

@@ -91,3 +91,17 @@ test "the database keeps each visit under the version of its day" {
     )
   })
 }
+
+test "the database keeps an appeal and its decision" {
+  with_server(() => {
+    here = new_county()
+    id = here.inspect(here.ida, "2027-02-01", ["pests"]).int_at("id")
+    _ = county.post_appeal(here.olga, id, ["pests"])
+    expect_refused("appeal_is_final", "update appeal set reason = 'Another'")
+    expect_refused("appeal_is_kept", "delete from appeal")
+
+    _ = county.post_decision(here.sue, id, [])
+    expect_refused("decision_is_final", "update decision set grade = 'A'")
+    expect_refused("decision_is_kept", "delete from decision")
+  })
+}

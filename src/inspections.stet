@@ -14,7 +14,6 @@ import ./calendar
 import ./checklists
 import ./findings { Finding, Mismatch }
 import ./inputs { ItemList }
-import ./premises
 import ./results { Inspection }
 
 pub fn add_routes(edit router: http.Router<Text>) {
@@ -37,7 +36,7 @@ fn record(
   id: Id<Premises>,
   report: Report,
 ) -> Created<Inspection> {
-  premises.check_visible(edit tx, inspector.user, id)
+  access.check_sees_premises(edit tx, inspector.user, id)
   today = calendar.today()
   if report.visited_on > today {
     fail error.bad_request("That day hasn't come yet.", code: "future_visit")

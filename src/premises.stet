@@ -10,6 +10,7 @@ import server/verbs { Verbs }
 import ./access { Premises, Supervisor, User, Viewer }
 import ./grading { Grade }
 import ./inputs { Name, Paging }
+import ./results
 
 pub fn add_routes(edit router: http.Router<Text>) {
   router.change("POST /premises", register)
@@ -24,8 +25,8 @@ Kitchen is Json { writes_null = true }
 fn kitchens(user: User) -> sql.Rows<Kitchen> {
   """
     select id, name, address, owner_id, (
-      select grade from {access.inspections(user)} where inspection.premises_id = kitchen.id
-      order by visited_on desc, inspection.id desc limit 1) as grade
+      select grade from {results.summaries(user)} visit where visit.premises_id = kitchen.id
+      order by visited_on desc, visit.id desc limit 1) as grade
     from {access.premises(user)} kitchen
     """
 }
@@ -49,9 +50,4 @@ fn list_premises(viewer: Viewer, paging: Paging) -> Page<Kitchen> {
 
 fn show_premises(viewer: Viewer, id: Id<Premises>) -> Kitchen {
   error.found(db.find<Kitchen>(kitchens(viewer.user), id))
-}
-
-// Fails with 404 if there's no such kitchen, or it's another owner's.
-pub fn check_visible(edit tx: Tx, user: User, id: Id<Premises>) {
-  _ = error.found(tx.one<Int>("select id from {access.premises(user)} where id = {id}"))
 }

@@ -8,11 +8,10 @@ import server/db { Page, Tx }
 import server/http
 import server/row_ids { Id }
 import server/verbs { Verbs }
-import ./access { Inspections, Premises, User, Viewer }
+import ./access { Checklists, Inspections, Premises, User, Viewer }
 import ./findings { Finding }
-import ./grading { Code, Grade }
+import ./grading { Code, Grade, Outcome }
 import ./inputs { Paging }
-import ./premises
 
 pub fn add_routes(edit router: http.Router<Text>) {
   router.query("GET /inspections/:id", show_inspection)
@@ -27,21 +26,31 @@ pub data Summary is Row {
   visited_on: Date,
   recorded_at: Moment,
   appeal_by: Date,
-  checklist_id: Int,
+  checklist_id: Id<Checklists>,
+
+  // As they stand, after any decision on an appeal.
   score: Int,
   grade: Grade,
   has_critical_breach: Bool,
+
+  // As the inspector's findings gave them.
+  original_score: Int,
+  original_grade: Grade,
+
   needs_reinspection: Bool,  // It was poor, and there's been no visit since.
   reinspection_of: Int?,     // The visit before this one, if that was poor.
 }
 
 pub Summary is Json { writes_null = true }
 
-fn summaries(user: User) -> sql.Rows<Summary> {
+pub fn summaries(user: User) -> sql.Rows<Summary> {
   visits = access.inspections(user)
   """
     select id, premises_id, inspector_id, visited_on, recorded_at, appeal_by, checklist_id,
-      score, grade, has_critical_breach,
+      coalesce(decision.score, visit.score) as score,
+      coalesce(decision.grade, visit.grade) as grade,
+      coalesce(decision.has_critical_breach, visit.has_critical_breach) as has_critical_breach,
+      visit.score as original_score, visit.grade as original_grade,
       is_poor and not exists (
         select 1 from {visits} later
         where later.premises_id = visit.premises_id
@@ -50,7 +59,7 @@ fn summaries(user: User) -> sql.Rows<Summary> {
         where previous.premises_id = visit.premises_id
           and (previous.visited_on, previous.id) < (visit.visited_on, visit.id)
         order by previous.visited_on desc, previous.id desc limit 1) as reinspection_of
-    from {visits} visit
+    from {visits} visit left join {access.decisions(user)} on decision.inspection_id = visit.id
     """
 }
 
@@ -62,14 +71,25 @@ pub data Appeal is Json, Row {
   filed_at: Moment,
 }
 
+pub data Decision is Json, Row {
+  overturned: List<Code>,
+  reason: Text,
+  decided_by: Int,
+  decided_at: Moment,
+}
+
 pub data Inspection is Json {
   summary: format.Flat<Summary>,
   findings: List<Finding>,
   appeal: Appeal?,
+  decision: Decision?,
 }
 
 // An inspection's parts are never deleted without it.
-pub Inspection is row_ids.Searchable { skip findings }
+pub Inspection is row_ids.Searchable {
+  skip findings
+  skip decision
+}
 
 fn show_inspection(viewer: Viewer, edit tx: Tx, id: Id<Inspections>) -> Inspection {
   load(edit tx, viewer.user, id)
@@ -77,7 +97,7 @@ fn show_inspection(viewer: Viewer, edit tx: Tx, id: Id<Inspections>) -> Inspecti
 
 // The latest visit comes first. Visits on one day count in the order that they were recorded.
 fn list_history(viewer: Viewer, edit tx: Tx, id: Id<Premises>, paging: Paging) -> Page<Summary> {
-  premises.check_visible(edit tx, viewer.user, id)
+  access.check_sees_premises(edit tx, viewer.user, id)
   visits = summaries(viewer.user).where("premises_id = {id}")
   tx.page<Summary>(visits, "visited_on desc, id desc", paging.page())
 }
@@ -96,5 +116,6 @@ pub fn load(edit tx: Tx, user: User, id: Id<Inspections>) -> Inspection {
     "select * from {access.findings(user)} where inspection_id = {id} order by position"
   )
   appeal = tx.one<Appeal>("select * from {access.appeals(user)} where inspection_id = {id}")
-  Inspection { summary: format.Flat(summary), findings, appeal }
+  decision = tx.one<Decision>("select * from {access.decisions(user)} where inspection_id = {id}")
+  Inspection { summary: format.Flat(summary), findings, appeal, decision }
 }
