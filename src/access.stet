@@ -136,6 +136,10 @@ pub fn owners(_: Supervisor) -> Rows<Accounts> {
   Accounts.rows().where("role = 'owner'").read_only()
 }
 
+pub fn inspectors(_: Supervisor) -> Rows<Accounts> {
+  Accounts.rows().where("role = 'inspector'").read_only()
+}
+
 // ## Checklists
 // They're no secret, since owners have to know what they're graded on.
 

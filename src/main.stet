@@ -17,6 +17,7 @@ import ./checklists
 import ./database
 import ./inspections
 import ./premises
+import ./repeat_failures
 import ./results
 
 fn add_routes(edit router: http.Router<Text>) {
@@ -26,6 +27,7 @@ fn add_routes(edit router: http.Router<Text>) {
   inspections.add_routes(edit router)
   results.add_routes(edit router)
   appeals.add_routes(edit router)
+  repeat_failures.add_routes(edit router)
   router.health("/healthz", () => true)
 }
 

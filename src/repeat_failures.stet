@@ -1,0 +1,81 @@
+// Tells a supervisor which kitchens failed the same critical item on two visits in a row.
+import json { Json }
+import sql { Row }
+import time { Date }
+import server/db { Page }
+import server/http
+import server/verbs { Verbs }
+import ./access { Supervisor, User }
+import ./grading { Code }
+import ./inputs { Paging }
+
+pub fn add_routes(edit router: http.Router<Text>) {
+  router.read("GET /reports/repeat-critical-failures", list_repeats)
+}
+
+// One item and one pair of visits. Failing it three times in a row makes two of these.
+data Repeat is Json, Row {
+  premises_id: Int,
+  premises_name: Text,
+  item: Code,
+  title: Text,  // as the later visit's version words it
+  earlier_inspection_id: Int,
+  earlier_visited_on: Date,
+  earlier_inspector_id: Int,
+  earlier_inspector_name: Text,
+  later_inspection_id: Int,
+  later_visited_on: Date,
+  later_inspector_id: Int,
+  later_inspector_name: Text,
+}
+
+data Filter is http.Query { premises_id: Int? = none, item: Code? = none, since: Date? = none }
+
+// The latest comes first.
+fn list_repeats(supervisor: Supervisor, filter: Filter, paging: Paging) -> Page<Repeat> {
+  var rows = repeats(supervisor)
+  if filter.premises_id is some(id) { rows = rows.where("premises_id = {id}") }
+  if filter.item is some(item) { rows = rows.where("item = {item}") }
+  if filter.since is some(day) { rows = rows.where("later_visited_on >= {day}") }
+  db.page<Repeat>(rows, "later_visited_on desc, later_inspection_id desc, item desc", paging.page())
+}
+
+// The earlier visit is found among all of the kitchen's, so a clean one in between ends the run.
+fn repeats(supervisor: Supervisor) -> sql.Rows<Repeat> {
+  (visits, breaches) = (access.inspections(supervisor.user), critical_breaches(supervisor.user))
+  inspectors = access.inspectors(supervisor)
+  """
+    select premises.id as premises_id, premises.name as premises_name, again.item, again.title,
+      earlier.id as earlier_inspection_id, earlier.visited_on as earlier_visited_on,
+      earlier.inspector_id as earlier_inspector_id, earlier_by.name as earlier_inspector_name,
+      later.id as later_inspection_id, later.visited_on as later_visited_on,
+      later.inspector_id as later_inspector_id, later_by.name as later_inspector_name
+    from {visits} later
+    cross join lateral (
+      select * from {visits} previous
+      where previous.premises_id = later.premises_id
+        and (previous.visited_on, previous.id) < (later.visited_on, later.id)
+      order by previous.visited_on desc, previous.id desc limit 1) earlier
+    join {breaches} again on again.inspection_id = later.id
+    join {breaches} before on before.inspection_id = earlier.id and before.item = again.item
+    join {access.premises(supervisor.user)} on premises.id = later.premises_id
+    join {inspectors} earlier_by on earlier_by.id = earlier.inspector_id
+    join {inspectors} later_by on later_by.id = later.inspector_id
+    where later.has_critical_breach and earlier.has_critical_breach
+    """
+}
+
+data Breach is Row { inspection_id: Int, item: Code, title: Text }
+
+// The failed items that were critical in their own visit's version, and haven't been overturned.
+fn critical_breaches(user: User) -> sql.Rows<Breach> {
+  """
+    select finding.inspection_id, finding.item, listed.title
+    from {access.findings(user)}
+    join {access.checklist_items()} listed
+      on listed.checklist_id = finding.checklist_id and listed.code = finding.item
+    where not finding.passed and listed.is_critical and not exists (
+      select 1 from {access.decisions(user)}
+      where decision.inspection_id = finding.inspection_id and finding.item = any(overturned))
+    """
+}
