@@ -1,0 +1,125 @@
+// These find the routes by themselves, so they cover any that's added later.
+import keys
+import server/access_test { Customer }
+import server/request_search
+import server/scenarios { anonymous, served_routes }
+import server/test_db
+import ./county {
+  County, admin, new_kitchen, new_person, post_appeal, post_checklist, post_decision, report_json,
+  test_keys, with_server,
+}
+
+with scenarios
+with Keys, keys.KeyChecks = test_keys()
+
+const everyone: Str = "owner inspector supervisor"
+
+const roles_by_route: List<(Str, Str)> = [
+  ("POST /accounts", "admin"),
+  ("GET /accounts", "admin supervisor"),
+  ("POST /accounts/:id/token", "admin"),
+  ("DELETE /accounts/:id/token", "admin"),
+  ("POST /checklists", "supervisor"),
+  ("GET /checklists", everyone),
+  ("GET /checklists/:id", everyone),
+  ("GET /checklists/in-force", everyone),
+  ("DELETE /checklists/:id", "supervisor"),
+  ("POST /premises", "supervisor"),
+  ("GET /premises", everyone),
+  ("GET /premises/:id", everyone),
+  ("POST /premises/:id/inspections", "inspector"),
+  ("GET /premises/:id/inspections", everyone),
+  ("GET /inspections/:id", everyone),
+  ("GET /reinspections-due", everyone),
+  ("POST /inspections/:id/appeal", "owner"),
+  ("POST /inspections/:id/appeal/decision", "supervisor"),
+  ("GET /appeals", everyone),
+  ("GET /reports/repeat-critical-failures", "supervisor"),
+]
+
+test "each route needs a token, and refuses every role but its own" {
+  with_server(() => {
+    clients = Role.all.map(role => {
+      (role, if role is :admin { admin() } else { new_person(role.name, role.name).client })
+    })
+
+    for (method, pattern) in served_routes() {
+      if pattern == "/healthz" { continue }
+      (_, allowed) = roles_by_route.first_where(row => row.0 == "{method} {pattern}")
+        else panic("say who may call {method} {pattern}")
+      (path, body) = (pattern.replace(":id", "99"), if method == "POST" { "\{}" } else { "" })
+      expect anonymous().call(method, path, body).status() == 401
+      for (role, client) in clients {
+        expect (client.call(method, path, body).status() != 403) == allowed.contains(role.name)
+      }
+    }
+  })
+}
+
+// The checklists are the whole county's: one in force, and one that could still be withdrawn.
+fn with_checklists(scene: fn()) {
+  with_server(() => {
+    sam = new_person("Sam", "supervisor")
+    for day in ["2027-01-01", "2027-06-01"] { expect post_checklist(sam, day).status() == 201 }
+    scene()
+  })
+}
+
+// An owner has a kitchen with a decided appeal, a pending one, and a result still to appeal.
+fn set_up_owner(name: Str) -> Customer {
+  (sue, olga) = (new_person("Sue", "supervisor"), new_person(name, "owner"))
+  (ida, jon) = (new_person("Ida", "inspector"), new_person("Jon", "inspector"))
+
+  // The first owner's stay.
+  here = County { sue, ida, jon, olga, kitchen: new_kitchen(sue, name, olga) }
+
+  var ids = List<Int>()
+  for at, inspector in [here.ida, here.jon, here.ida] {
+    body = report_json("2027-02-0{at + 1}", ["pests"])
+      .replace(`"passed":false`, "\"passed\":false,\"note\":\"Mice at {name}\"")
+    ids.push(inspector.client.post("/premises/{here.kitchen}/inspections", body).int_at("id"))
+  }
+
+  for id in ids[..2] { _ = post_appeal(here.olga, id, ["pests"]) }
+  _ = post_decision(here.sue, ids[0], [])
+
+  // The tests copy these requests, which they couldn't make up.
+  draft = post_checklist(here.sue, "{2100 + here.olga.id}-01-01").int_at("id")
+  _ = here.sue.client.delete("/checklists/{draft}")
+  report = "/reports/repeat-critical-failures?limit=1"
+  _ = here.sue.client.get("{report}&after={here.sue.client.get(report).text_at("next")}")
+
+  Customer {
+    people: [here.olga.client],
+    staff: [here.sue.client, here.ida.client, here.jon.client, admin()],
+    staff_only: [
+      "/accounts/*",
+      "POST DELETE /checklists/*",
+      "POST /premises/*",
+      "POST /inspections/:id/appeal/decision",
+      "/reports/*",
+    ],
+    never_changes: [([here.olga.client], "select * from decision")],
+  }
+}
+
+test "each route keeps owners apart" {
+  set_time_limit(5m)
+  access_test.run(
+    with_checklists,
+    set_up_owner,
+    [:shared("GET /checklists/*")],
+    read_rows: test_db.rows,
+  )
+}
+
+// Here every role sends requests.
+fn set_up_everyone(name: Str) -> Customer {
+  customer = set_up_owner(name)
+  Customer { people: customer.people + customer.staff }
+}
+
+test "no request breaks a rule of the database's, or gets a 500" (seed: request_search.Seed) {
+  set_time_limit(5m)
+  request_search.run(with_checklists, seed, set_up_everyone)
+}
