@@ -1,0 +1,111 @@
+#!/usr/bin/env python3
+"""Sends the largest checklist, report, appeal and decision through two copies of the server that
+share a database, and races the copies for a re-inspection."""
+import json
+import os
+import subprocess
+import time
+import urllib.error
+import urllib.request
+from concurrent.futures import ThreadPoolExecutor
+
+ADMIN = "an admin's token for this test"
+PORTS = [int(os.environ["PORT"]), int(os.environ["PORT"]) + 1]
+PROSE = "🥗" * 2000  # Each is sent as a 12-byte escape, the longest that a character can be.
+CODES = [f"{n:040}" for n in range(300)]
+
+
+def call(token, path, body=None, expect=None, copy=0):
+    request = urllib.request.Request(
+        f"http://127.0.0.1:{PORTS[copy]}{path}",
+        data=None if body is None else json.dumps(body).encode(),
+        headers={"Authorization": f"Bearer {token}", "Content-Type": "application/json"},
+    )
+    try:
+        response = urllib.request.urlopen(request, timeout=60)
+    except urllib.error.HTTPError as refusal:
+        response = refusal
+    text = response.read()
+    allowed = expect or [200 if body is None else 201]
+    assert response.status in allowed, (path, response.status, text[:300])
+    return response.status if expect else json.loads(text)
+
+
+def wait_until_up(copy):
+    for _ in range(300):
+        try:
+            return call(ADMIN, "/accounts", copy=copy)
+        except OSError:
+            time.sleep(0.1)
+    raise SystemExit("the server didn't start")
+
+
+def new_person(role):
+    id = call(ADMIN, "/accounts", {"name": "🥗" * 200, "role": role})["id"]
+    return id, call(ADMIN, f"/accounts/{id}/token", {})["token"]
+
+
+def check():
+    (_, sue), (olga_id, olga) = new_person("supervisor"), new_person("owner")
+    (_, ida), (_, jon) = new_person("inspector"), new_person("inspector")
+
+    items = [{"code": c, "title": PROSE, "points": 1_000_000, "is_critical": True} for c in CODES]
+    checklist = {
+        "effective_from": "2020-01-01",
+        "items": items,
+        "thresholds": {"a": 300_000_000, "b": 2, "c": 1},
+        "critical_cap": "C",
+    }
+    call(sue, "/checklists", {**checklist, "items": items + [{**items[0], "code": "x"}]}, [400])
+    call(sue, "/checklists", checklist)
+    assert call(olga, "/checklists/in-force", copy=1)["items"] == items
+
+    def new_kitchen():
+        body = {"name": "🥗" * 200, "address": "🥗" * 200, "owner_id": olga_id}
+        return f"/premises/{call(sue, '/premises', body)['id']}/inspections"
+
+    visits = new_kitchen()
+    findings = [{"item": c, "passed": False, "note": PROSE} for c in CODES]
+    call(ida, visits, {"visited_on": "2020-02-01", "findings": findings})
+    second = call(jon, visits, {"visited_on": "2020-02-02", "findings": findings}, copy=1)
+    assert (second["score"], second["grade"]) == (0, "F")
+
+    repeated, query = [], ""
+    while query is not None:
+        page = call(sue, f"/reports/repeat-critical-failures{query}")
+        repeated += [row["item"] for row in page["items"]]
+        query = page.get("next") and f"?after={page['next']}"
+    assert sorted(repeated) == CODES
+
+    inspection = f"/inspections/{second['id']}"
+    call(olga, f"{inspection}/appeal", {"items": CODES, "reason": PROSE})
+    call(sue, f"{inspection}/appeal/decision", {"overturned": CODES, "reason": PROSE})
+    shown = call(olga, inspection, copy=1)
+    assert (shown["grade"], shown["original_grade"]) == ("A", "F")
+    assert shown["findings"] == findings
+
+    # Whichever of Ida's poor reports is saved first, each of the others would be next to it.
+    brief = [{"item": c, "passed": False} for c in CODES]
+    for _ in range(3):
+        visits = new_kitchen()
+
+        def send(n):
+            report = {"visited_on": f"2020-03-0{n + 1}", "findings": brief}
+            return call(ida, visits, report, [201, 409], copy=n % 2)
+
+        with ThreadPoolExecutor(6) as pool:
+            assert sorted(pool.map(send, range(6))) == [201] + [409] * 5
+
+
+servers = [
+    subprocess.Popen([os.environ["PROGRAM"]], env={**os.environ, "ADMIN_TOKEN": ADMIN, "PORT": str(p)})
+    for p in PORTS
+]
+try:
+    for copy in range(2):
+        wait_until_up(copy)
+    check()
+finally:
+    for server in servers:
+        server.terminate()
+        server.wait()
