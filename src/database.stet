@@ -199,5 +199,9 @@ pub Migrations is db.Schema {
     ),
     db_rules.on_update("decision_is_final", "decision", "false"),
     db_rules.on_delete("decision_is_kept", "decision", "false"),
+    db.step(
+      "index_breaches",
+      "create index breach_by_inspection on finding (inspection_id) where not passed",
+    ),
   ]
 }

@@ -41,6 +41,8 @@ fn list_repeats(supervisor: Supervisor, filter: Filter, paging: Paging) -> Page<
 }
 
 // The earlier visit is found among all of the kitchen's, so a clean one in between ends the run.
+// `offset 0` has Postgres look up the breaches of each pair of visits. Without it, it may pair up
+// all of the county's breaches by item first, which takes minutes.
 fn repeats(supervisor: Supervisor) -> sql.Rows<Repeat> {
   (visits, breaches) = (access.inspections(supervisor.user), critical_breaches(supervisor.user))
   inspectors = access.inspectors(supervisor)
@@ -56,8 +58,11 @@ fn repeats(supervisor: Supervisor) -> sql.Rows<Repeat> {
       where previous.premises_id = later.premises_id
         and (previous.visited_on, previous.id) < (later.visited_on, later.id)
       order by previous.visited_on desc, previous.id desc limit 1) earlier
-    join {breaches} again on again.inspection_id = later.id
-    join {breaches} before on before.inspection_id = earlier.id and before.item = again.item
+    cross join lateral (
+      select item, title from {breaches} breach
+      where breach.inspection_id = later.id and breach.item = any(array(
+        select before.item from {breaches} before where before.inspection_id = earlier.id))
+      offset 0) again
     join {access.premises(supervisor.user)} on premises.id = later.premises_id
     join {inspectors} earlier_by on earlier_by.id = earlier.inspector_id
     join {inspectors} later_by on later_by.id = later.inspector_id

@@ -1,0 +1,64 @@
+#!/bin/bash
+# Fills the database with ten years of a large county's visits, and asks for each list. One whose
+# query is planned badly runs past the server's time limit, and fails the script.
+set -e
+command -v psql > /dev/null || { echo "psql isn't installed" > "$SKIP_FILE"; exit 0; }
+
+ADMIN_TOKEN=an-admin-token-for-this-test "$PROGRAM" 2> server.log &
+server=$!
+trap 'kill $server' EXIT
+curl -sf -o /dev/null --retry 60 --retry-delay 1 --retry-all-errors "$URL/healthz"
+
+# The rows are made up, so the rules are off while they're added.
+psql "$DATABASE_URL" -q -v ON_ERROR_STOP=1 <<'SQL'
+insert into account (name, role, token_hash)
+values ('Sue', 'supervisor', sha256('sue')), ('Ida', 'inspector', null),
+  ('Jon', 'inspector', null), ('Olga', 'owner', sha256('olga'));
+insert into account (name, role) select 'Owner', 'owner' from generate_series(1, 3000);
+insert into premises (name, address, owner_id)
+select 'Kitchen', 'Main St', 5 + n % 3000 from generate_series(1, 5000) n;
+
+begin;
+insert into checklist
+  (effective_from, least_for_a, least_for_b, least_for_c, critical_cap, item_count, published_by)
+values ('2010-01-01', 90, 80, 70, 'C', 10, 2);
+insert into checklist_item (checklist_id, code, position, title, points, is_critical)
+select 1, 'item-' || n, n, 'Item', 10, n <= 8 from generate_series(1, 10) n;
+commit;
+
+alter table inspection disable trigger user;
+alter table finding disable trigger user;
+insert into inspection
+  (premises_id, inspector_id, visited_on, appeal_by, checklist_id, score, grade, has_critical_breach)
+select kitchen, 3 + visit % 2, date '2016-01-01' + visit * 180 + kitchen % 170, '2026-12-31', 1,
+  90, 'B', hashint4(kitchen * 20 + visit) % 5 = 0
+from generate_series(1, 20) visit, generate_series(1, 5000) kitchen;
+insert into finding (inspection_id, checklist_id, item, position, passed)
+select id, 1, 'item-' || n, n, not (n = 10 or has_critical_breach and n = 1 + (hashint8(id) & 7))
+from inspection, generate_series(1, 10) n;
+alter table inspection enable trigger user;
+alter table finding enable trigger user;
+
+insert into appeal (inspection_id, items, reason, filed_by)
+select id, '{item-1}', 'Unfair', 5 from inspection where id % 20 = 0;
+insert into decision
+  (inspection_id, overturned, reason, score, grade, has_critical_breach, decided_by)
+select inspection_id, items, 'Agreed', 90, 'A', false, 2 from appeal where inspection_id < 99000;
+analyze account, premises, checklist, checklist_item, inspection, finding, appeal, decision;
+SQL
+
+ask() {
+  curl -sf -o reply.json -w "%{time_total} s: $1 $2\n" -H "Authorization: Bearer $1" "$URL$2"
+}
+
+for who in sue olga; do
+  for path in /premises /premises/3000/inspections /reinspections-due "/appeals?status=pending"; do
+    ask $who "$path"
+  done
+done
+
+for query in "?premises_id=77" "?item=item-9" "?item=item-3" "?since=2025-01-01" ""; do
+  ask sue "/reports/repeat-critical-failures$query"
+done
+
+grep -q '"next"' reply.json
