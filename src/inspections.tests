@@ -85,6 +85,17 @@ test "a retry doesn't record a visit twice, whatever fails" {
   })
 }
 
+test "input that the database can't hold is refused as the caller's mistake" {
+  with_server(() => {
+    here = new_county()
+    with_nul = report_json("2027-03-01", []).replace(`true}`, `true,"note":"a\u0000b"}`)
+    expect here.ida.client.post("/premises/{here.kitchen}/inspections", with_nul).status() == 400
+    expect here.inspect(here.ida, "0000-01-01", []).status() == 400
+    expect here.ida.client.get("/checklists/in-force?on=0000-01-01").status() == 400
+    expect here.ida.client.get("/premises/{here.kitchen}/inspections").int_at("items.size") == 0
+  })
+}
+
 // ## Re-inspections
 
 test "the visit after a poor result goes to a different inspector" {
