@@ -25,3 +25,22 @@ The spec is silent on each of these. The program does what follows the question.
 6. No other owner sees or appeals my results, and nobody acts outside their role.
 7. The report of repeat failures has every kitchen that failed the same critical item on two visits
    in a row, with both inspectors, and no others.
+
+## Other rules
+- The grades are A, B, C and F. Thresholds are in points, a perfect score has to earn an A, and the
+  cap is B, C or F.
+- An item is passed or failed whole. There's no "not applicable".
+- Items of different versions are the same item if they have the same code, whatever their title or
+  points. For a repeat failure, the item has to have been critical at both visits.
+- A new version starts tomorrow at the earliest, and no two start on one day. While none is in force
+  yet, one may start on any day, so that past visits can be entered.
+- A visit can't be dated in the future, or before the first version. Visits on one day count in the
+  order that they were reported.
+- Any inspector may visit any kitchen. Nobody is assigned, and a re-inspection has no deadline.
+- A report can't be corrected, even by its inspector. An appeal is the only way to change its grade.
+- An owner may appeal until the end of the 14th day after the report was filed, which each inspection
+  shows as `appeal_by`. Any supervisor may decide, with no deadline, and the grade stands until then.
+- An account's role never changes, and it has one token at a time. The admin manages accounts, and
+  can't read or write results with their own token.
+- A version has up to 300 items, each worth 0 to 1,000,000 points. A name or an address has up to 200
+  characters, and a title, a note or a reason up to 2,000. None may be blank.

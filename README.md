@@ -1,3 +1,96 @@
 # Hygiene inspection grading
 
-An HTTP service on Postgres that grades a county's kitchen inspections. SPEC.md says what it's for.
+An HTTP service on Postgres that grades a county's kitchen inspections. Supervisors publish versions
+of a checklist, inspectors report a pass or a fail for each item, and owners see and appeal their
+own results. NOTES.md has the rules, and the choices that were made where SPEC.md is silent.
+
+## Running it
+Build it with `stet build`, which writes tmp/main, or for production with `stet release`. It needs
+Postgres 14 or later, and creates its own tables. Several copies can share a database.
+
+    export DATABASE_URL=postgres://hygiene@127.0.0.1/hygiene
+    export ADMIN_TOKEN=$(openssl rand -hex 16)
+    TIME_ZONE=America/Chicago tmp/main
+
+`TIME_ZONE` says when the county's days begin, and is UTC if it's unset. `HOST` and `PORT` are
+127.0.0.1 and 8080 unless they're set, and `HOSTS` lists the names that the server answers to.
+
+## From a checklist to an appeal
+This is for an empty database, where the admin is account 1.
+
+```sh
+api() { curl -s "127.0.0.1:${PORT:-8080}$2" -H "Authorization: Bearer $1" ${3:+--json "$3"}; echo; }
+token() { api "$ADMIN_TOKEN" "/accounts/$1/token" '{}' | cut -d'"' -f4; }
+
+api "$ADMIN_TOKEN" /accounts '{"name": "Sue", "role": "supervisor"}'; SUE=$(token 2)
+api "$ADMIN_TOKEN" /accounts '{"name": "Ida", "role": "inspector"}'; IDA=$(token 3)
+api "$ADMIN_TOKEN" /accounts '{"name": "Olga", "role": "owner"}'; OLGA=$(token 4)
+
+api "$SUE" /premises '{"name": "The Ladle", "address": "1 Main St", "owner_id": 4}'
+api "$SUE" /checklists '{"effective_from": "2026-01-01",
+  "thresholds": {"a": 90, "b": 80, "c": 70}, "critical_cap": "C", "items": [
+  {"code": "raw-meat", "title": "Raw meat is below salad", "points": 5, "is_critical": true},
+  {"code": "clean", "title": "Surfaces are clean", "points": 95, "is_critical": false}]}'
+
+# This scores 95, but the critical breach holds it to a C.
+api "$IDA" /premises/1/inspections '{"visited_on": "2026-12-01", "findings": [
+  {"item": "raw-meat", "passed": false, "note": "Chicken above the lettuce"},
+  {"item": "clean", "passed": true}]}'
+
+# The decision makes it an A. Ida's findings and the original grade are still shown.
+api "$OLGA" /inspections/1/appeal '{"items": ["raw-meat"], "reason": "The chicken was cooked."}'
+api "$SUE" /inspections/1/appeal/decision '{"overturned": ["raw-meat"], "reason": "It was."}'
+api "$OLGA" /inspections/1
+```
+
+## Routes
+"All" means owners, inspectors and supervisors. An owner gets 404 for another owner's kitchen.
+
+| Route | Who | What it does |
+|-|-|-|
+| `POST /accounts` | admin | Adds an `owner`, an `inspector` or a `supervisor` |
+| `GET /accounts` | admin, supervisor | Lists the accounts |
+| `POST`, `DELETE /accounts/:id/token` | admin | Replaces or revokes the account's token |
+| `POST /checklists` | supervisor | Publishes a version |
+| `DELETE /checklists/:id` | supervisor | Withdraws one that hasn't come into force |
+| `GET /checklists`, `/checklists/:id` | all | Lists the versions, or shows one with its items |
+| `GET /checklists/in-force?on=` | all | Shows the version for a day, or for today |
+| `POST /premises` | supervisor | Registers a kitchen |
+| `GET /premises`, `/premises/:id` | all | Shows kitchens, with the grade of their latest visit |
+| `POST /premises/:id/inspections` | inspector | Reports a visit |
+| `GET /premises/:id/inspections` | all | Lists a kitchen's visits, latest first |
+| `GET /inspections/:id` | all | Shows the grade, the findings, and any appeal and decision |
+| `GET /reinspections-due` | all | Lists poor results with no visit since, but not an inspector's own |
+| `POST /inspections/:id/appeal` | owner | Contests some failed items |
+| `POST /inspections/:id/appeal/decision` | supervisor | Overturns some, all or none of those |
+| `GET /appeals?status=` | all | Lists appeals, or just the `pending` or `decided` ones |
+| `GET /reports/repeat-critical-failures` | supervisor | Lists each critical item that was failed on two visits in a row, with the kitchen and both inspectors. Filter by `premises_id`, `item` or `since` |
+| `GET /healthz` | anyone | Says that the server is up |
+
+A list has up to 100 `items`, or `limit`. If it has a `next`, pass that as `after` for more. A
+refusal has an `error`, and often a `code` and the `field` or item at fault. To retry a write safely,
+send it with an `Idempotency-Key` header.
+
+## What's proved, and what isn't
+**Proved,** of the functions that make these decisions:
+- Given a version and the failed items, the score is the points of the other items, and the grade is
+  the best whose threshold that reaches. A critical breach holds it to the cap, and never leaves an A.
+- A report fits a checklist exactly when it answers each item once and nothing else. The items that
+  count as breaches are exactly those that it failed.
+- The last day to appeal is 14 days after the day that's given. An appeal passes its check exactly
+  when it's in time and contests only breaches.
+- A decision can overturn only contested items, and grades the visit as if those had passed. It never
+  lowers the score or the grade, and keeps the cap while any critical breach stands.
+
+That the routes give those functions the right version, findings and day, and save what they return,
+is only tested.
+
+**Checked by the database** at each commit, whichever route or copy writes:
+- An inspection names the version in force on its day, and no later version can take that day over.
+- No inspector makes the next visit after their own poor result.
+- Inspections, findings, appeals and decisions are never changed or deleted, and a version is never
+  edited. An inspection has at most one appeal, and that has at most one decision.
+
+**Only tested:** who may see and do what, the report of repeat failures, the lists, and retries after
+crashes. Grades, re-inspections and the report are compared with a plain model on random histories.
+Scripts run the largest requests, a race between two copies, and the lists over 100,000 visits.
