@@ -1,4 +1,4 @@
-// The tables. `stet test` checks every statement in the program against them.
+// The tables. Every statement in the program is checked against them when the tests run.
 import server/db
 import server/db_rules
 import server/idempotency_sql
@@ -7,7 +7,7 @@ pub type Migrations {}
 
 // At startup the server runs any of these that it hasn't run before. To change a table, add a step
 // at the end, and never edit one that has run. For a rule that spans rows, such as a total, add a
-// step from server/db_rules (`stet doc SQL-RULES.checked`).
+// step from server/db_rules.
 pub Migrations is db.Schema {
   steps = [
     // Another app has another id, so neither starts on the other's database. Only change it if you

@@ -53,8 +53,7 @@ pub fn main() {
   opened.migrate<database.Migrations>()
 
   // Up to four cores serve requests. They share what's created above, and the database's
-  // connections. Each has its own copy of anything that's created inside this call
-  // (`stet doc SERVICE.cores`).
+  // connections. Each has its own copy of anything that's created inside this call.
   cores.each(config.core_count(port), _ => {
     with Db = opened, settings.Given = settings.give(county_zone) {
       http.serve(
