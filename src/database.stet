@@ -203,5 +203,55 @@ pub Migrations is db.Schema {
       "index_breaches",
       "create index breach_by_inspection on finding (inspection_id) where not passed",
     ),
+
+    // A saved result follows from its findings and its version. These rules repeat grading.stet on
+    // purpose, so that a slip in either place is refused. A worse grade is a later letter.
+    db_rules.on_insert(
+      "inspection_score_fits_findings",
+      "inspection",
+      """
+        new.score = (
+          select coalesce(sum(points), 0) from checklist_item
+          where checklist_id = new.checklist_id and code not in (
+            select item from finding where inspection_id = new.id and not passed))
+        """,
+    ),
+    db_rules.on_insert(
+      "inspection_breach_fits_findings",
+      "inspection",
+      """
+        new.has_critical_breach = exists (
+          select 1 from checklist_item
+          where checklist_id = new.checklist_id and is_critical and code in (
+            select item from finding where inspection_id = new.id and not passed))
+        """,
+    ),
+    db_rules.on_insert(
+      "inspection_grade_fits_score",
+      "inspection",
+      """
+        new.grade = (
+          select greatest(
+            case when new.score >= least_for_a then 'A' when new.score >= least_for_b then 'B'
+              when new.score >= least_for_c then 'C' else 'F' end,
+            case when new.has_critical_breach then critical_cap else 'A' end)
+          from checklist where id = new.checklist_id)
+        """,
+    ),
+
+    // Without these, a critical breach could still get an A, or a failure could raise a score.
+    db.step(
+      "check_rubrics",
+      """
+        alter table checklist
+          add constraint cap_is_below_a check (critical_cap <> 'A'),
+          add constraint thresholds_descend
+            check (least_for_a > least_for_b and least_for_b > least_for_c and least_for_c > 0)
+        """,
+    ),
+    db.step(
+      "check_points",
+      "alter table checklist_item add constraint points_are_not_negative check (points >= 0)",
+    ),
   ]
 }

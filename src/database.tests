@@ -1,13 +1,19 @@
 // No route should break the database's rules, so these tests send it statements of their own.
+import json
 import keys
 import sql
 import server/db { Db }
 import server/scenarios
 import server/test_db
-import ./county { new_county, test_keys, with_server }
+import ./county { County, checklist_json, new_county, skip_days, test_keys, with_server }
+import ./grading { Cap, Code, Grade, Item, Outcome, Rubric, Thresholds }
 
 with scenarios
 with Keys, keys.KeyChecks = test_keys()
+
+fn expect_accepted(statement: sql.Statement) {
+  with db.Pool = db.new_pool(), Db = test_db.of_scene() { _ = db.execute(statement) }
+}
 
 fn expect_refused(by_rule: Str, statement: sql.Statement) {
   with db.Pool = db.new_pool(), Db = test_db.of_scene() {
@@ -103,5 +109,134 @@ test "the database keeps an appeal and its decision" {
     _ = county.post_decision(here.sue, id, [])
     expect_refused("decision_is_final", "update decision set grade = 'A'")
     expect_refused("decision_is_kept", "delete from decision")
+  })
+}
+
+// ## Saved results
+
+// An inspection to save, with a finding for each item of its version. As it stands, it's valid.
+data Visit {
+  kitchen: Int,
+  inspector: Int,
+  checklist: Int = 1,
+  visited_on: Text = "2027-02-01",
+  appeal_by: Text = "2027-03-15",
+  failed: List<Code> = [],
+  outcome: Outcome = Outcome { score: 100, grade: :a, has_critical_breach: false },
+}
+
+fn clean_visit(here: County) -> Visit { Visit { kitchen: here.kitchen, inspector: here.ida.id } }
+
+fn Visit.insert(self) -> sql.Statement {
+  """
+    with added as (
+      insert into inspection
+        (premises_id, inspector_id, visited_on, appeal_by, checklist_id,
+          score, grade, has_critical_breach)
+      values ({@kitchen}, {@inspector}, {@visited_on}::text::date, {@appeal_by}::text::date,
+        {@checklist}, {@outcome.score}, {@outcome.grade}, {@outcome.has_critical_breach})
+      returning id)
+    insert into finding (inspection_id, checklist_id, item, position, passed)
+    select added.id, checklist_id, code, position, code <> all({@failed})
+    from added, checklist_item where checklist_id = {@checklist}
+    """
+}
+
+test "the database refuses an A beside a failed critical item, however it's dressed up" {
+  with_server(() => {
+    visit = Visit { ..clean_visit(new_county()), failed: ["pests"] }
+    for (rule, score, grade, has_critical_breach) in [
+      ("inspection_grade_fits_score", 97, Grade.a, true),
+      ("inspection_breach_fits_findings", 97, Grade.a, false),
+      ("inspection_score_fits_findings", 100, Grade.c, true),
+    ] {
+      outcome = Outcome { score, grade, has_critical_breach }
+      expect_refused(rule, Visit { ..visit, outcome }.insert())
+    }
+
+    outcome = Outcome { score: 97, grade: :c, has_critical_breach: true }
+    expect_accepted(Visit { ..visit, outcome }.insert())
+  })
+}
+
+// Its scores fall on each threshold, and one point short of each. It has the first version's codes,
+// with other points and another critical item, so a rule that read that version would be caught.
+fn close_rubric(critical_cap: Cap) -> Rubric {
+  Rubric {
+    items: [
+      Item { code: "floors", title: "Floors", points: 1, is_critical: true },
+      Item { code: "raw-meat", title: "Raw meat", points: 1, is_critical: false },
+      Item { code: "walls", title: "Walls", points: 10, is_critical: false },
+      Item { code: "pests", title: "Pests", points: 20, is_critical: false },
+    ],
+    thresholds: Thresholds { a: 22, b: 12, c: 2 },
+    critical_cap,
+  }
+}
+
+// Puts it in force on March 2, lets that day come, and returns a visit under it.
+fn visit_under(here: County, rubric: Rubric) -> Visit {
+  body = json.object()
+    .text("effective_from", "2027-03-02")
+    .put("items", rubric.items)
+    .put("thresholds", rubric.thresholds)
+    .put("critical_cap", rubric.critical_cap)
+  checklist = here.sue.client.post("/checklists", body.finish()).int_at("id")
+  skip_days(1)
+  Visit { ..clean_visit(here), checklist, visited_on: "2027-03-02", appeal_by: "2027-03-16" }
+}
+
+fn subsets(codes: [Code]) -> List<List<Code>> {
+  var all: List<List<Code>> = [[]]
+  for code in codes { all += all.map(subset => subset + [code]) }
+  all
+}
+
+// Each differs from the right outcome in one field.
+fn near_misses(right: Outcome) -> List<Outcome> {
+  Grade.all.filter(grade => grade != right.grade).map(grade => Outcome { ..right, grade }) + [
+    Outcome { ..right, score: right.score + 1 },
+    Outcome { ..right, score: right.score - 1 },
+    Outcome { ..right, has_critical_breach: not right.has_critical_breach },
+  ]
+}
+
+test "the database saves an inspection with the proved result, and with no other" {
+  with_server(() => {
+    (here, rubric) = (new_county(), close_rubric(each(Grade.b, Grade.c, Grade.f)))
+    first = visit_under(here, rubric)
+    for at, failed in subsets(rubric.items.map(item => item.code)) {
+      inspector = if at % 2 == 0 { here.ida.id } else { here.jon.id }
+      visit = Visit { ..first, inspector, failed, outcome: rubric.assess(failed) }
+      for outcome in near_misses(visit.outcome) {
+        expect_refused("_fits_", Visit { ..visit, outcome }.insert())
+      }
+
+      expect_accepted(visit.insert())
+    }
+  })
+}
+
+fn one_item_version(a: Int, b: Int, c: Int, cap: Grade, points: Int) -> sql.Statement {
+  """
+    with added as (
+      insert into checklist
+        (effective_from, least_for_a, least_for_b, least_for_c, critical_cap, item_count, published_by)
+      select '2027-04-01', {a}, {b}, {c}, {cap}, 1, id from account where name = 'Sue' returning id)
+    insert into checklist_item (checklist_id, code, position, title, points, is_critical)
+    select id, 'pests', 0, 'Pests', {points}, true from added
+    """
+}
+
+test "the database refuses a version that would grade a worse kitchen better" {
+  with_server(() => {
+    _ = new_county()
+    expect_refused("cap_is_below_a", one_item_version(3, 2, 1, :a, 3))
+    for (a, b, c) in [(2, 2, 1), (3, 1, 1), (3, 2, 0)] {
+      expect_refused("thresholds_descend", one_item_version(a, b, c, :c, 3))
+    }
+
+    expect_refused("points_are_not_negative", one_item_version(3, 2, 1, :c, -1))
+    expect_accepted(one_item_version(3, 2, 1, :c, 3))
   })
 }
