@@ -253,5 +253,58 @@ pub Migrations is db.Schema {
       "check_points",
       "alter table checklist_item add constraint points_are_not_negative check (points >= 0)",
     ),
+
+    // A decision grades the visit again by its own version, as if the overturned items had passed.
+    db_rules.on_insert(
+      "decision_does_no_harm",
+      "decision",
+      """
+        exists (
+          select 1 from inspection
+          where id = new.inspection_id and new.score >= score and new.grade <= grade)
+        """,
+    ),
+    db_rules.on_insert(
+      "decision_overturns_only_contested",
+      "decision",
+      "new.overturned <@ (select items from appeal where inspection_id = new.inspection_id)",
+    ),
+    db_rules.on_insert(
+      "decision_score_fits_findings",
+      "decision",
+      """
+        new.score = (
+          select coalesce(sum(listed.points), 0) from finding
+          join checklist_item listed
+            on listed.checklist_id = finding.checklist_id and listed.code = finding.item
+          where finding.inspection_id = new.inspection_id
+            and (finding.passed or finding.item = any(new.overturned)))
+        """,
+    ),
+    db_rules.on_insert(
+      "decision_breach_fits_findings",
+      "decision",
+      """
+        new.has_critical_breach = exists (
+          select 1 from finding
+          join checklist_item listed
+            on listed.checklist_id = finding.checklist_id and listed.code = finding.item
+          where finding.inspection_id = new.inspection_id
+            and listed.is_critical and not finding.passed and finding.item <> all(new.overturned))
+        """,
+    ),
+    db_rules.on_insert(
+      "decision_grade_fits_score",
+      "decision",
+      """
+        new.grade = (
+          select greatest(
+            case when new.score >= least_for_a then 'A' when new.score >= least_for_b then 'B'
+              when new.score >= least_for_c then 'C' else 'F' end,
+            case when new.has_critical_breach then critical_cap else 'A' end)
+          from checklist
+          where id = (select checklist_id from inspection where id = new.inspection_id))
+        """,
+    ),
   ]
 }

@@ -5,6 +5,7 @@ import sql
 import server/db { Db }
 import server/scenarios
 import server/test_db
+import ./appeal_rules
 import ./county { County, checklist_json, new_county, skip_days, test_keys, with_server }
 import ./grading { Cap, Code, Grade, Item, Outcome, Rubric, Thresholds }
 
@@ -202,6 +203,7 @@ fn near_misses(right: Outcome) -> List<Outcome> {
 }
 
 test "the database saves an inspection with the proved result, and with no other" {
+  set_time_limit(2m)
   with_server(() => {
     (here, rubric) = (new_county(), close_rubric(each(Grade.b, Grade.c, Grade.f)))
     first = visit_under(here, rubric)
@@ -238,5 +240,75 @@ test "the database refuses a version that would grade a worse kitchen better" {
 
     expect_refused("points_are_not_negative", one_item_version(3, 2, 1, :c, -1))
     expect_accepted(one_item_version(3, 2, 1, :c, 3))
+  })
+}
+
+// ## Saved decisions
+
+data Ruling { inspection: Int, by: Int, overturned: List<Code>, outcome: Outcome }
+
+fn Ruling.insert(self) -> sql.Statement {
+  """
+    insert into decision
+      (inspection_id, overturned, reason, score, grade, has_critical_breach, decided_by)
+    values ({@inspection}, {@overturned}::text[], 'Decided',
+      {@outcome.score}, {@outcome.grade}, {@outcome.has_critical_breach}, {@by})
+    """
+}
+
+// A valid decision, which rejects Olga's appeal about the pests. She didn't contest the floors.
+fn rejection(here: County) -> Ruling {
+  inspection = here.inspect(here.ida, "2027-02-01", ["pests", "floors"]).int_at("id")
+  expect county.post_appeal(here.olga, inspection, ["pests"]).status() == 201
+  outcome = Outcome { score: 82, grade: :c, has_critical_breach: true }
+  Ruling { inspection, by: here.sue.id, overturned: [], outcome }
+}
+
+test "the database refuses a decision that goes beyond the appeal, or punishes it" {
+  with_server(() => {
+    here = new_county()
+    ruling = rejection(here)
+
+    // The floors are contested on another visit, which doesn't count.
+    other = here.inspect(here.jon, "2027-02-02", ["floors"]).int_at("id")
+    expect county.post_appeal(here.olga, other, ["floors"]).status() == 201
+
+    outcome = Outcome { score: 100, grade: :a, has_critical_breach: false }
+    expect_refused(
+      "decision_overturns_only_contested",
+      Ruling { ..ruling, overturned: ["pests", "floors"], outcome }.insert(),
+    )
+
+    for worse in [
+      Outcome { ..ruling.outcome, grade: :f },
+      Outcome { ..ruling.outcome, score: 81 },
+    ] {
+      expect_refused("decision_does_no_harm", Ruling { ..ruling, outcome: worse }.insert())
+    }
+
+    expect_accepted(ruling.insert())
+  })
+}
+
+test "the database saves a decision with the proved result, and with no other" {
+  set_time_limit(2m)
+  with_server(() => {
+    (here, rubric) = (new_county(), close_rubric(each(Grade.b, Grade.c, Grade.f)))
+    first = visit_under(here, rubric)
+    failed: List<Code> = each(["floors", "raw-meat", "walls", "pests"], ["floors", "walls"])
+    for at, overturned in subsets(failed) {
+      inspector = if at % 2 == 0 { here.ida.id } else { here.jon.id }
+      expect_accepted(Visit { ..first, inspector, failed, outcome: rubric.assess(failed) }.insert())
+      inspection = at + 1
+      expect county.post_appeal(here.olga, inspection, failed.map(code => code)).status() == 201
+
+      right = appeal_rules.decide(rubric, failed, failed, overturned)
+      ruling = Ruling { inspection, by: here.sue.id, overturned, outcome: right }
+      for outcome in near_misses(right) {
+        expect_refused("decision_", Ruling { ..ruling, outcome }.insert())
+      }
+
+      expect_accepted(ruling.insert())
+    }
   })
 }

@@ -28,6 +28,8 @@ commit;
 
 alter table inspection disable trigger user;
 alter table finding disable trigger user;
+alter table appeal disable trigger user;
+alter table decision disable trigger user;
 insert into inspection
   (premises_id, inspector_id, visited_on, appeal_by, checklist_id, score, grade, has_critical_breach)
 select kitchen, 3 + visit % 2, date '2016-01-01' + visit * 180 + kitchen % 170, '2026-12-31', 1,
@@ -36,14 +38,16 @@ from generate_series(1, 20) visit, generate_series(1, 5000) kitchen;
 insert into finding (inspection_id, checklist_id, item, position, passed)
 select id, 1, 'item-' || n, n, not (n = 10 or has_critical_breach and n = 1 + (hashint8(id) & 7))
 from inspection, generate_series(1, 10) n;
-alter table inspection enable trigger user;
-alter table finding enable trigger user;
 
 insert into appeal (inspection_id, items, reason, filed_by)
 select id, '{item-1}', 'Unfair', 5 from inspection where id % 20 = 0;
 insert into decision
   (inspection_id, overturned, reason, score, grade, has_critical_breach, decided_by)
 select inspection_id, items, 'Agreed', 90, 'A', false, 2 from appeal where inspection_id < 99000;
+alter table inspection enable trigger user;
+alter table finding enable trigger user;
+alter table appeal enable trigger user;
+alter table decision enable trigger user;
 analyze account, premises, checklist, checklist_item, inspection, finding, appeal, decision;
 SQL
 
