@@ -306,5 +306,26 @@ pub Migrations is db.Schema {
           where id = (select checklist_id from inspection where id = new.inspection_id))
         """,
     ),
+
+    // An appeal is from the kitchen's owner, and contests some of the failed items, each once.
+    db_rules.on_insert(
+      "appeal_is_the_owners",
+      "appeal",
+      """
+        new.filed_by = (
+          select owner_id from premises
+          where id = (select premises_id from inspection where id = new.inspection_id))
+        """,
+    ),
+    db_rules.on_update("premises_keep_their_owner", "premises", "new.owner_id = old.owner_id"),
+    db_rules.on_insert(
+      "appeal_contests_only_breaches",
+      "appeal",
+      """
+        cardinality(new.items) > 0 and cardinality(new.items) = (
+          select count(*) from finding
+          where inspection_id = new.inspection_id and not passed and item = any(new.items))
+        """,
+    ),
   ]
 }

@@ -6,7 +6,9 @@ import server/db { Db }
 import server/scenarios
 import server/test_db
 import ./appeal_rules
-import ./county { County, checklist_json, new_county, skip_days, test_keys, with_server }
+import ./county {
+  County, checklist_json, new_county, new_kitchen, new_person, skip_days, test_keys, with_server,
+}
 import ./grading { Cap, Code, Grade, Item, Outcome, Rubric, Thresholds }
 
 with scenarios
@@ -243,6 +245,52 @@ test "the database refuses a version that would grade a worse kitchen better" {
   })
 }
 
+// ## Saved appeals
+
+data Plea { inspection: Int, by: Int, items: List<Code> }
+
+fn Plea.insert(self) -> sql.Statement {
+  """
+    insert into appeal (inspection_id, items, reason, filed_by)
+    values ({@inspection}, {@items}::text[], 'Unfair', {@by})
+    """
+}
+
+// A valid appeal, against a report that's filed today.
+fn olgas_plea(here: County) -> Plea {
+  inspection = here.inspect(here.ida, "2027-02-01", ["pests", "floors"]).int_at("id")
+  Plea { inspection, by: here.olga.id, items: ["pests"] }
+}
+
+test "the database saves an appeal only from the kitchen's owner, who never changes" {
+  with_server(() => {
+    here = new_county()
+    omar = new_person("Omar", "owner")
+    _ = new_kitchen(here.sue, "Omar's", omar)
+    plea = olgas_plea(here)
+    for other in [omar.id, here.sue.id, here.ida.id] {
+      expect_refused("appeal_is_the_owners", Plea { ..plea, by: other }.insert())
+    }
+
+    expect_refused("premises_keep_their_owner", "update premises set owner_id = {omar.id}")
+    expect_accepted(plea.insert())
+  })
+}
+
+test "the database saves an appeal only against items that its own visit failed" {
+  with_server(() => {
+    here = new_county()
+    plea = olgas_plea(here)
+    expect here.inspect(here.jon, "2027-02-02", ["walls"]).status() == 201
+    wrong: List<List<Code>> = [[], ["walls"], ["pests", "walls"], ["rats"], ["pests", "pests"]]
+    for items in wrong {
+      expect_refused("appeal_contests_only_breaches", Plea { ..plea, items }.insert())
+    }
+
+    expect_accepted(Plea { ..plea, items: ["floors", "pests"] }.insert())
+  })
+}
+
 // ## Saved decisions
 
 data Ruling { inspection: Int, by: Int, overturned: List<Code>, outcome: Outcome }
@@ -258,10 +306,10 @@ fn Ruling.insert(self) -> sql.Statement {
 
 // A valid decision, which rejects Olga's appeal about the pests. She didn't contest the floors.
 fn rejection(here: County) -> Ruling {
-  inspection = here.inspect(here.ida, "2027-02-01", ["pests", "floors"]).int_at("id")
-  expect county.post_appeal(here.olga, inspection, ["pests"]).status() == 201
+  plea = olgas_plea(here)
+  expect_accepted(plea.insert())
   outcome = Outcome { score: 82, grade: :c, has_critical_breach: true }
-  Ruling { inspection, by: here.sue.id, overturned: [], outcome }
+  Ruling { inspection: plea.inspection, by: here.sue.id, overturned: [], outcome }
 }
 
 test "the database refuses a decision that goes beyond the appeal, or punishes it" {
