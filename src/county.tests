@@ -22,11 +22,13 @@ pub fn with_settings(settings: [Str], scene: fn()) {
 }
 
 // Time passes quickest while the server is off.
-pub fn skip_days(count: Int) {
+pub fn skip_time(duration: Duration) {
   kill()
-  wait(day * count)
+  wait(duration)
   start([])
 }
+
+pub fn skip_days(count: Int) { skip_time(day * count) }
 
 pub fn with_token(name: Str, token: Str) -> TestClient {
   as_user(name).with_header("authorization", "Bearer {token}")
