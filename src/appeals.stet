@@ -36,8 +36,8 @@ fn file_appeal(
 
   inputs.check_distinct(new.items)
   breaches = findings.breaches(inspection.findings)
-  last_day = inspection.summary.value.appeal_by
-  appeal_rules.check_appeal(new.items, breaches, calendar.today(), last_day) catch e {
+  (today, last_day) = (calendar.today(), inspection.summary.value.appeal_by)
+  appeal_rules.check_appeal(new.items, breaches, today, last_day) catch e {
     fail match e {
       :too_late => error.conflict("The time to appeal is over.", code: "too_late")
       :not_a_breach(item) => inputs.wrong_item(item, "wasn't failed", code: "not_a_breach")
@@ -45,8 +45,8 @@ fn file_appeal(
   }
 
   tx.execute("""
-    insert into {access.appeals_to_file(owner)} (inspection_id, items, reason, filed_by)
-    values ({id}, {new.items}::text[], {new.reason}, {owner.user.id})
+    insert into {access.appeals_to_file(owner)} (inspection_id, items, reason, filed_by, filed_on)
+    values ({id}, {new.items}::text[], {new.reason}, {owner.user.id}, {today})
     """)
   Created(results.load(edit tx, owner.user, id))
 }

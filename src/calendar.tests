@@ -2,6 +2,7 @@
 import keys
 import time
 import server/scenarios
+import server/test_db
 import ./county {
   new_county, post_appeal, post_checklist, refusal, skip_time, test_keys, with_settings,
 }
@@ -72,5 +73,9 @@ test "the days to appeal count from the county's day of the report, and end at i
     skip_to(place.march_17)
     expect refusal(post_appeal(here.olga, too_late.int_at("id"), ["floors"])) == "409 too_late"
     expect post_appeal(here.olga, next_day.int_at("id"), ["floors"]).status() == 201
+
+    // The database's own check of the deadline goes by these.
+    expect test_db.rows("select filed_on from appeal order by inspection_id")
+      == [["2027-03-16"], ["2027-03-17"]]
   })
 }

@@ -327,5 +327,33 @@ pub Migrations is db.Schema {
           where inspection_id = new.inspection_id and not passed and item = any(new.items))
         """,
     ),
+
+    // The database doesn't know the county's zone, so it takes the writer's word for which day it
+    // is, as long as it's that day somewhere. Zones run from 12 hours behind UTC to 14 ahead, and
+    // one more hour each way allows for clocks that differ.
+    db_rules.on_insert(
+      "appeal_by_is_14_days_on",
+      "inspection",
+      """
+        new.appeal_by - 14 between (now() at time zone 'UTC' - interval '13 hours')::date
+          and (now() at time zone 'UTC' + interval '15 hours')::date
+        """,
+    ),
+    db_rules.on_insert(
+      "visit_is_before_its_report",
+      "inspection",
+      "new.visited_on <= new.appeal_by - 14",
+    ),
+
+    // This is the county's day. It's null in an older build's appeals, and `greatest` skips a null.
+    db.step("add_appeal_filed_on", "alter table appeal add filed_on date"),
+    db_rules.on_insert(
+      "appeal_is_in_time",
+      "appeal",
+      """
+        greatest(new.filed_on, (now() at time zone 'UTC' - interval '13 hours')::date)
+          <= (select appeal_by from inspection where id = new.inspection_id)
+        """,
+    ),
   ]
 }

@@ -3,11 +3,12 @@ import json
 import keys
 import sql
 import server/db { Db }
-import server/scenarios
+import server/scenarios { day }
 import server/test_db
 import ./appeal_rules
 import ./county {
-  County, checklist_json, new_county, new_kitchen, new_person, skip_days, test_keys, with_server,
+  County, checklist_json, new_county, new_kitchen, new_person, skip_days, skip_time, test_keys,
+  with_server,
 }
 import ./grading { Cap, Code, Grade, Item, Outcome, Rubric, Thresholds }
 
@@ -43,7 +44,7 @@ test "the database keeps findings as they were submitted" {
         insert into inspection
           (premises_id, inspector_id, visited_on, appeal_by, checklist_id,
             score, grade, has_critical_breach)
-        values ({here.kitchen}, {here.jon.id}, '2027-02-02', now(), 1, 100, 'A', false)
+        values ({here.kitchen}, {here.jon.id}, '2027-02-02', '2027-03-15', 1, 100, 'A', false)
         """,
     )
   })
@@ -85,19 +86,11 @@ test "the database keeps each visit under the version of its day" {
         """,
     )
 
-    expect county.post_checklist(here.sue, "2027-04-01").status() == 201
-    expect_refused(
-      "graded_by_version_in_force",
-      """
-        with added as (
-          insert into inspection
-            (premises_id, inspector_id, visited_on, appeal_by, checklist_id,
-              score, grade, has_critical_breach)
-          values ({here.kitchen}, {here.jon.id}, '2027-04-01', now(), 1, 100, 'A', false) returning id)
-        insert into finding (inspection_id, checklist_id, item, position, passed)
-        select added.id, 1, code, position, true from added, checklist_item where checklist_id = 1
-        """,
-    )
+    april = county.post_checklist(here.sue, "2027-04-01").int_at("id")
+    skip_days(31)
+    visit = Visit { ..clean_visit(here), visited_on: "2027-04-01", appeal_by: "2027-04-15" }
+    expect_refused("graded_by_version_in_force", visit.insert())
+    expect_accepted(Visit { ..visit, checklist: april }.insert())
   })
 }
 
@@ -247,12 +240,12 @@ test "the database refuses a version that would grade a worse kitchen better" {
 
 // ## Saved appeals
 
-data Plea { inspection: Int, by: Int, items: List<Code> }
+data Plea { inspection: Int, by: Int, items: List<Code>, filed_on: Text? = "2027-03-01" }
 
 fn Plea.insert(self) -> sql.Statement {
   """
-    insert into appeal (inspection_id, items, reason, filed_by)
-    values ({@inspection}, {@items}::text[], 'Unfair', {@by})
+    insert into appeal (inspection_id, items, reason, filed_by, filed_on)
+    values ({@inspection}, {@items}::text[], 'Unfair', {@by}, {@filed_on}::text::date)
     """
 }
 
@@ -289,6 +282,42 @@ test "the database saves an appeal only against items that its own visit failed"
 
     expect_accepted(Plea { ..plea, items: ["floors", "pests"] }.insert())
   })
+}
+
+test "the database saves a report only with 14 days to appeal, and not before its visit" {
+  with_server(() => {  // It's March 1, or still February 28 in the far west.
+    visit = clean_visit(new_county())
+    for appeal_by in ["2027-03-13", "2027-03-17"] {
+      expect_refused("appeal_by_is_14_days_on", Visit { ..visit, appeal_by }.insert())
+    }
+
+    tomorrow = Visit { ..visit, visited_on: "2027-03-02" }
+    expect_refused("visit_is_before_its_report", tomorrow.insert())
+    expect_accepted(Visit { ..visit, visited_on: "2027-03-01" }.insert())
+  })
+}
+
+test "the database saves an appeal on its last day, and not on the next" {
+  with_server(() => {
+    plea = olgas_plea(new_county())
+    skip_days(15)  // It's March 16, or still March 15 in the far west.
+    expect_refused("appeal_is_in_time", Plea { ..plea, filed_on: "2027-03-16" }.insert())
+    expect_accepted(Plea { ..plea, filed_on: "2027-03-15" }.insert())
+  })
+}
+
+test "once the last day is over everywhere, the database refuses a backdated or undated appeal" {
+  with_server(() => {
+    plea = olgas_plea(new_county())
+    skip_time(day * 15 + 4h)  // It's 13:00 UTC on March 16.
+    for filed_on in [some("2027-03-15"), none] {
+      expect_refused("appeal_is_in_time", Plea { ..plea, filed_on }.insert())
+    }
+  })
+}
+
+test "the database takes an undated appeal that's in time, as an older build sends" {
+  with_server(() => expect_accepted(Plea { ..olgas_plea(new_county()), filed_on: none }.insert()))
 }
 
 // ## Saved decisions
