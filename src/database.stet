@@ -355,5 +355,29 @@ pub Migrations is db.Schema {
           <= (select appeal_by from inspection where id = new.inspection_id)
         """,
     ),
+
+    // Each record names someone whose job it is. The report of repeat failures relies on that too,
+    // since it would leave out a visit that wasn't an inspector's.
+    db_rules.on_update("role_is_final", "account", "new.role = old.role"),
+    db_rules.on_insert(
+      "published_by_a_supervisor",
+      "checklist",
+      "(select role from account where id = new.published_by) = 'supervisor'",
+    ),
+    db_rules.on_insert(
+      "owned_by_an_owner",
+      "premises",
+      "(select role from account where id = new.owner_id) = 'owner'",
+    ),
+    db_rules.on_insert(
+      "inspected_by_an_inspector",
+      "inspection",
+      "(select role from account where id = new.inspector_id) = 'inspector'",
+    ),
+    db_rules.on_insert(
+      "decided_by_a_supervisor",
+      "decision",
+      "(select role from account where id = new.decided_by) = 'supervisor'",
+    ),
   ]
 }

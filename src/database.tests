@@ -214,12 +214,12 @@ test "the database saves an inspection with the proved result, and with no other
   })
 }
 
-fn one_item_version(a: Int, b: Int, c: Int, cap: Grade, points: Int) -> sql.Statement {
+fn one_item_version(by: Int, a: Int, b: Int, c: Int, cap: Grade, points: Int) -> sql.Statement {
   """
     with added as (
       insert into checklist
         (effective_from, least_for_a, least_for_b, least_for_c, critical_cap, item_count, published_by)
-      select '2027-04-01', {a}, {b}, {c}, {cap}, 1, id from account where name = 'Sue' returning id)
+      values ('2027-04-01', {a}, {b}, {c}, {cap}, 1, {by}) returning id)
     insert into checklist_item (checklist_id, code, position, title, points, is_critical)
     select id, 'pests', 0, 'Pests', {points}, true from added
     """
@@ -227,14 +227,14 @@ fn one_item_version(a: Int, b: Int, c: Int, cap: Grade, points: Int) -> sql.Stat
 
 test "the database refuses a version that would grade a worse kitchen better" {
   with_server(() => {
-    _ = new_county()
-    expect_refused("cap_is_below_a", one_item_version(3, 2, 1, :a, 3))
+    sue = new_person("Sue", "supervisor").id
+    expect_refused("cap_is_below_a", one_item_version(sue, 3, 2, 1, :a, 3))
     for (a, b, c) in [(2, 2, 1), (3, 1, 1), (3, 2, 0)] {
-      expect_refused("thresholds_descend", one_item_version(a, b, c, :c, 3))
+      expect_refused("thresholds_descend", one_item_version(sue, a, b, c, :c, 3))
     }
 
-    expect_refused("points_are_not_negative", one_item_version(3, 2, 1, :c, -1))
-    expect_accepted(one_item_version(3, 2, 1, :c, 3))
+    expect_refused("points_are_not_negative", one_item_version(sue, 3, 2, 1, :c, -1))
+    expect_accepted(one_item_version(sue, 3, 2, 1, :c, 3))
   })
 }
 
@@ -387,5 +387,34 @@ test "the database saves a decision with the proved result, and with no other" {
 
       expect_accepted(ruling.insert())
     }
+  })
+}
+
+// ## Roles
+
+test "the database saves each record only in the name of someone whose job it is" {
+  with_server(() => {
+    here = new_county()
+    (ruling, visit) = (rejection(here), Visit { ..clean_visit(here), inspector: here.jon.id })
+    (admin, sue, jon, olga) = (1, here.sue.id, here.jon.id, here.olga.id)
+    for by in [admin, jon, olga] {
+      expect_refused("decided_by_a_supervisor", Ruling { ..ruling, by }.insert())
+      expect_refused("published_by_a_supervisor", one_item_version(by, 3, 2, 1, :c, 3))
+    }
+
+    for inspector in [admin, sue, olga] {
+      expect_refused("inspected_by_an_inspector", Visit { ..visit, inspector }.insert())
+    }
+
+    for owner in [admin, sue, jon] {
+      expect_refused(
+        "owned_by_an_owner",
+        "insert into premises (name, address, owner_id) values ('Annex', '2 Main St', {owner})",
+      )
+    }
+
+    expect_refused("role_is_final", "update account set role = 'supervisor' where id = {olga}")
+    expect_accepted(ruling.insert())
+    expect_accepted(visit.insert())
   })
 }
