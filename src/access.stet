@@ -41,9 +41,18 @@ pub fn sign_in(request: http.SignInRequest, admin_token: keys.Key) -> auth.SignI
 }
 
 // ## Callers
-// A handler's first parameter is one of these types, and anyone else gets 403.
+// A handler's first parameter is one of these types, and anyone else gets 403. Each `admit` claims
+// which roles it lets in, and that its `user` is whoever signed in.
 
 pub check User { pub id: Int, pub role: Role }
+
+spec fn role_of(caller: SignedIn<Text>) -> Role? {
+  Role.all.first_where(role => Int(role) == caller.role)
+}
+
+spec fn is_caller(user: User, caller: SignedIn<Text>) -> Bool {
+  Int(user.role) == caller.role and caller.id.to_int() == some(user.id)
+}
 
 fn user_among(allowed: [Role], caller: SignedIn<Text>) -> User {
   role = Role.all[caller.role]
@@ -64,6 +73,9 @@ pub check Admin { pub user: User }
 pub Admin is Caller<Text> {
   checks = all_but([:admin])
   fn admit(take by: SignedIn<Text>, _given: (), edit _tx: NoDatabase) -> Admin {
+    claim succeeds == (role_of(old by) is some(:admin))
+    claim if succeeds { is_caller(result.user, old by) }
+
     Admin { user: user_among([:admin], by) }
   }
 }
@@ -73,6 +85,9 @@ pub check Supervisor { pub user: User }
 pub Supervisor is Caller<Text> {
   checks = all_but([:supervisor])
   fn admit(take by: SignedIn<Text>, _given: (), edit _tx: NoDatabase) -> Supervisor {
+    claim succeeds == (role_of(old by) is some(:supervisor))
+    claim if succeeds { is_caller(result.user, old by) }
+
     Supervisor { user: user_among([:supervisor], by) }
   }
 }
@@ -82,6 +97,9 @@ pub check Inspector { pub user: User }
 pub Inspector is Caller<Text> {
   checks = all_but([:inspector])
   fn admit(take by: SignedIn<Text>, _given: (), edit _tx: NoDatabase) -> Inspector {
+    claim succeeds == (role_of(old by) is some(:inspector))
+    claim if succeeds { is_caller(result.user, old by) }
+
     Inspector { user: user_among([:inspector], by) }
   }
 }
@@ -91,6 +109,9 @@ pub check Owner { pub user: User }
 pub Owner is Caller<Text> {
   checks = all_but([:owner])
   fn admit(take by: SignedIn<Text>, _given: (), edit _tx: NoDatabase) -> Owner {
+    claim succeeds == (role_of(old by) is some(:owner))
+    claim if succeeds { is_caller(result.user, old by) }
+
     Owner { user: user_among([:owner], by) }
   }
 }
@@ -101,6 +122,9 @@ pub check Viewer { pub user: User }
 pub Viewer is Caller<Text> {
   checks = all_but([:owner, :inspector, :supervisor])
   fn admit(take by: SignedIn<Text>, _given: (), edit _tx: NoDatabase) -> Viewer {
+    claim succeeds == (role_of(old by) is some(:owner | :inspector | :supervisor))
+    claim if succeeds { is_caller(result.user, old by) }
+
     Viewer { user: user_among([:owner, :inspector, :supervisor], by) }
   }
 }
@@ -111,6 +135,9 @@ pub check AdminOrSupervisor { pub user: User }
 pub AdminOrSupervisor is Caller<Text> {
   checks = all_but([:admin, :supervisor])
   fn admit(take by: SignedIn<Text>, _given: (), edit _tx: NoDatabase) -> AdminOrSupervisor {
+    claim succeeds == (role_of(old by) is some(:admin | :supervisor))
+    claim if succeeds { is_caller(result.user, old by) }
+
     AdminOrSupervisor { user: user_among([:admin, :supervisor], by) }
   }
 }
