@@ -94,15 +94,22 @@ pub fn new_county() -> County {
   }
 }
 
-pub fn report_json(visited_on: Str, failed: [Str]) -> Text {
-  answers = ["raw-meat", "pests", "floors", "walls"].map(
-    item => json.object().text("item", item).put("passed", not failed.has(item)).finish()
-  )
+const usual_items: [Str] = ["raw-meat", "pests", "floors", "walls"]
+
+pub fn report_json(visited_on: Str, failed: [Str], items: [Str] = usual_items) -> Text {
+  answers =
+    items.map(item => json.object().text("item", item).put("passed", not failed.has(item)).finish())
   "\{\"visited_on\":\"{visited_on}\",\"findings\":[{answers.join(",")}]}"
 }
 
-pub fn County.inspect(self, by: Person, visited_on: Str, failed: [Str]) -> Reply {
-  by.client.post("/premises/{@kitchen}/inspections", report_json(visited_on, failed))
+pub fn County.inspect(
+  self,
+  by: Person,
+  visited_on: Str,
+  failed: [Str],
+  items: [Str] = usual_items,
+) -> Reply {
+  by.client.post("/premises/{@kitchen}/inspections", report_json(visited_on, failed, items))
 }
 
 // ## Appeals
