@@ -14,48 +14,56 @@ with Keys, keys.KeyChecks = test_keys()
 
 // ## The model
 
+data Item is Json { code: Text, title: Text = "An item", points: Int, is_critical: Bool }
+data Thresholds is Json { a: Int, b: Int, c: Int }
+
+data Version is Json {
+  effective_from: Text,
+  items: List<Item>,
+  thresholds: Thresholds,
+  critical_cap: Text,
+}
+
+fn date_of(day: Int) -> Text { "2027-03-0{day}" }
+
+// `versions` are in the order that they start.
+fn version_on(versions: [Version], day: Int) -> Version {
+  versions.last_where(version => version.effective_from <= date_of(day))
+    else panic("the first starts in January")
+}
+
+fn Version.is_critical(self, code: Str) -> Bool {
+  @items.any(item => item.code == code and item.is_critical)
+}
+
+fn Version.graded(self, failed: [Text]) -> (Int, Text) {
+  score = @items.filter(item => not failed.has(item.code)).sum(item => item.points)
+  Thresholds { a, b, c } = @thresholds
+  letter = if score < c { "F" } else if score < b { "C" } else if score < a { "B" } else { "A" }
+  is_capped = failed.any(code => @is_critical(code)) and letter < @critical_cap
+  (score, if is_capped { @critical_cap } else { letter })
+}
+
 data Visit {
   id: Int,
   kitchen: Int,
   inspector: Int,
   day: Int,  // of March
+  version: Version,
   failed: List<Text>,
   overturned: List<Text> = [],
   is_appealed: Bool = false,
 }
 
-// This comes into force on March 4, and the functions below say the same in their own way.
-fn second_version() -> Text {
-  checklist_json("2027-03-04")
-    .replace(`"critical_cap":"C"`, `"critical_cap":"B"`)
-    .replace(`"a":90,"b":80`, `"a":97,"b":84`)
-    .replace(`2,"is_critical":true`, `2,"is_critical":false`)
-}
-
-fn is_critical(item: Str, day: Int) -> Bool { item == "pests" or (item == "raw-meat" and day < 4) }
-
-fn graded(failed: [Text], day: Int) -> (Int, Text) {
-  score = 100 - failed.sum(item => match item {
-    "raw-meat" => 2
-    "pests" => 3
-    "floors" => 15
-    else => 80
-  })
-
-  (a, b, cap) = if day < 4 { (90, 80, "C") } else { (97, 84, "B") }
-  letter = if score < 70 { "F" } else if score < b { "C" } else if score < a { "B" } else { "A" }
-  (score, if failed.any(item => is_critical(item, day)) and letter < cap { cap } else { letter })
-}
-
 fn Visit.standing(self) -> List<Text> { @failed.filter(item => not @overturned.has(item)) }
 
 fn Visit.result(self) -> Text {
-  (score, letter) = graded(@standing(), @day)
+  (score, letter) = @version.graded(@standing())
   "{score} {letter}"
 }
 
 fn Visit.was_poor(self) -> Bool {
-  graded(@failed, @day).1 >= "C" or @failed.any(item => is_critical(item, @day))
+  @version.graded(@failed).1 >= "C" or @failed.any(item => @version.is_critical(item))
 }
 
 // `visits` are in the order that they were reported, which the sort keeps for those of one day.
@@ -86,7 +94,7 @@ fn repeats(visits: [Visit]) -> List<Repeat> {
   consecutive(visits).flat_map(((first, next)) => {
     first.standing()
       .filter(item => next.standing().has(item))
-      .filter(item => is_critical(item, first.day) and is_critical(item, next.day))
+      .filter(item => first.version.is_critical(item) and next.version.is_critical(item))
       .map(item => Repeat {
         item,
         earlier_inspection_id: first.id,
@@ -95,6 +103,37 @@ fn repeats(visits: [Visit]) -> List<Repeat> {
         later_inspector_id: next.inspector,
       })
   })
+}
+
+// ## The versions
+
+// It has the first version's items, and grades them differently.
+fn second_version() -> Version {
+  text = checklist_json("2027-03-04")
+    .replace(`"critical_cap":"C"`, `"critical_cap":"B"`)
+    .replace(`"a":90,"b":80`, `"a":97,"b":84`)
+    .replace(`2,"is_critical":true`, `2,"is_critical":false`)
+  json.decode<Version>(text)
+}
+
+// It has four or five items, in any order, and its thresholds are close to a perfect score. Two
+// items are critical wherever they appear, so that repeats across versions are common.
+fn random_version(edit rng: random.Rng, day: Int) -> Version {
+  var codes: List<Text> = ["raw-meat", "pests", "floors", "walls", "hands"], items = List<Item>()
+  rng.shuffle(edit codes)
+  for code in codes[..4 + rng.below(2)] {
+    is_critical = code == "pests" or code == "hands" or rng.below(2) == 0
+    items.push(Item { code, points: 4 + rng.below(6), is_critical })
+  }
+
+  a = items.sum(item => item.points) - rng.below(4)
+  b = a - 1 - rng.below(4)
+  Version {
+    effective_from: date_of(day),
+    items,
+    thresholds: Thresholds { a, b, c: b - 1 - rng.below(4) },
+    critical_cap: ["B", "C", "F"][rng.below(3)],
+  }
 }
 
 // ## The comparison
@@ -108,12 +147,31 @@ fn some_of(edit rng: random.Rng, items: [Text]) -> List<Text> {
   chosen
 }
 
-fn report_visit(edit rng: random.Rng, here: County, by: county.Person, edit visits: List<Visit>) {
-  var failed = some_of(edit rng, ["raw-meat", "pests", "floors"])
-  if rng.below(8) == 0 { failed.push("walls") }
-  visit = Visit { id: 0, kitchen: here.kitchen, inspector: by.id, day: 1 + rng.below(6), failed }
+fn random_visit(edit rng: random.Rng, kitchen: Int, inspector: Int, versions: [Version]) -> Visit {
+  day = 1 + rng.below(6)
+  version = version_on(versions, day)
 
-  reply = here.inspect(by, "2027-03-0{visit.day}", visit.failed.map(item => item[..]))
+  // An item that's worth most of the points is seldom failed, or half of the grades would be F.
+  var failed = List<Text>()
+  for item in version.items {
+    if rng.below(if item.points > 50 { 8 } else { 2 }) == 0 { failed.push(item.code) }
+  }
+
+  Visit { id: 0, kitchen, inspector, day, version, failed }
+}
+
+fn report_visit(
+  edit rng: random.Rng,
+  here: County,
+  by: county.Person,
+  versions: [Version],
+  edit visits: List<Visit>,
+) {
+  visit = random_visit(edit rng, here.kitchen, by.id, versions)
+  var order = visit.version.items.map(item => item.code[..])
+  rng.shuffle(edit order)
+
+  reply = here.inspect(by, date_of(visit.day), visit.failed.map(item => item[..]), order)
   expect reply.status() == if is_independent(visits + [visit]) { 201 } else { 409 }
   if reply.status() == 201 { visits.push(Visit { ..visit, id: reply.int_at("id") }) }
 }
@@ -132,7 +190,9 @@ fn expect_agreement(here: County, visits: [Visit]) {
   for visit in visits {
     shown = here.olga.client.get("/inspections/{visit.id}")
     expect result_of(shown) == visit.result()
-    expect shown.text_at("original_grade") == graded(visit.failed, visit.day).1
+    is_breached = visit.standing().any(item => visit.version.is_critical(item))
+    expect shown.json_at("has_critical_breach") == "{is_breached}"
+    expect shown.text_at("original_grade") == visit.version.graded(visit.failed).1
 
     poor_before = pairs.first_where(((first, next)) => next.id == visit.id and first.was_poor())
     expect shown.json_at("reinspection_of") == (poor_before.map(pair => "{pair.0.id}") else "null")
@@ -148,29 +208,53 @@ fn in_order(rows: [Repeat]) -> List<Repeat> {
   rows.sorted_by(row => (row.later_inspection_id, row.item[..]))
 }
 
+// `revisions` follow the county's first version. Returns the visits that were accepted.
+fn compare_with_model(edit rng: random.Rng, revisions: [Version]) -> List<Visit> {
+  here = new_county()
+  kitchens = [copy here, County { ..here, kitchen: new_kitchen(here.sue, "Next door", here.olga) }]
+  inspectors = [here.ida, here.jon, new_person("Kim", "inspector")]
+  versions = [json.decode<Version>(checklist_json("2027-01-01"))] + revisions
+
+  // The last to start is published first, so that their ids don't give their order.
+  for revision in reverse revisions {
+    expect here.sue.client.post("/checklists", json.encode(revision)).status() == 201
+  }
+
+  skip_days(6)
+
+  var visits = List<Visit>()
+  for step in 1..=40 {
+    report_visit(edit rng, kitchens[rng.below(2)], inspectors[rng.below(3)], versions, edit visits)
+    if step % 3 == 0 {
+      appeal_visit(edit rng, here, edit visits[rng.below(visits.size)])
+    }
+
+    if step % 20 == 0 { expect_agreement(here, visits) }
+  }
+
+  // The run is only worth having if it met both a refusal and a repeat.
+  expect visits.size < 40 and not repeats(visits).is_empty()
+  visits
+}
+
 test "grades, re-inspections and repeat failures agree with a plain model" {
   set_time_limit(5m)
   with_server(() => {
-    var rng = random.new(each(1, 2, 3, 4, 5, 6)), visits = List<Visit>()
-    here = new_county()
-    kitchens = [
-      copy here,
-      County { ..here, kitchen: new_kitchen(here.sue, "Next door", here.olga) },
-    ]
-    inspectors = [here.ida, here.jon, new_person("Kim", "inspector")]
-    expect here.sue.client.post("/checklists", second_version()).status() == 201
-    skip_days(6)
+    var rng = random.new(each(1, 2, 3, 4, 5, 6))
+    _ = compare_with_model(edit rng, [second_version()])
+  })
+}
 
-    for step in 1..=40 {
-      report_visit(edit rng, kitchens[rng.below(2)], inspectors[rng.below(3)], edit visits)
-      if step % 3 == 0 {
-        appeal_visit(edit rng, here, edit visits[rng.below(visits.size)])
-      }
+test "they still agree when each day's version adds, drops, moves and reweights items" {
+  set_time_limit(5m)
+  with_server(() => {
+    var rng = random.new(each(1, 2, 3, 4, 5, 6)), revisions = List<Version>()
+    for day in 2..=6 { revisions.push(random_version(edit rng, day)) }
+    visits = compare_with_model(edit rng, revisions)
 
-      if step % 20 == 0 { expect_agreement(here, visits) }
-    }
-
-    // The run is only worth having if it met both a refusal and a repeat.
-    expect visits.size < 40 and not repeats(visits).is_empty()
+    // It has to have met a repeat that spans two versions.
+    expect consecutive(visits).any(((first, next)) => {
+      first.day != next.day and not repeats([first, next]).is_empty()
+    })
   })
 }
