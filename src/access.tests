@@ -4,9 +4,10 @@ import server/access_test { Customer }
 import server/request_search
 import server/scenarios { anonymous, served_routes }
 import server/test_db
+import server/two_worlds
 import ./county {
-  County, admin, new_kitchen, new_person, post_appeal, post_checklist, post_decision, report_json,
-  test_keys, with_server,
+  County, Person, admin, new_county, new_kitchen, new_person, post_appeal, post_checklist,
+  post_decision, report_json, test_keys, with_server,
 }
 
 with scenarios
@@ -122,4 +123,42 @@ fn set_up_everyone(name: Str) -> Customer {
 test "no request breaks a rule of the database's, or gets a 500" (seed: request_search.Seed) {
   set_time_limit(5m)
   request_search.run(with_checklists, seed, set_up_everyone)
+}
+
+// ## What another owner can tell
+// A count, an order or a refusal can give a result away as well as its text can.
+
+// Omar's own results and appeal give each of his lists something to show.
+fn add_omar(here: County) -> Person {
+  omar = new_person("Omar", "owner")
+  his = County { ..here, kitchen: new_kitchen(here.sue, "Omar's", omar) }
+  first = his.inspect(here.jon, "2027-02-01", ["pests"]).int_at("id")
+  expect post_appeal(omar, first, ["pests"]).status() == 201
+  expect his.inspect(here.ida, "2027-02-03", ["pests"]).status() == 201
+  omar
+}
+
+type Secret = visit | appeal | decision
+
+test "another owner can't tell that a kitchen had a visit, an appeal or a decision" {
+  set_time_limit(5m)
+  secret = each(Secret.all)
+  two_worlds.run(with_server, worlds => {
+    here = new_county()
+    omar = add_omar(here)
+    id = here.inspect(here.jon, "2027-01-20", ["pests"]).int_at("id")
+    if secret is :decision { expect post_appeal(here.olga, id, ["pests"]).status() == 201 }
+
+    made = worlds.secretly(owner: here.olga.client, outsiders: [omar.client, anonymous()], () => {
+      match secret {
+        :visit => here.inspect(here.ida, "2027-02-02", ["pests"])
+        :appeal => post_appeal(here.olga, id, ["pests"])
+        :decision => post_decision(here.sue, id, ["pests"])
+      }
+    })
+
+    // The test couldn't make up an appeal that names the right item.
+    for item in ["pests", "floors"] { _ = post_appeal(omar, made.int_at("id"), [item]) }
+    worlds.also_get(["/appeals?limit=1", "/reinspections-due?limit=1", "/premises?limit=1"])
+  })
 }
