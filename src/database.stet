@@ -206,24 +206,17 @@ pub Migrations is db.Schema {
 
     // A saved result follows from its findings and its version. These rules repeat grading.stet on
     // purpose, so that a slip in either place is refused. A worse grade is a later letter.
+    // Each rule that reads `finding` adds work for every finding that's saved, so keep those few.
     db_rules.on_insert(
-      "inspection_score_fits_findings",
+      "inspection_fits_findings",
       "inspection",
       """
-        new.score = (
-          select coalesce(sum(points), 0) from checklist_item
-          where checklist_id = new.checklist_id and code not in (
-            select item from finding where inspection_id = new.id and not passed))
-        """,
-    ),
-    db_rules.on_insert(
-      "inspection_breach_fits_findings",
-      "inspection",
-      """
-        new.has_critical_breach = exists (
-          select 1 from checklist_item
-          where checklist_id = new.checklist_id and is_critical and code in (
-            select item from finding where inspection_id = new.id and not passed))
+        (new.score, new.has_critical_breach) = (
+          select coalesce(sum(listed.points) filter (where finding.passed), 0),
+            count(*) filter (where listed.is_critical and not finding.passed) > 0
+          from finding join checklist_item listed
+            on listed.checklist_id = finding.checklist_id and listed.code = finding.item
+          where finding.inspection_id = new.id)
         """,
     ),
     db_rules.on_insert(
@@ -270,27 +263,18 @@ pub Migrations is db.Schema {
       "new.overturned <@ (select items from appeal where inspection_id = new.inspection_id)",
     ),
     db_rules.on_insert(
-      "decision_score_fits_findings",
+      "decision_fits_findings",
       "decision",
       """
-        new.score = (
-          select coalesce(sum(listed.points), 0) from finding
-          join checklist_item listed
+        (new.score, new.has_critical_breach) = (
+          select
+            coalesce(sum(listed.points) filter (
+              where (finding.passed or finding.item = any(new.overturned))), 0),
+            count(*) filter (where listed.is_critical
+              and not finding.passed and finding.item <> all(new.overturned)) > 0
+          from finding join checklist_item listed
             on listed.checklist_id = finding.checklist_id and listed.code = finding.item
-          where finding.inspection_id = new.inspection_id
-            and (finding.passed or finding.item = any(new.overturned)))
-        """,
-    ),
-    db_rules.on_insert(
-      "decision_breach_fits_findings",
-      "decision",
-      """
-        new.has_critical_breach = exists (
-          select 1 from finding
-          join checklist_item listed
-            on listed.checklist_id = finding.checklist_id and listed.code = finding.item
-          where finding.inspection_id = new.inspection_id
-            and listed.is_critical and not finding.passed and finding.item <> all(new.overturned))
+          where finding.inspection_id = new.inspection_id)
         """,
     ),
     db_rules.on_insert(

@@ -143,8 +143,8 @@ test "the database refuses an A beside a failed critical item, however it's dres
     visit = Visit { ..clean_visit(new_county()), failed: ["pests"] }
     for (rule, score, grade, has_critical_breach) in [
       ("inspection_grade_fits_score", 97, Grade.a, true),
-      ("inspection_breach_fits_findings", 97, Grade.a, false),
-      ("inspection_score_fits_findings", 100, Grade.c, true),
+      ("inspection_fits_findings", 97, Grade.a, false),
+      ("inspection_fits_findings", 100, Grade.c, true),
     ] {
       outcome = Outcome { score, grade, has_critical_breach }
       expect_refused(rule, Visit { ..visit, outcome }.insert())
