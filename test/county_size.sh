@@ -1,6 +1,7 @@
 #!/bin/bash
-# Fills the database with ten years of a large county's visits, and asks for each list. One whose
-# query is planned badly runs past the server's time limit, and fails the script.
+# Fills the database with ten years of a large county's visits, asks for each list, and saves a
+# visit, an appeal and a decision. A query or a rule that's planned badly runs past the server's
+# time limit, and fails the script.
 set -e
 command -v psql > /dev/null || { echo "psql isn't installed" > "$SKIP_FILE"; exit 0; }
 
@@ -66,3 +67,19 @@ for query in "?premises_id=77" "?item=item-9" "?item=item-3" "?since=2025-01-01"
 done
 
 grep -q '"next"' reply.json
+
+# Kim is new, so she may follow any result. Kitchen 3000 is Olga's.
+psql "$DATABASE_URL" -qc "insert into account values (default, 'Kim', 'inspector', sha256('kim'))"
+
+send() {
+  curl -sf -o reply.json -w "%{time_total} s: $1 $2\n" -H "Authorization: Bearer $1" "$URL$2" \
+    -H "Content-Type: application/json" -d "$3"
+}
+
+passes=$(printf ',{"item":"item-%s","passed":true}' {2..10})
+send kim /premises/3000/inspections \
+  '{"visited_on":"2025-12-31","findings":[{"item":"item-1","passed":false}'"$passes]}"
+grep -q '"grade":"C"' reply.json
+send olga /inspections/100001/appeal '{"items":["item-1"],"reason":"Unfair"}'
+send sue /inspections/100001/appeal/decision '{"overturned":["item-1"],"reason":"Agreed"}'
+grep -q '"grade":"A"' reply.json
