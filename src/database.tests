@@ -1,7 +1,7 @@
 // No route should break the database's rules, so these tests send it statements of their own.
 import json
 import keys
-import sql
+import sql { Sql }
 import server/db { Db }
 import server/scenarios { day }
 import server/test_db
@@ -11,6 +11,7 @@ import ./county {
   with_server,
 }
 import ./grading { Cap, Code, Grade, Item, Outcome, Rubric, Thresholds }
+import ./main
 
 with scenarios
 with Keys, keys.KeyChecks = test_keys()
@@ -416,5 +417,42 @@ test "the database saves each record only in the name of someone whose job it is
     expect_refused("role_is_final", "update account set role = 'supervisor' where id = {olga}")
     expect_accepted(ruling.insert())
     expect_accepted(visit.insert())
+  })
+}
+
+// ## Upgrading
+
+// The first release had this many migrations, and its appeals have no `filed_on`.
+const first_release = 27
+
+const old_rows: [Sql] = [
+  """
+    insert into account (name, role, token_hash)
+    values ('Sue', 'supervisor', sha256('sue')), ('Ida', 'inspector', null), ('Olga', 'owner', null)
+    """,
+  "insert into premises (name, address, owner_id) values ('The Ladle', '1 Main St', 4)",
+  """
+    with added as (
+      insert into checklist
+        (effective_from, least_for_a, least_for_b, least_for_c, critical_cap, item_count, published_by)
+      values ('2026-01-01', 3, 2, 1, 'C', 1, 2))
+    insert into checklist_item values (1, 'pests', 0, 'Pests', 3, true)
+    """,
+  """
+    with added as (
+      insert into inspection
+        (premises_id, inspector_id, visited_on, appeal_by, checklist_id,
+          score, grade, has_critical_breach)
+      values (1, 3, '2026-06-01', '2026-06-15', 1, 0, 'F', true))
+    insert into finding values (1, 1, 'pests', 0, false)
+    """,
+  "insert into appeal values (1, array['pests'], 'Unfair', 4, '2026-06-10')",
+]
+
+test "an appeal from the first release, whose last day is long past, can still be decided" {
+  test_db.run(main.main, Migrations.steps[..first_release], inserts: old_rows, () => {
+    sue = county.Person { id: 2, client: county.with_token("Sue", "sue") }
+    expect county.result_of(county.post_decision(sue, 1, ["pests"])) == "3 A"
+    expect test_db.rows("select filed_on from appeal") == [[none]]
   })
 }
