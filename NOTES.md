@@ -17,11 +17,12 @@ The spec is silent on each of these. The program does what follows the question.
 
 ## What must always hold
 1. My kitchen is graded by the checklist that was in force on the day of the visit, whatever is
-   published later.
+   published later. Its score and grade follow from the findings, and from nothing else.
 2. While a critical breach stands, a kitchen's grade is no better than that checklist's cap.
 3. The inspector who gave me a poor result never makes the follow-up visit.
 4. What the inspector submitted stays readable exactly as it was, whatever an appeal decides.
 5. Only a supervisor's decision on my own timely appeal changes my grade, and never for the worse.
+   It overturns only failed items that I contested.
 6. No other owner sees or appeals my results, and nobody acts outside their role.
 7. The report of repeat failures has every kitchen that failed the same critical item on two visits
    in a row, with both inspectors, and no others.

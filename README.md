@@ -81,16 +81,41 @@ send it with an `Idempotency-Key` header.
   when it's in time and contests only breaches.
 - A decision can overturn only contested items, and grades the visit as if those had passed. It never
   lowers the score or the grade, and keeps the cap while any critical breach stands.
+- Each kind of caller, such as `Supervisor`, lets in exactly its own roles, under the id that sign-in
+  gave.
 
-That the routes give those functions the right version, findings and day, and save what they return,
-is only tested.
+The proofs stop at those functions, and say nothing of SQL. What the routes pass to them and save is
+checked by the database. That sign-in finds the right account, and that each route asks for the
+right kind of caller, is only tested.
 
-**Checked by the database** at each commit, whichever route or copy writes:
+**Checked by the database** at run time, whichever route or copy writes:
 - An inspection names the version in force on its day, and no later version can take that day over.
+- Its score, grade and critical breach are the ones that its findings and that version give. No
+  version's cap is an A, so there's never an A beside a critical breach that stands.
 - No inspector makes the next visit after their own poor result.
+- An appeal is in the name of the kitchen's owner, and contests only items that the visit failed.
+- A decision overturns only contested items. Its result is the visit's with those passed, and is
+  never worse.
+- A visit isn't dated after its report, the last day to appeal is 14 days after the report, and an
+  appeal is filed by then. The database doesn't know `TIME_ZONE`, so it takes the server's word for
+  the day, as long as it's that day somewhere on earth, give or take an hour.
+- Each version and decision names a supervisor, each visit an inspector, and each kitchen an owner.
+  Roles and owners never change. The database can't tell whether that person sent the request.
 - Inspections, findings, appeals and decisions are never changed or deleted, and a version is never
   edited. An inspection has at most one appeal, and that has at most one decision.
 
-**Only tested:** who may see and do what, the report of repeat failures, the lists, and retries after
-crashes. Grades, re-inspections and the report are compared with a plain model on random histories.
-Scripts run the largest requests, a race between two copies, and the lists over 100,000 visits.
+These rules check a row as it's saved, and don't look back at rows from before they were added. The
+tests send each a write that breaks it, and compare the rules on results with the proved functions.
+
+**Only tested:**
+- Who may see and do what. Another owner gets the same replies whether or not a kitchen had a visit,
+  an appeal or a decision. But ids count up, so the gaps between an owner's own show roughly how
+  many kitchens and visits the county has.
+- That days turn at the county's midnight, and that a version can't be replaced or withdrawn for a
+  day that has begun.
+- That the saved findings are the ones that the inspector sent, and that replies show what's saved.
+- The report of repeat failures, the lists, and retries after crashes.
+
+Grades, re-inspections and the report are compared with a plain model on random histories, under
+versions that add, drop, move and reweight items. Scripts run the largest requests, a race between
+two copies, and the lists and writes over 100,000 visits.
