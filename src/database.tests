@@ -102,10 +102,12 @@ test "the database keeps an appeal and its decision" {
     _ = county.post_appeal(here.olga, id, ["pests"])
     expect_refused("appeal_is_final", "update appeal set reason = 'Another'")
     expect_refused("appeal_is_kept", "delete from appeal")
+    expect_refused("appeal_pkey", "insert into appeal select * from appeal")
 
     _ = county.post_decision(here.sue, id, [])
     expect_refused("decision_is_final", "update decision set grade = 'A'")
     expect_refused("decision_is_kept", "delete from decision")
+    expect_refused("decision_pkey", "insert into decision select * from decision")
   })
 }
 
