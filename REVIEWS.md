@@ -1,0 +1,49 @@
+# Reviews
+
+## 2027-01-06: independent review
+I read the spec, the code and the claims, and ran the built server on Postgres. I tried:
+- Odd codes (`null`, `-`), odd text and dates, repeated and missing fields, bad filters and cursors,
+  bad settings, and a database with another date style and time zone.
+- Retries under one key, and 128 callers at once, with each appeal and decision sent twice.
+- 40 of the largest reports at once, and every list and write over 100,000 visits of 50 items under
+  12 versions. The slowest list took about a second.
+- Revoking a token during a request, and each gap that README.md and NOTES.md name.
+
+I found no wrong grade, and no way for one owner to see another's results.
+
+### Bugs
+1. **A revoked token can still save a result.** An inspector sends the headers of a report. The admin
+   revokes their token, and gets 204. Two seconds later the inspector sends the body. It should get
+   401 and save nothing, since the token has been revoked. It got 201, and a report can never be
+   removed. After six seconds it did get 401. A report that was waiting for the database was saved
+   too, and under load about 24 were answered 201 after each revocation.
+
+### For the owner to decide
+The spec is silent on these, and the program does as NOTES.md says. Each was tried, and can hurt.
+1. **A real critical breach can be shut out of the record.** Ida finds one on February 1, visits again
+   on the 10th, and files the clean second report first. The first then gets 409, for good unless
+   someone else visited in between. The kitchen shows an A, with no re-inspection due and nothing
+   for the report of repeat failures. The alternative is to save it, and flag that the follow-up
+   wasn't independent.
+2. **A morning's clean visit can hide the afternoon's breach.** Ida files a critical breach, and Jon
+   then files his clean visit from earlier that day. The kitchen shows an A, and Jon's visit counts
+   as the re-inspection. The alternative is for a report to give the time of the visit.
+3. **A mistaken report stands for good.** A clean one that's filed against the wrong kitchen gives it
+   an A and clears its re-inspection, and only a failed item can be appealed. One that's sent twice
+   without an `Idempotency-Key` is two visits, unless it's poor. The alternative is to let a
+   supervisor void a report, which stays readable.
+4. **A backdated first version is final at once.** It can't be withdrawn, even with no visit under
+   it, and no second past version can be entered. So a county that loads its history has it all
+   graded by one checklist. The alternative is to allow both until the first visit is reported.
+5. **An inspector can return after one other visit.** After poor results from Ida and then Jon, Ida's
+   A is accepted, though the kitchen never passed in between. The alternative is to bar everyone who
+   gave a poor result since it last passed.
+6. **The admin can act as anyone,** by issuing them a new token. The records then name that person,
+   whose own token stops working. The alternative is a sign-in that the admin doesn't control.
+
+### What the claims permit
+The claims fix the score, the grade, and whether a report, an appeal or a decision passes its check.
+They'd allow an appeal against no items, which its type and the database both refuse. Those on
+callers take sign-in's answer as it stands, however old, which is the bug above. No claim covers the
+choice of version, the re-inspection rule or the report of repeats. The database checks the first
+two, and the third is only tested, as README.md says.
