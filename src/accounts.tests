@@ -1,6 +1,9 @@
 import keys
-import server/scenarios { anonymous }
-import ./county { admin, new_person, post_account, test_keys, with_server, with_token }
+import tasks
+import server/scenarios { anonymous, wait }
+import ./county {
+  Person, admin, new_county, new_person, post_account, test_keys, with_server, with_token,
+}
 
 with scenarios
 with Keys, keys.KeyChecks = test_keys()
@@ -27,6 +30,24 @@ test "a token works until it's replaced or revoked" {
 
     expect admin().delete("/accounts/{sue.id}/token").status() == 204
     expect replaced.get("/accounts").status() == 401
+  })
+}
+
+test "a report that's still arriving when its token is revoked isn't saved" {
+  with_server(() => {
+    here = new_county()
+    slow_ida = Person { ..here.ida, client: here.ida.client.with_slow_body(2s) }
+    (report, revocation) = tasks.all(
+      () => here.inspect(slow_ida, "2027-03-01", ["pests"]),
+      () => {
+        wait(1s)
+        admin().delete("/accounts/{here.ida.id}/token")
+      },
+    )
+
+    expect revocation.status() == 204
+    expect report.status() == 401
+    expect here.olga.client.get("/premises/{here.kitchen}/inspections").int_at("items.size") == 0
   })
 }
 
