@@ -26,6 +26,7 @@ The spec is silent on each of these. The program does what follows the question.
 6. No other owner sees or appeals my results, and nobody acts outside their role.
 7. The report of repeat failures has every kitchen that failed the same critical item on two visits
    in a row, with both inspectors, and no others.
+8. Once the admin is told that a token is revoked or replaced, nothing more is saved with it.
 
 ## Other rules
 - The grades are A, B, C and F. Thresholds are in points, a perfect score has to earn an A, and the
@@ -43,5 +44,7 @@ The spec is silent on each of these. The program does what follows the question.
   shows as `appeal_by`. Any supervisor may decide, with no deadline, and the grade stands until then.
 - An account's role never changes, and it has one token at a time. The admin manages accounts, and
   can't read or write results with their own token.
+- Revoking or replacing a token waits for a change that's being saved with it. A read that had
+  already begun may still be answered. One account's changes are saved one at a time.
 - A version has up to 300 items, each worth 0 to 1,000,000 points. A name or an address has up to 200
   characters, and a title, a note or a reason up to 2,000. None may be blank.

@@ -82,7 +82,7 @@ send it with an `Idempotency-Key` header.
 - A decision can overturn only contested items, and grades the visit as if those had passed. It never
   lowers the score or the grade, and keeps the cap while any critical breach stands.
 - Each kind of caller, such as `Supervisor`, lets in exactly its own roles, under the id that sign-in
-  gave.
+  gave. For a write, everyone but the admin also has to pass a second check of their token.
 
 The proofs stop at those functions, and say nothing of SQL. What the routes pass to them and save is
 checked by the database. That sign-in finds the right account, and that each route asks for the
@@ -111,6 +111,8 @@ tests send each a write that breaks it, and compare the rules on results with th
 - Who may see and do what. Another owner gets the same replies whether or not a kitchen had a visit,
   an appeal or a decision. But ids count up, so the gaps between an owner's own show roughly how
   many kitchens and visits the county has.
+- That the second check of a token works, so that nothing is saved with one after it's revoked or
+  replaced.
 - That days turn at the county's midnight, and that a version can't be replaced or withdrawn for a
   day that has begun.
 - That the saved findings are the ones that the inspector sent, and that replies show what's saved.

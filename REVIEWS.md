@@ -12,9 +12,9 @@ I read the spec, the code and the claims, and ran the built server on Postgres. 
 I found no wrong grade, and no way for one owner to see another's results.
 
 ### Bugs
-1. **A revoked token can still save a result.** An inspector sends the headers of a report. The admin
-   revokes their token, and gets 204. Two seconds later the inspector sends the body. It should get
-   401 and save nothing, since the token has been revoked. It got 201, and a report can never be
+1. **A revoked token could still save a result (fixed).** An inspector sends a report's headers. The
+   admin revokes their token, and gets 204. Two seconds later the inspector sends the body. It should
+   get 401 and save nothing, since the token has been revoked. It got 201, and a report can never be
    removed. After six seconds it did get 401. A report that was waiting for the database was saved
    too, and under load about 24 were answered 201 after each revocation.
 
@@ -44,6 +44,6 @@ The spec is silent on these, and the program does as NOTES.md says. Each was tri
 ### What the claims permit
 The claims fix the score, the grade, and whether a report, an appeal or a decision passes its check.
 They'd allow an appeal against no items, which its type and the database both refuse. Those on
-callers take sign-in's answer as it stands, however old, which is the bug above. No claim covers the
+callers took sign-in's answer as it stood, however old, which was the bug above. No claim covers the
 choice of version, the re-inspection rule or the report of repeats. The database checks the first
 two, and the third is only tested, as README.md says.

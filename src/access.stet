@@ -20,47 +20,68 @@ pub Role is Json
 pub Role is Row
 
 // The first migration adds this account.
-const admin_id: Str = "1"
+const admin_id = 1
+
+// Whose token a request has. The admin's has no hash.
+pub type Login { account_id: Int, token_hash: [u8; 32]? }
+
+fn Login.account(self) -> Text { "{@account_id}" }
 
 data TokenOwner is Row { id: Int, role: Role }
 
 // The admin's token is a setting. Every other is stored, as its hash.
-pub fn sign_in(request: http.SignInRequest, admin_token: keys.Key) -> auth.SignIn<Text> {
+pub fn sign_in(request: http.SignInRequest, admin_token: keys.Key) -> auth.SignIn<Login> {
   proof = auth.verify_key("ADMIN_TOKEN", request.bearer(), admin_token) catch e {
     return auth.key_unavailable(e)
   }
 
   if proof is not none {
-    return auth.by_proof_lookup(proof, _ => :found(copy admin_id, Int(Role.admin)))
+    admin = Login { account_id: admin_id, token_hash: none }
+    return auth.by_proof_lookup_with_id(proof, _ => :found(admin, Int(Role.admin)), Login.account)
   }
 
-  auth.by_hash(request.bearer(), hash => {
+  auth.by_hash_with_id(request.bearer(), hash => {
     owner = Accounts.whole().find_by_token<TokenOwner>("token_hash", hash) else return :unknown
-    :found("{owner.id}", Int(owner.role))
-  })
+    :found(Login { account_id: owner.id, token_hash: hash }, Int(owner.role))
+  }, Login.account)
+}
+
+// A token can be revoked or replaced after a request has signed in with it. So this checks it
+// again, and locks the account, which makes the admin wait until the request's change is saved.
+fn hold_token(edit tx: Tx, login: Login) {
+  // `admit` also runs in a snapshot, as for a read, which can't lock or save anything.
+  if tx.one<Bool>("select current_setting('transaction_read_only') = 'on'") is some(true) { return }
+
+  // With a shared lock, a stream of overlapping requests could keep the admin waiting.
+  holder = tx.one<Int>("""
+    select id from {Accounts.rows()}
+    where id = {login.account_id} and token_hash = {login.token_hash} for no key update
+    """)
+  if holder is none { fail error.new(401, code: "token_revoked") }
 }
 
 // ## Callers
 // A handler's first parameter is one of these types, and anyone else gets 403. Each `admit` claims
-// which roles it lets in, and that its `user` is whoever signed in.
+// which roles it lets in, and that its `user` is whoever signed in. One that may write has to call
+// `hold_token`, except the admin's, whose token lasts as long as the server runs.
 
 pub check User { pub id: Int, pub role: Role }
 
-spec fn role_of(caller: SignedIn<Text>) -> Role? {
+spec fn role_of(caller: SignedIn<Login>) -> Role? {
   Role.all.first_where(role => Int(role) == caller.role)
 }
 
-spec fn is_caller(user: User, caller: SignedIn<Text>) -> Bool {
-  Int(user.role) == caller.role and caller.id.to_int() == some(user.id)
+spec fn is_caller(user: User, caller: SignedIn<Login>) -> Bool {
+  Int(user.role) == caller.role and caller.id.account_id == user.id
 }
 
-fn user_among(allowed: [Role], caller: SignedIn<Text>) -> User {
+fn user_among(allowed: [Role], caller: SignedIn<Login>) -> User {
   role = Role.all[caller.role]
   if not allowed.has(role) {
     fail error.forbidden("Your role can't do that.", code: "wrong_role")
   }
 
-  User { id: caller.id.to_int() else panic("sign_in gives an account's id"), role }
+  User { id: caller.id.account_id, role }
 }
 
 // Names the roles that a caller's type refuses, so that a review notices if it lets in another.
@@ -70,9 +91,9 @@ fn all_but(allowed: [Role]) -> List<Str> {
 
 pub check Admin { pub user: User }
 
-pub Admin is Caller<Text> {
+pub Admin is Caller<Login> {
   checks = all_but([:admin])
-  fn admit(take by: SignedIn<Text>, _given: (), edit _tx: NoDatabase) -> Admin {
+  fn admit(take by: SignedIn<Login>, _given: (), edit _tx: NoDatabase) -> Admin {
     claim succeeds == (role_of(old by) is some(:admin))
     claim if succeeds { is_caller(result.user, old by) }
 
@@ -82,46 +103,58 @@ pub Admin is Caller<Text> {
 
 pub check Supervisor { pub user: User }
 
-pub Supervisor is Caller<Text> {
+pub Supervisor is Caller<Login> {
   checks = all_but([:supervisor])
-  fn admit(take by: SignedIn<Text>, _given: (), edit _tx: NoDatabase) -> Supervisor {
-    claim succeeds == (role_of(old by) is some(:supervisor))
+  fn admit(take by: SignedIn<Login>, _given: (), edit tx: Tx) -> Supervisor {
+    claim succeeds
+      == (role_of(old by) is some(:supervisor) and hold_token(login: old by.id) returned _)
+    claim if role_of(old by) is some(:supervisor) { hold_token called }
     claim if succeeds { is_caller(result.user, old by) }
 
-    Supervisor { user: user_among([:supervisor], by) }
+    user = user_among([:supervisor], by)
+    hold_token(edit tx, by.id)
+    Supervisor { user }
   }
 }
 
 pub check Inspector { pub user: User }
 
-pub Inspector is Caller<Text> {
+pub Inspector is Caller<Login> {
   checks = all_but([:inspector])
-  fn admit(take by: SignedIn<Text>, _given: (), edit _tx: NoDatabase) -> Inspector {
-    claim succeeds == (role_of(old by) is some(:inspector))
+  fn admit(take by: SignedIn<Login>, _given: (), edit tx: Tx) -> Inspector {
+    claim succeeds
+      == (role_of(old by) is some(:inspector) and hold_token(login: old by.id) returned _)
+    claim if role_of(old by) is some(:inspector) { hold_token called }
     claim if succeeds { is_caller(result.user, old by) }
 
-    Inspector { user: user_among([:inspector], by) }
+    user = user_among([:inspector], by)
+    hold_token(edit tx, by.id)
+    Inspector { user }
   }
 }
 
 pub check Owner { pub user: User }
 
-pub Owner is Caller<Text> {
+pub Owner is Caller<Login> {
   checks = all_but([:owner])
-  fn admit(take by: SignedIn<Text>, _given: (), edit _tx: NoDatabase) -> Owner {
-    claim succeeds == (role_of(old by) is some(:owner))
+  fn admit(take by: SignedIn<Login>, _given: (), edit tx: Tx) -> Owner {
+    claim succeeds == (role_of(old by) is some(:owner) and hold_token(login: old by.id) returned _)
+    claim if role_of(old by) is some(:owner) { hold_token called }
     claim if succeeds { is_caller(result.user, old by) }
 
-    Owner { user: user_among([:owner], by) }
+    user = user_among([:owner], by)
+    hold_token(edit tx, by.id)
+    Owner { user }
   }
 }
 
 // Anyone who has a part in inspections, which the admin doesn't.
 pub check Viewer { pub user: User }
 
-pub Viewer is Caller<Text> {
+pub Viewer is Caller<Login> {
   checks = all_but([:owner, :inspector, :supervisor])
-  fn admit(take by: SignedIn<Text>, _given: (), edit _tx: NoDatabase) -> Viewer {
+  may_write = false
+  fn admit(take by: SignedIn<Login>, _given: (), edit _tx: NoDatabase) -> Viewer {
     claim succeeds == (role_of(old by) is some(:owner | :inspector | :supervisor))
     claim if succeeds { is_caller(result.user, old by) }
 
@@ -132,9 +165,10 @@ pub Viewer is Caller<Text> {
 // Supervisors need the accounts too, to say who owns a kitchen.
 pub check AdminOrSupervisor { pub user: User }
 
-pub AdminOrSupervisor is Caller<Text> {
+pub AdminOrSupervisor is Caller<Login> {
   checks = all_but([:admin, :supervisor])
-  fn admit(take by: SignedIn<Text>, _given: (), edit _tx: NoDatabase) -> AdminOrSupervisor {
+  may_write = false
+  fn admit(take by: SignedIn<Login>, _given: (), edit _tx: NoDatabase) -> AdminOrSupervisor {
     claim succeeds == (role_of(old by) is some(:admin | :supervisor))
     claim if succeeds { is_caller(result.user, old by) }
 

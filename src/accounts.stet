@@ -9,7 +9,7 @@ import server/verbs { Verbs }
 import ./access { Admin, AdminOrSupervisor, Role }
 import ./inputs { Name, Paging }
 
-pub fn add_routes(edit router: http.Router<Text>) {
+pub fn add_routes(edit router: http.Router<access.Login>) {
   router.change("POST /accounts", add_account)
   router.read("GET /accounts", list_accounts)
 

@@ -15,7 +15,7 @@ import ./grading { Code }
 import ./inputs { ItemList, Paging, Prose }
 import ./results { Appeal, Inspection }
 
-pub fn add_routes(edit router: http.Router<Text>) {
+pub fn add_routes(edit router: http.Router<access.Login>) {
   router.change("POST /inspections/:id/appeal", file_appeal)
   router.change("POST /inspections/:id/appeal/decision", decide_appeal)
   router.read("GET /appeals", list_appeals)

@@ -14,7 +14,7 @@ import ./calendar
 import ./grading { Cap, Item, Rubric, Thresholds }
 import ./inputs { Paging }
 
-pub fn add_routes(edit router: http.Router<Text>) {
+pub fn add_routes(edit router: http.Router<access.Login>) {
   router.with(inputs.large_body, group => group.change("POST /checklists", publish))
   router.read("GET /checklists", list_versions)
   router.query("GET /checklists/:id", show_checklist)

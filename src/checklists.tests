@@ -73,8 +73,8 @@ test "the day turns at the county's midnight" {
 
 test "of two first versions that are published at once, only one is backdated" {
   with_server(() => {
-    sue = new_person("Sue", "supervisor")
-    statuses = tasks.map_index(2, i => post_checklist(sue, "2027-01-0{i + 1}").status())
+    supervisors = [new_person("Sue", "supervisor"), new_person("Sam", "supervisor")]
+    statuses = tasks.map_index(2, i => post_checklist(supervisors[i], "2027-01-0{i + 1}").status())
     expect statuses.sorted() == [201, 409]
   })
 }

@@ -16,7 +16,7 @@ import ./findings { Finding, Mismatch }
 import ./inputs { ItemList }
 import ./results { Inspection }
 
-pub fn add_routes(edit router: http.Router<Text>) {
+pub fn add_routes(edit router: http.Router<access.Login>) {
   router.with(inputs.large_body, group => group.change("POST /premises/:id/inspections", record))
 }
 

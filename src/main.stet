@@ -20,7 +20,7 @@ import ./premises
 import ./repeat_failures
 import ./results
 
-fn add_routes(edit router: http.Router<Text>) {
+fn add_routes(edit router: http.Router<access.Login>) {
   accounts.add_routes(edit router)
   checklists.add_routes(edit router)
   premises.add_routes(edit router)

@@ -12,7 +12,7 @@ import ./grading { Grade }
 import ./inputs { Name, Paging }
 import ./results
 
-pub fn add_routes(edit router: http.Router<Text>) {
+pub fn add_routes(edit router: http.Router<access.Login>) {
   router.change("POST /premises", register)
   router.read("GET /premises", list_premises)
   router.read("GET /premises/:id", show_premises)

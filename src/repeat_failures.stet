@@ -9,7 +9,7 @@ import ./access { Supervisor, User }
 import ./grading { Code }
 import ./inputs { Paging }
 
-pub fn add_routes(edit router: http.Router<Text>) {
+pub fn add_routes(edit router: http.Router<access.Login>) {
   router.read("GET /reports/repeat-critical-failures", list_repeats)
 }
 

@@ -13,7 +13,7 @@ import ./findings { Finding }
 import ./grading { Code, Grade, Outcome }
 import ./inputs { Paging }
 
-pub fn add_routes(edit router: http.Router<Text>) {
+pub fn add_routes(edit router: http.Router<access.Login>) {
   router.query("GET /inspections/:id", show_inspection)
   router.query("GET /premises/:id/inspections", list_history)
   router.read("GET /reinspections-due", list_due)
