@@ -297,7 +297,9 @@ pub fn appeals(user: User) -> Rows<Appeals> {
 }
 
 pub fn appeals_to_file(owner: Owner) -> Writable<Appeals, Everyone> {
-  Appeals.rows().restrict_to("inspection_id in (select id from {inspections(owner.user)})")
+  Appeals.rows().restrict_to(
+    "exists (select 1 from {inspections(owner.user)} where inspection.id = appeal.inspection_id)"
+  )
 }
 
 pub type Decisions {}
