@@ -1,7 +1,8 @@
 # Notes
 
 ## Open questions about the spec
-The spec is silent on each of these. The program does what follows the question.
+The spec is silent on each of these. The program does what follows the question. REVIEWS.md shows
+how some of these answers can hurt, and gives an alternative to each.
 
 - **What is a poor result?** A grade of C or F, or any critical breach, as the inspector submitted
   it. A later appeal doesn't cancel the re-inspection.
@@ -11,6 +12,12 @@ The spec is silent on each of these. The program does what follows the question.
 - **May a report be filed late?** Yes, and it takes its place by the day of the visit. But it's
   refused if that would have its inspector follow their own poor result, even when the refused
   report is the poor one. Such a report has no way into the record.
+- **Which of a day's visits is the latest?** The last to be reported, since a report gives no time.
+- **Can a mistaken report be taken back?** No, not even by its inspector. An appeal is the only way
+  to change its grade.
+- **Can a mistaken first version be taken back?** Not once its first day has come, even if no visit
+  has been graded by it.
+- **May the admin issue a token for anyone?** Yes, so the admin has to be trusted not to use it.
 - **Does a breach that was overturned on appeal count as a repeat failure?** No.
 - **Is there one checklist, or one for each kind of kitchen?** One for the county, in versions.
 - **Can a kitchen change hands?** No. Register it again for the new owner, who starts with no history.
@@ -36,10 +43,8 @@ The spec is silent on each of these. The program does what follows the question.
   points. For a repeat failure, the item has to have been critical at both visits.
 - A new version starts tomorrow at the earliest, and no two start on one day. While none is in force
   yet, one may start on any day, so that past visits can be entered.
-- A visit can't be dated in the future, or before the first version. Visits on one day count in the
-  order that they were reported.
+- A visit can't be dated in the future, or before the first version.
 - Any inspector may visit any kitchen. Nobody is assigned, and a re-inspection has no deadline.
-- A report can't be corrected, even by its inspector. An appeal is the only way to change its grade.
 - An owner may appeal until the end of the 14th day after the report was filed, which each inspection
   shows as `appeal_by`. Any supervisor may decide, with no deadline, and the grade stands until then.
 - An account's role never changes, and it has one token at a time. The admin manages accounts, and
