@@ -1,32 +1,15 @@
 # Notes
 
 ## Open questions about the spec
-The spec is silent on each of these. The program does what follows the question. REVIEWS.md shows
-how some of these answers can hurt, and gives an alternative to each.
-
-- **What is a poor result?** A grade of C or F, or any critical breach, as the inspector submitted
-  it. A later appeal doesn't cancel the re-inspection.
-- **Which visit is the re-inspection?** The kitchen's next one after a poor result, so that nobody
-  can avoid the rule by calling a visit routine. It needs a different inspector from that one
-  visit only: after poor results from Ida and then Jon, Ida may make the third visit.
-- **May a report be filed late?** Yes, and it takes its place by the day of the visit. But it's
-  refused if that would have its inspector follow their own poor result, even when the refused
-  report is the poor one. Such a report has no way into the record.
-- **Which of a day's visits is the latest?** The last to be reported, since a report gives no time.
-- **Can a mistaken report be taken back?** No, not even by its inspector. An appeal is the only way
-  to change its grade.
-- **Can a mistaken first version be taken back?** Not once its first day has come, even if no visit
-  has been graded by it.
-- **May the admin issue a token for anyone?** Yes, so the admin has to be trusted not to use it.
-- **Does a breach that was overturned on appeal count as a repeat failure?** No.
-- **Is there one checklist, or one for each kind of kitchen?** One for the county, in versions.
-- **Can a kitchen change hands?** No. Register it again for the new owner, who starts with no history.
+None.
 
 ## What must always hold
 1. My kitchen is graded by the checklist that was in force on the day of the visit, whatever is
-   published later. Its score and grade follow from the findings, and from nothing else.
+   published or withdrawn later, and that version never changes. A visit's score and grade follow
+   from the findings, and from nothing else.
 2. While a critical breach stands, a kitchen's grade is no better than that checklist's cap.
-3. The inspector who gave me a poor result never makes the follow-up visit.
+3. Only another inspector's visit is the re-inspection of a poor result. Until then it stays due,
+   and the kitchen shows no better grade than that result now has.
 4. What the inspector submitted stays readable exactly as it was, whatever an appeal decides.
 5. Only a supervisor's decision on my own timely appeal changes my grade, and never for the worse.
    It overturns only failed items that I contested.
@@ -34,21 +17,43 @@ how some of these answers can hurt, and gives an alternative to each.
 7. The report of repeat failures has every kitchen that failed the same critical item on two visits
    in a row, with both inspectors, and no others.
 8. Once the admin is told that a token is revoked or replaced, nothing more is saved with it.
+9. A poor report is never refused because of who made a later visit.
 
 ## Other rules
+- There's one checklist for the whole county, in versions.
 - The grades are A, B, C and F. Thresholds are in points, a perfect score has to earn an A, and the
   cap is B, C or F.
 - An item is passed or failed whole. There's no "not applicable".
 - Items of different versions are the same item if they have the same code, whatever their title or
   points. For a repeat failure, the item has to have been critical at both visits.
-- A new version starts tomorrow at the earliest, and no two start on one day. While none is in force
-  yet, one may start on any day, so that past visits can be entered.
+- A breach that was overturned on appeal doesn't count as a repeat failure.
+- No two versions start on one day. Until the county's first report is saved, a version may start on
+  any day, and any may be withdrawn. From then on, a new one starts tomorrow at the earliest, and
+  only one whose first day hasn't come may be withdrawn. If the first report races with such a
+  change, the outcome is as if one came first.
 - A visit can't be dated in the future, or before the first version.
+- A report may be filed late, and takes its place by the day of the visit.
+- A report for a day on which its kitchen already has a visit has to say whether it comes before or
+  after all of that day's visits saved so far. Every answer uses that order. Visits that were saved
+  before reports had to say so keep the order that they were filed in.
+- In a list of several kitchens, one day's visits count in the order that they were filed, except
+  that those that went before another count as earlier than those that didn't.
+- A report can't be taken back, even by its inspector. An appeal is the only way to change its grade.
+- A poor result is a grade of C or F, or any critical breach, as the inspector submitted it. A won
+  appeal doesn't cancel its re-inspection.
+- A poor result's re-inspection is the first later visit by another inspector. One visit may settle
+  several, and its `reinspection_of` names the latest.
+- A report is refused if it would come after its own inspector's poor result, with nobody else's
+  visit between. After one visit by another, the inspector may return, even if that was poor too.
+- A kitchen shows the worst grade among its latest visit and its results that await re-inspection,
+  each as it stands after any appeal.
+- A kitchen can't change hands. Register it again for the new owner, who starts with no history.
 - Any inspector may visit any kitchen. Nobody is assigned, and a re-inspection has no deadline.
 - An owner may appeal until the end of the 14th day after the report was filed, which each inspection
   shows as `appeal_by`. Any supervisor may decide, with no deadline, and the grade stands until then.
 - An account's role never changes, and it has one token at a time. The admin manages accounts, and
-  can't read or write results with their own token.
+  can't read or write results with their own token. But they may issue a token for anyone, and are
+  trusted not to use it.
 - Revoking or replacing a token waits for a change that's being saved with it. A read that had
   already begun may still be answered. One account's changes are saved one at a time.
 - A version has up to 300 items, each worth 0 to 1,000,000 points. A name or an address has up to 200
