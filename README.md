@@ -51,8 +51,8 @@ api "$OLGA" /inspections/1
 | `POST /accounts` | admin | Adds an `owner`, an `inspector` or a `supervisor` |
 | `GET /accounts` | admin, supervisor | Lists the accounts |
 | `POST`, `DELETE /accounts/:id/token` | admin | Replaces or revokes the account's token |
-| `POST /checklists` | supervisor | Publishes a version |
-| `DELETE /checklists/:id` | supervisor | Withdraws one that hasn't come into force |
+| `POST /checklists` | supervisor | Publishes a version, which may start in the past until the county's first report |
+| `DELETE /checklists/:id` | supervisor | Withdraws one that hasn't come into force, or any before the county's first report |
 | `GET /checklists`, `/checklists/:id` | all | Lists the versions, or shows one with its items |
 | `GET /checklists/in-force?on=` | all | Shows the version for a day, or for today |
 | `POST /premises` | supervisor | Registers a kitchen |

@@ -60,7 +60,10 @@ fn publish(supervisor: Supervisor, edit tx: Tx, new: NewChecklist) -> Created<Ch
     fail error.bad_request("A perfect score has to earn an A.", code: "unreachable_grade")
   }
 
-  check_start(edit tx, new.effective_from)
+  if is_settled(edit tx, supervisor, new.effective_from) {
+    fail error.conflict("A new version has to start after today.", code: "starts_too_soon")
+  }
+
   version = tx.execute_one<Version>("""
     insert into {access.checklists_to_publish(supervisor)}
       (effective_from, least_for_a, least_for_b, least_for_c, critical_cap, item_count, published_by)
@@ -79,18 +82,16 @@ fn publish(supervisor: Supervisor, edit tx: Tx, new: NewChecklist) -> Created<Ch
 }
 
 // A day that has begun keeps its version, since a visit may have been made and not yet reported.
-// But no visit can be graded until a first version is in force, so that one may start on any day.
-fn check_start(edit tx: Tx, effective_from: Date) {
-  today = calendar.today()
-  if effective_from <= today and version_on(edit tx, today) is not none {
-    fail error.conflict("A new version has to start after today.", code: "starts_too_soon")
-  }
+// But no day is settled until the county's first report, so that it can enter its past checklists.
+fn is_settled(edit tx: Tx, supervisor: Supervisor, day: Date) -> Bool {
+  day <= calendar.today()
+    and tx.one<Int>("select id from {access.inspections(supervisor.user)} limit 1") is not none
 }
 
-// This is how a mistake is mended, up to the day before it would come into force.
+// This is how a mistake is mended, until the version's first day is settled.
 fn withdraw(supervisor: Supervisor, edit tx: Tx, id: Id<Checklists>) {
   version = error.found(tx.find<Version>(access.checklists(), id))
-  if version.effective_from <= calendar.today() {
+  if is_settled(edit tx, supervisor, version.effective_from) {
     fail error.conflict("That version has already come into force.", code: "already_started")
   }
 

@@ -1,8 +1,9 @@
 import keys
 import tasks
-import server/scenarios { hour, wait }
+import server/scenarios { Reply, hour, wait }
 import ./county {
-  checklist_json, new_person, post_checklist, refusal, test_keys, with_server, with_settings,
+  checklist_json, county_without_checklist, new_county, new_person, post_checklist, refusal,
+  test_keys, with_server, with_settings,
 }
 
 with scenarios
@@ -47,12 +48,14 @@ test "a checklist that makes no sense is refused" {
   })
 }
 
-test "once a version is in force, the next starts tomorrow at the earliest" {
+test "once a report is saved, the next version starts tomorrow at the earliest" {
   with_server(() => {
-    sue = new_person("Sue", "supervisor")
+    here = county_without_checklist()
+    sue = here.sue
     expect post_checklist(sue, "2072-01-01").status() == 201
     expect post_checklist(sue, "2027-01-01").status() == 201
-    for day in ["2026-01-01", "2027-02-01", "2027-03-01"] {
+    expect here.inspect(here.ida, "2027-01-15", []).status() == 201
+    for day in ["2026-01-01", "2027-01-01", "2027-02-01", "2027-03-01"] {
       expect refusal(post_checklist(sue, day)) == "409 starts_too_soon"
     }
 
@@ -63,19 +66,21 @@ test "once a version is in force, the next starts tomorrow at the earliest" {
 
 test "the day turns at the county's midnight" {
   with_settings(["TIME_ZONE=Pacific/Honolulu"], () => {  // It's 23:00 on February 28 there.
-    sue = new_person("Sue", "supervisor")
-    _ = post_checklist(sue, "2027-01-01")
-    expect post_checklist(sue, "2027-03-01").status() == 201
+    here = new_county()
+    expect here.inspect(here.ida, "2027-01-15", []).status() == 201
+    expect post_checklist(here.sue, "2027-03-01").status() == 201
     wait(hour)
-    expect refusal(post_checklist(sue, "2027-03-01")) == "409 starts_too_soon"
+    expect refusal(post_checklist(here.sue, "2027-03-01")) == "409 starts_too_soon"
   })
 }
 
-test "of two first versions that are published at once, only one is backdated" {
+test "two past versions that are published at once are both saved, unless they share a day" {
   with_server(() => {
     supervisors = [new_person("Sue", "supervisor"), new_person("Sam", "supervisor")]
-    statuses = tasks.map_index(2, i => post_checklist(supervisors[i], "2027-01-0{i + 1}").status())
-    expect statuses.sorted() == [201, 409]
+    apart = tasks.map_index(2, i => post_checklist(supervisors[i], "2027-01-0{i + 1}").status())
+    expect apart == [201, 201]
+    together = tasks.map_index(2, i => post_checklist(supervisors[i], "2027-01-03").status())
+    expect together.sorted() == [201, 409]
   })
 }
 
@@ -101,16 +106,84 @@ test "the version in force is the last to have started, in whatever order they w
   })
 }
 
-test "a version can be withdrawn only before its first day" {
+test "once a report is saved, a version can be withdrawn only before its first day" {
   with_server(() => {
-    sue = new_person("Sue", "supervisor")
+    here = new_county()
+    sue = here.sue
     today = post_checklist(sue, "2027-03-01").int_at("id")
     tomorrow = post_checklist(sue, "2027-03-02").int_at("id")
+    expect here.inspect(here.ida, "2027-01-15", []).status() == 201
 
     expect refusal(sue.client.delete("/checklists/{today}")) == "409 already_started"
-    expect new_person("Ida", "inspector").client.delete("/checklists/{tomorrow}").status() == 403
+    expect here.ida.client.delete("/checklists/{tomorrow}").status() == 403
     expect sue.client.delete("/checklists/{tomorrow}").status() == 204
     expect sue.client.get("/checklists/in-force?on=2027-03-02").int_at("id") == today
     expect post_checklist(sue, "2027-03-02").status() == 201
+  })
+}
+
+// ## Before the first report
+
+test "a county enters and mends its past versions until its first report" {
+  with_server(() => {
+    here = county_without_checklist()
+    [mistaken, oldest, june] = ["2026-01-01", "2025-01-01", "2026-06-01"].map(day => {
+      published = post_checklist(here.sue, day)
+      expect published.status() == 201
+      published.int_at("id")
+    }) else panic("there are three")
+
+    expect refusal(post_checklist(here.sue, "2026-06-01")) == "409 day_taken"
+    expect here.sue.client.delete("/checklists/{mistaken}").status() == 204
+    expect here.inspect(here.ida, "2026-03-01", []).int_at("checklist_id") == oldest
+
+    expect refusal(post_checklist(here.sue, "2026-09-01")) == "409 starts_too_soon"
+    for id in [june, oldest] {
+      expect refusal(here.sue.client.delete("/checklists/{id}")) == "409 already_started"
+    }
+  })
+}
+
+test "a report that's refused settles no version" {
+  with_server(() => {
+    here = new_county()
+    expect refusal(here.inspect(here.ida, "2026-03-01", [])) == "409 no_checklist"
+    expect here.sue.client.delete("/checklists/1").status() == 204
+    expect post_checklist(here.sue, "2026-01-01").status() == 201
+  })
+}
+
+// Sends the county's first report, for February 1, at the same time as `change`.
+fn race_first_report(here: county.County, change: fn() -> Reply) -> (Reply, Reply) {
+  simulate(
+    only: [],
+    () => tasks.all(() => here.inspect(here.ida, "2027-02-01", []), () => change()),
+  )
+}
+
+test "a past version that races with the first report either grades it or is refused" {
+  set_time_limit(2m)
+  with_server(() => {
+    here = new_county()
+    (report, published) = race_first_report(here, () => post_checklist(here.sue, "2027-01-15"))
+    if published.status() == 201 {
+      expect report.int_at("checklist_id") == published.int_at("id")
+    } else {
+      expect refusal(published) == "409 starts_too_soon" and report.int_at("checklist_id") == 1
+    }
+  })
+}
+
+test "a version that's withdrawn during the first report either goes or grades it" {
+  set_time_limit(2m)
+  with_server(() => {
+    here = new_county()
+    id = post_checklist(here.sue, "2027-01-15").int_at("id")
+    (report, withdrawn) = race_first_report(here, () => here.sue.client.delete("/checklists/{id}"))
+    if withdrawn.status() == 204 {
+      expect report.int_at("checklist_id") == 1
+    } else {
+      expect refusal(withdrawn) == "409 already_started" and report.int_at("checklist_id") == id
+    }
   })
 }

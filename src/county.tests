@@ -82,8 +82,13 @@ pub fn new_kitchen(by: Person, name: Str, owner: Person) -> Int {
 pub data County { sue: Person, ida: Person, jon: Person, olga: Person, kitchen: Int }
 
 pub fn new_county() -> County {
+  here = county_without_checklist()
+  expect post_checklist(here.sue, "2027-01-01").status() == 201
+  here
+}
+
+pub fn county_without_checklist() -> County {
   (sue, olga) = (new_person("Sue", "supervisor"), new_person("Olga", "owner"))
-  expect post_checklist(sue, "2027-01-01").status() == 201
   kitchen = new_kitchen(sue, "Olga's", olga)
   County {
     sue,
