@@ -56,11 +56,11 @@ api "$OLGA" /inspections/1
 | `GET /checklists`, `/checklists/:id` | all | Lists the versions, or shows one with its items |
 | `GET /checklists/in-force?on=` | all | Shows the version for a day, or for today |
 | `POST /premises` | supervisor | Registers a kitchen |
-| `GET /premises`, `/premises/:id` | all | Shows kitchens, with the grade of their latest visit |
+| `GET /premises`, `/premises/:id` | all | Shows kitchens, with the worst grade among their latest visit and their results that await re-inspection |
 | `POST /premises/:id/inspections` | inspector | Reports a visit |
 | `GET /premises/:id/inspections` | all | Lists a kitchen's visits, latest first |
 | `GET /inspections/:id` | all | Shows the grade, the findings, and any appeal and decision |
-| `GET /reinspections-due` | all | Lists poor results with no visit since, but not an inspector's own |
+| `GET /reinspections-due` | all | Lists poor results that no other inspector has followed up, but not an inspector's own |
 | `POST /inspections/:id/appeal` | owner | Contests some failed items |
 | `POST /inspections/:id/appeal/decision` | supervisor | Overturns some, all or none of those |
 | `GET /appeals?status=` | all | Lists appeals, or just the `pending` or `decided` ones |
@@ -92,7 +92,7 @@ right kind of caller, is only tested.
 - An inspection names the version in force on its day, and no later version can take that day over.
 - Its score, grade and critical breach are the ones that its findings and that version give. No
   version's cap is an A, so there's never an A beside a critical breach that stands.
-- No inspector makes the next visit after their own poor result.
+- No new visit comes after its own inspector's poor result, with nobody else's visit between.
 - An appeal is in the name of the kitchen's owner, and contests only items that the visit failed.
 - A decision overturns only contested items. Its result is the visit's with those passed, and is
   never worse.

@@ -136,3 +136,19 @@ pub fn result_of(reply: Reply) -> Text { "{reply.int_at("score")} {reply.text_at
 
 // Returns a refusal's status and code, as in "409 day_taken".
 pub fn refusal(reply: Reply) -> Text { "{reply.status()} {reply.text_at("code")}" }
+
+data Listed is json.Json { id: Int }
+data Listing is json.Json { items: List<Listed>, next: Text? = none }
+
+// Returns the ids in a list, which have to be the same in pages of one.
+pub fn listed_ids(viewer: Person, path: Str) -> List<Int> {
+  var paged = List<Listed>(), after = ""
+  loop {
+    page = json.decode<Listing>(viewer.client.get("{path}?limit=1&after={after}").body)
+    paged += page.items
+    after = page.next else break
+  }
+
+  expect json.decode<Listing>(viewer.client.get(path).body).items == paged
+  paged.map(item => item.id)
+}

@@ -135,8 +135,7 @@ pub Migrations is db.Schema {
       message: "A visit has been recorded on or after that day.",
     ),
 
-    // The next visit after a poor result is its re-inspection, and needs a different inspector. A
-    // late report lands between two visits, so both of a new visit's neighbors are looked at.
+    // A poor result needs a re-inspection. `same_inspector`, below, replaces the two rules here.
     db.step(
       "mark_poor_results",
       """
@@ -363,5 +362,23 @@ pub Migrations is db.Schema {
       "decision",
       "(select role from account where id = new.decided_by) = 'supervisor'",
     ),
+
+    // A new visit can't follow its inspector's last poor result, unless someone else's is between
+    // them. Later visits aren't looked at, so they never shut a late report out.
+    db_rules.on_insert(
+      "same_inspector",
+      "inspection",
+      """
+        false is distinct from (
+          select previous.inspector_id <> new.inspector_id from inspection previous
+          where previous.premises_id = new.premises_id
+            and (previous.visited_on, previous.id) < (new.visited_on, new.id)
+            and (previous.is_poor or previous.inspector_id <> new.inspector_id)
+          order by previous.visited_on desc, previous.id desc limit 1)
+        """,
+      message: "You gave the last poor result, so another inspector has to re-inspect.",
+    ),
+    db_rules.drop("reinspector_differs_from_previous"),
+    db_rules.drop("reinspector_differs_from_next"),
   ]
 }

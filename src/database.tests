@@ -111,6 +111,22 @@ test "the database keeps an appeal and its decision" {
   })
 }
 
+test "the database refuses a visit after its inspector's poor result, until another has been" {
+  with_server(() => {
+    here = new_county()
+    _ = here.inspect(here.ida, "2027-02-10", [])
+    _ = here.inspect(here.ida, "2027-02-01", ["pests"])
+    _ = here.inspect(here.jon, "2027-02-15", [])
+    for visited_on in ["2027-02-05", "2027-02-12"] {
+      expect_refused("another inspector", Visit { ..clean_visit(here), visited_on }.insert())
+    }
+
+    for visited_on in ["2027-01-20", "2027-02-20"] {
+      expect_accepted(Visit { ..clean_visit(here), visited_on }.insert())
+    }
+  })
+}
+
 // ## Saved results
 
 // An inspection to save, with a finding for each item of its version. As it stands, it's valid.

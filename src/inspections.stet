@@ -48,7 +48,7 @@ fn record(
   outcome = checklist.rubric().assess(findings.breaches(report.findings))
   appeal_by = appeal_rules.last_day_to_appeal(today)
 
-  // The database refuses this with 409 if it has an inspector follow their own poor result.
+  check_may_visit(edit tx, inspector, id, report.visited_on)
   inspection_id = row.required(tx.execute_one<Id<Inspections>>("""
     insert into {access.inspections_to_record(inspector)}
       (premises_id, inspector_id, visited_on, appeal_by, checklist_id,
@@ -67,6 +67,23 @@ fn record(
 
   _ = tx.insert_all(access.findings_to_record(inspector), rows)
   Created(results.load(edit tx, inspector.user, inspection_id))
+}
+
+// An inspector can't follow their own poor result, unless someone else's visit is between. The
+// database has this rule too, but its refusal has no code.
+fn check_may_visit(edit tx: Tx, inspector: Inspector, kitchen: Id<Premises>, day: Date) {
+  me = inspector.user
+  preceded_by = tx.one<Int>("""
+    select inspector_id from {access.inspections(me)}
+    where premises_id = {kitchen} and visited_on <= {day} and (is_poor or inspector_id <> {me.id})
+    order by visited_on desc, id desc limit 1
+    """)
+  if preceded_by == some(me.id) {
+    fail error.conflict(
+      "You gave the last poor result, so another inspector has to re-inspect.",
+      code: "same_inspector",
+    )
+  }
 }
 
 fn mismatch_error(mismatch: Mismatch) -> error.Error {

@@ -104,7 +104,7 @@ test "the visit after a poor result goes to a different inspector" {
     poor = here.inspect(here.ida, "2027-02-01", [each("pests", "walls")]).int_at("id")
     for later in ["2027-02-01", "2027-03-01"] {
       refused = here.inspect(here.ida, later, [])
-      expect refused.status() == 409 and refused.contains("another inspector")
+      expect refusal(refused) == "409 same_inspector" and refused.contains("another inspector")
     }
 
     expect here.inspect(here.jon, "2027-02-08", []).int_at("reinspection_of") == poor
@@ -121,28 +121,33 @@ test "a C is poor, and so is a critical breach that's capped at B" {
 
     (item, result) = each(("floors", "85 C"), ("pests", "97 B"))
     expect result_of(here.inspect(here.ida, "2027-03-02", [item])) == result
-    expect here.inspect(here.ida, "2027-03-02", []).status() == 409
+    expect refusal(here.inspect(here.ida, "2027-03-02", [])) == "409 same_inspector"
   })
 }
 
-test "a late report can't make an inspector follow their own poor result" {
+test "a late report is refused for the visits before it, and not for those after" {
   with_server(() => {
     here = new_county()
     _ = here.inspect(here.ida, "2027-02-01", ["pests"])
     _ = here.inspect(here.jon, "2027-02-20", [])
-    expect here.inspect(here.ida, "2027-02-10", []).status() == 409
-    expect here.inspect(here.jon, "2027-02-10", ["pests"]).status() == 409
+    expect refusal(here.inspect(here.ida, "2027-02-10", [])) == "409 same_inspector"
     expect here.inspect(here.jon, "2027-02-10", []).status() == 201
+    expect here.inspect(here.jon, "2027-02-11", ["pests"]).status() == 201
   })
 }
 
-test "of two poor reports that an inspector sends at once, one is refused" {
+test "of two poor reports that an inspector sends at once, the earlier visit's is always saved" {
   with_server(() => {
     here = new_county()
-    statuses = simulate(only: [], () => {
-      tasks.map_index(2, i => here.inspect(here.ida, "2027-02-0{i + 1}", ["pests"]).status())
-    })
+    [earlier, later] = simulate(only: [], () => {
+      tasks.map_index(2, i => here.inspect(here.ida, "2027-02-0{i + 1}", ["pests"]))
+    }) else panic("there are two")
 
-    expect statuses.sorted() == [201, 409]
+    expect earlier.status() == 201
+    if later.status() == 201 {
+      expect later.int_at("id") < earlier.int_at("id")
+    } else {
+      expect refusal(later) == "409 same_inspector"
+    }
   })
 }

@@ -5,7 +5,7 @@ import keys
 import random
 import server/scenarios
 import ./county {
-  County, checklist_json, new_county, new_kitchen, new_person, post_appeal, post_decision,
+  County, checklist_json, new_county, new_kitchen, new_person, post_appeal, post_decision, refusal,
   result_of, skip_days, test_keys, with_server,
 }
 
@@ -77,9 +77,41 @@ fn consecutive(visits: [Visit]) -> List<(Visit, Visit)> {
   pairs
 }
 
-fn is_independent(visits: [Visit]) -> Bool {
-  consecutive(visits)
-    .all(((first, next)) => not first.was_poor() or first.inspector != next.inspector)
+// The kitchen's visits, earliest first.
+fn history(visits: [Visit], kitchen: Int) -> List<Visit> {
+  visits.filter(visit => visit.kitchen == kitchen).sorted_by(visit => visit.day)
+}
+
+fn visits_after(visits: [Visit], first: Visit) -> List<Visit> {
+  all = history(visits, first.kitchen)
+  at = all.find_where(visit => visit.id == first.id) else panic("it's one of them")
+  copy all[at + 1..]
+}
+
+fn reinspection_id(visits: [Visit], first: Visit) -> Int? {
+  if not first.was_poor() { return none }
+  visits_after(visits, first).first_where(next => next.inspector != first.inspector)?.id
+}
+
+fn is_due(visits: [Visit], visit: Visit) -> Bool {
+  visit.was_poor() and reinspection_id(visits, visit) is none
+}
+
+fn follows_own_poor_result(visits: [Visit], new: Visit) -> Bool {
+  for poor in visits.filter(visit => visit.was_poor() and visit.inspector == new.inspector) {
+    for next in visits_after(visits, poor) {
+      if next.inspector != new.inspector { break }
+      if next.id == new.id { return true }
+    }
+  }
+
+  false
+}
+
+fn kitchen_grade(visits: [Visit], kitchen: Int) -> Text? {
+  all = history(visits, kitchen)
+  counted = all.filter(visit => is_due(visits, visit)) + all.last_items(1)
+  counted.map(visit => visit.version.graded(visit.standing()).1).max()
 }
 
 data Repeat is Json {
@@ -172,8 +204,12 @@ fn report_visit(
   rng.shuffle(edit order)
 
   reply = here.inspect(by, date_of(visit.day), visit.failed.map(item => item[..]), order)
-  expect reply.status() == if is_independent(visits + [visit]) { 201 } else { 409 }
-  if reply.status() == 201 { visits.push(Visit { ..visit, id: reply.int_at("id") }) }
+  if follows_own_poor_result(visits + [visit], visit) {
+    expect refusal(reply) == "409 same_inspector"
+  } else {
+    expect reply.status() == 201
+    visits.push(Visit { ..visit, id: reply.int_at("id") })
+  }
 }
 
 fn appeal_visit(edit rng: random.Rng, here: County, edit visit: Visit) {
@@ -186,7 +222,6 @@ fn appeal_visit(edit rng: random.Rng, here: County, edit visit: Visit) {
 }
 
 fn expect_agreement(here: County, visits: [Visit]) {
-  pairs = consecutive(visits)
   for visit in visits {
     shown = here.olga.client.get("/inspections/{visit.id}")
     expect result_of(shown) == visit.result()
@@ -194,10 +229,22 @@ fn expect_agreement(here: County, visits: [Visit]) {
     expect shown.json_at("has_critical_breach") == "{is_breached}"
     expect shown.text_at("original_grade") == visit.version.graded(visit.failed).1
 
-    poor_before = pairs.first_where(((first, next)) => next.id == visit.id and first.was_poor())
-    expect shown.json_at("reinspection_of") == (poor_before.map(pair => "{pair.0.id}") else "null")
-    is_latest = not pairs.any(pair => pair.0.id == visit.id)
-    expect shown.json_at("needs_reinspection") == "{is_latest and visit.was_poor()}"
+    settled = history(visits, visit.kitchen)
+      .last_where(poor => reinspection_id(visits, poor) == some(visit.id))
+    expect shown.json_at("reinspection_of") == (settled.map(poor => "{poor.id}") else "null")
+    expect shown.json_at("needs_reinspection") == "{is_due(visits, visit)}"
+  }
+
+  due = county.listed_ids(here.sue, "/reinspections-due")
+  for kitchen in Set.of(visits.map(visit => visit.kitchen)) {
+    grade = here.olga.client.get("/premises/{kitchen}").text_at("grade")
+    expect kitchen_grade(visits, kitchen) == some(grade)
+
+    all = history(visits, kitchen)
+    ids = all.map(visit => visit.id)
+    expect county.listed_ids(here.olga, "/premises/{kitchen}/inspections") == ids.reversed()
+    expect due.filter(id => ids.has(id))
+      == all.filter(visit => is_due(visits, visit)).map(visit => visit.id)
   }
 
   reported = here.sue.client.get("/reports/repeat-critical-failures").json_at("items")
@@ -208,8 +255,9 @@ fn in_order(rows: [Repeat]) -> List<Repeat> {
   rows.sorted_by(row => (row.later_inspection_id, row.item[..]))
 }
 
-// `revisions` follow the county's first version. Returns the visits that were accepted.
-fn compare_with_model(edit rng: random.Rng, revisions: [Version]) -> List<Visit> {
+// `revisions` follow the county's first version. It sends at least 40 reports, and goes on until it
+// has compared a history that `is_wanted`.
+fn compare_with_model(edit rng: random.Rng, revisions: [Version], is_wanted: fn([Visit]) -> Bool) {
   here = new_county()
   kitchens = [copy here, County { ..here, kitchen: new_kitchen(here.sue, "Next door", here.olga) }]
   inspectors = [here.ida, here.jon, new_person("Kim", "inspector")]
@@ -223,25 +271,35 @@ fn compare_with_model(edit rng: random.Rng, revisions: [Version]) -> List<Visit>
   skip_days(6)
 
   var visits = List<Visit>()
-  for step in 1..=40 {
+  for step in 1..=100 {
     report_visit(edit rng, kitchens[rng.below(2)], inspectors[rng.below(3)], versions, edit visits)
     if step % 3 == 0 {
       appeal_visit(edit rng, here, edit visits[rng.below(visits.size)])
     }
 
-    if step % 20 == 0 { expect_agreement(here, visits) }
+    if step % 20 != 0 { continue }
+    expect_agreement(here, visits)
+    if step >= 40 and is_wanted(visits) {
+      // The run is only worth having if it met both a refusal and a repeat.
+      expect visits.size < step and not repeats(visits).is_empty()
+      return
+    }
   }
 
-  // The run is only worth having if it met both a refusal and a repeat.
-  expect visits.size < 40 and not repeats(visits).is_empty()
-  visits
+  panic("the run never met the history that it was for")
+}
+
+fn has_repeat_across_days(visits: [Visit]) -> Bool {
+  consecutive(visits).any(((first, next)) => {
+    first.day != next.day and not repeats([first, next]).is_empty()
+  })
 }
 
 test "grades, re-inspections and repeat failures agree with a plain model" {
   set_time_limit(5m)
   with_server(() => {
     var rng = random.new(each(1, 2, 3, 4, 5, 6))
-    _ = compare_with_model(edit rng, [second_version()])
+    compare_with_model(edit rng, [second_version()], _ => true)
   })
 }
 
@@ -250,11 +308,6 @@ test "they still agree when each day's version adds, drops, moves and reweights 
   with_server(() => {
     var rng = random.new(each(1, 2, 3, 4, 5, 6)), revisions = List<Version>()
     for day in 2..=6 { revisions.push(random_version(edit rng, day)) }
-    visits = compare_with_model(edit rng, revisions)
-
-    // It has to have met a repeat that spans two versions.
-    expect consecutive(visits).any(((first, next)) => {
-      first.day != next.day and not repeats([first, next]).is_empty()
-    })
+    compare_with_model(edit rng, revisions, has_repeat_across_days)
   })
 }

@@ -18,15 +18,19 @@ pub fn add_routes(edit router: http.Router<access.Login>) {
   router.read("GET /premises/:id", show_premises)
 }
 
-// The grade is that of its latest visit, and is null until it has had one.
+// The grade is the worst among its latest visit and its results that await re-inspection, and is
+// null until it has had a visit.
 data Kitchen is Row { id: Id<Premises>, name: Text, address: Text, owner_id: Int, grade: Grade? }
 Kitchen is Json { writes_null = true }
 
+// A worse grade is a later letter, and `greatest` skips a null.
 fn kitchens(user: User) -> sql.Rows<Kitchen> {
   """
-    select id, name, address, owner_id, (
-      select grade from {results.summaries(user)} visit where visit.premises_id = kitchen.id
-      order by visited_on desc, visit.id desc limit 1) as grade
+    select id, name, address, owner_id, greatest(
+      (select grade from {results.summaries(user)} visit where visit.premises_id = kitchen.id
+        order by visited_on desc, visit.id desc limit 1),
+      (select max(grade) from {results.summaries(user)} visit
+        where visit.premises_id = kitchen.id and needs_reinspection)) as grade
     from {access.premises(user)} kitchen
     """
 }

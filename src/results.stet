@@ -37,12 +37,14 @@ pub data Summary is Row {
   original_score: Int,
   original_grade: Grade,
 
-  needs_reinspection: Bool,  // It was poor, and there's been no visit since.
-  reinspection_of: Int?,     // The visit before this one, if that was poor.
+  needs_reinspection: Bool,  // It was poor, and no other inspector has visited since.
+  reinspection_of: Int?,     // The latest of the poor results that this visit settled.
 }
 
 pub Summary is Json { writes_null = true }
 
+// A poor result's re-inspection is the first later visit by another inspector. A visit that settles
+// any result settles the last poor one before it, so `reinspection_of` only has to try that one.
 pub fn summaries(user: User) -> sql.Rows<Summary> {
   visits = access.inspections(user)
   """
@@ -53,12 +55,18 @@ pub fn summaries(user: User) -> sql.Rows<Summary> {
       visit.score as original_score, visit.grade as original_grade,
       is_poor and not exists (
         select 1 from {visits} later
-        where later.premises_id = visit.premises_id
+        where later.premises_id = visit.premises_id and later.inspector_id <> visit.inspector_id
           and (later.visited_on, later.id) > (visit.visited_on, visit.id)) as needs_reinspection,
-      (select case when previous.is_poor then previous.id end from {visits} previous
-        where previous.premises_id = visit.premises_id
-          and (previous.visited_on, previous.id) < (visit.visited_on, visit.id)
-        order by previous.visited_on desc, previous.id desc limit 1) as reinspection_of
+      (select poor.id from (
+          select * from {visits} previous
+          where previous.premises_id = visit.premises_id and previous.is_poor
+            and (previous.visited_on, previous.id) < (visit.visited_on, visit.id)
+          order by previous.visited_on desc, previous.id desc limit 1) poor
+        where visit.id = (
+          select later.id from {visits} later
+          where later.premises_id = poor.premises_id and later.inspector_id <> poor.inspector_id
+            and (later.visited_on, later.id) > (poor.visited_on, poor.id)
+          order by later.visited_on, later.id limit 1)) as reinspection_of
     from {visits} visit left join {access.decisions(user)} on decision.inspection_id = visit.id
     """
 }

@@ -26,7 +26,7 @@ test "a kitchen's history and grade go by the day of each visit, not by when it 
   })
 }
 
-test "a re-inspection is due until the next visit, and is offered only to other inspectors" {
+test "a re-inspection is due until another inspector visits, and is offered only to the others" {
   with_server(() => {
     here = new_county()
     _ = here.inspect(here.ida, "2027-01-10", ["floors"])

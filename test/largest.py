@@ -84,17 +84,19 @@ def check():
     assert (shown["grade"], shown["original_grade"]) == ("A", "F")
     assert shown["findings"] == findings
 
-    # Whichever of Ida's poor reports is saved first, each of the others would be next to it.
+    # Each of Ida's poor reports is saved only if it's for an earlier day than any saved before it.
     brief = [{"item": c, "passed": False} for c in CODES]
     for _ in range(3):
         visits = new_kitchen()
 
         def send(n):
-            report = {"visited_on": f"2020-03-0{n + 1}", "findings": brief}
+            report = {"visited_on": f"2020-03-0{6 - n}", "findings": brief}
             return call(ida, visits, report, [201, 409], copy=n % 2)
 
         with ThreadPoolExecutor(6) as pool:
-            assert sorted(pool.map(send, range(6))) == [201] + [409] * 5
+            statuses = list(pool.map(send, range(6)))
+        ids = [visit["id"] for visit in call(olga, visits)["items"]]
+        assert statuses[-1] == 201 and len(ids) == statuses.count(201) and ids == sorted(ids)
 
 
 servers = [
