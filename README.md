@@ -71,6 +71,16 @@ A list has up to 100 `items`, or `limit`. If it has a `next`, pass that as `afte
 refusal has an `error`, and often a `code` and the `field` or item at fault. To retry a write safely,
 send it with an `Idempotency-Key` header.
 
+## The order of visits
+A report may be filed late, and takes its place by `visited_on`. If the kitchen already has a visit
+on that day, the report must say `"same_day": "before"` or `"same_day": "after"`, or it gets 409
+`same_day_visit`. It then counts before, or after, all of that day's visits saved so far. A report
+can't go between two.
+
+A poor result's re-inspection is the first later visit by another inspector. A report gets 409
+`same_inspector` if it would come after its own inspector's poor result, with nobody else's visit
+between.
+
 ## What's proved, and what isn't
 **Proved,** of the functions that make these decisions:
 - Given a version and the failed items, the score is the points of the other items, and the grade is

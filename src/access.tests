@@ -76,7 +76,8 @@ fn set_up_owner(name: Str) -> Customer {
 
   var ids = List<Int>()
   for at, inspector in [here.ida, here.jon, here.ida] {
-    body = report_json("2027-02-0{at + 1}", ["pests"])
+    // With "before", a report is accepted again when the tests repeat it.
+    body = report_json("2027-02-0{at + 1}", ["pests"], same_day: "before")
       .replace(`"passed":false`, "\"passed\":false,\"note\":\"Mice at {name}\"")
     ids.push(inspector.client.post("/premises/{here.kitchen}/inspections", body).int_at("id"))
   }
@@ -85,6 +86,7 @@ fn set_up_owner(name: Str) -> Customer {
   _ = post_decision(here.sue, ids[0], [])
 
   // The tests copy these requests, which they couldn't make up.
+  _ = here.inspect(here.ida, "2027-01-15", [], same_day: "after")
   draft = post_checklist(here.sue, "{2100 + here.olga.id}-01-01").int_at("id")
   _ = here.sue.client.delete("/checklists/{draft}")
   report = "/reports/repeat-critical-failures?limit=1"

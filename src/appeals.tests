@@ -80,7 +80,8 @@ test "a decision changes the grade, and leaves the findings as they were submitt
 
     // The re-inspection is still owed, and still isn't Ida's.
     expect shown.json_at("needs_reinspection") == "true"
-    expect refusal(here.inspect(here.ida, "2027-03-01", [])) == "409 same_inspector"
+    expect refusal(here.inspect(here.ida, "2027-03-01", [], same_day: "after"))
+      == "409 same_inspector"
   })
 }
 

@@ -42,7 +42,7 @@ test "a visit's day, and the version that starts on it, begin at the county's mi
     expect refusal(here.sue.client.delete("/checklists/{next}")) == "409 already_started"
     expect here.ida.client.get("/checklists/in-force").int_at("id") == next
     expect here.inspect(here.ida, "2027-03-03", []).int_at("checklist_id") == next
-    expect here.inspect(here.ida, "2027-03-02", []).int_at("checklist_id") == 1
+    expect here.inspect(here.ida, "2027-03-02", [], same_day: "after").int_at("checklist_id") == 1
   })
 }
 
@@ -60,11 +60,11 @@ test "the days to appeal count from the county's day of the report, and end at i
     here = new_county()
     skip_to(place.march_3, early_by: 10s)
     in_time = here.inspect(here.ida, "2027-03-01", ["floors"])
-    too_late = here.inspect(here.ida, "2027-03-01", ["floors"])
+    too_late = here.inspect(here.ida, "2027-03-01", ["floors"], same_day: "after")
     expect too_late.text_at("appeal_by") == "2027-03-16"
 
     skip_to(place.march_3)
-    next_day = here.inspect(here.ida, "2027-03-01", ["floors"])
+    next_day = here.inspect(here.ida, "2027-03-01", ["floors"], same_day: "after")
     expect next_day.text_at("appeal_by") == "2027-03-17"
 
     skip_to(place.march_17, early_by: 10s)

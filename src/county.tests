@@ -101,10 +101,16 @@ pub fn county_without_checklist() -> County {
 
 const usual_items: [Str] = ["raw-meat", "pests", "floors", "walls"]
 
-pub fn report_json(visited_on: Str, failed: [Str], items: [Str] = usual_items) -> Text {
+pub fn report_json(
+  visited_on: Str,
+  failed: [Str],
+  items: [Str] = usual_items,
+  same_day: Str? = none,
+) -> Text {
   answers =
     items.map(item => json.object().text("item", item).put("passed", not failed.has(item)).finish())
-  "\{\"visited_on\":\"{visited_on}\",\"findings\":[{answers.join(",")}]}"
+  order = same_day.map(word => "\"same_day\":\"{word}\",") else ""
+  "\{\"visited_on\":\"{visited_on}\",{order}\"findings\":[{answers.join(",")}]}"
 }
 
 pub fn County.inspect(
@@ -113,8 +119,12 @@ pub fn County.inspect(
   visited_on: Str,
   failed: [Str],
   items: [Str] = usual_items,
+  same_day: Str? = none,
 ) -> Reply {
-  by.client.post("/premises/{@kitchen}/inspections", report_json(visited_on, failed, items))
+  by.client.post(
+    "/premises/{@kitchen}/inspections",
+    report_json(visited_on, failed, items, same_day),
+  )
 }
 
 // ## Appeals

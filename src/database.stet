@@ -380,5 +380,41 @@ pub Migrations is db.Schema {
     ),
     db_rules.drop("reinspector_differs_from_previous"),
     db_rules.drop("reinspector_differs_from_next"),
+
+    // day_order.stet explains the places. Saved visits get 0, and so keep their order.
+    db.step(
+      "add_place_in_day",
+      "alter table inspection add place_in_day bigint not null default 0 check (place_in_day <= 0)",
+    ),
+    db.step(
+      "index_visits_in_order",
+      """
+        create index concurrently if not exists visit_by_premises
+          on inspection (premises_id, visited_on, place_in_day, id)
+        """,
+    ),
+    db.step(
+      "index_days_in_order",
+      "create index concurrently if not exists visit_by_day on inspection (visited_on, place_in_day, id)",
+    ),
+    db.step("drop_index_by_premises", "drop index concurrently if exists inspection_by_premises"),
+    db.step("drop_index_by_day", "drop index concurrently if exists inspection_by_day"),
+
+    // This is `same_inspector` again, in the new order.
+    db_rules.on_insert(
+      "same_inspector_in_day_order",
+      "inspection",
+      """
+        false is distinct from (
+          select previous.inspector_id <> new.inspector_id from inspection previous
+          where previous.premises_id = new.premises_id
+            and (previous.visited_on, previous.place_in_day, previous.id)
+              < (new.visited_on, new.place_in_day, new.id)
+            and (previous.is_poor or previous.inspector_id <> new.inspector_id)
+          order by previous.visited_on desc, previous.place_in_day desc, previous.id desc limit 1)
+        """,
+      message: "You gave the last poor result, so another inspector has to re-inspect.",
+    ),
+    db_rules.drop("same_inspector"),
   ]
 }

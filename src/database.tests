@@ -127,6 +127,18 @@ test "the database refuses a visit after its inspector's poor result, until anot
   })
 }
 
+test "the database goes by a visit's place in its day, and not by when it was saved" {
+  with_server(() => {
+    here = new_county()
+    _ = here.inspect(here.ida, "2027-02-01", ["pests"])
+    expect here.inspect(here.jon, "2027-02-01", [], same_day: "before").status() == 201
+    visit = clean_visit(here)
+    expect_refused("another inspector", visit.insert())
+    expect_refused("place_in_day_check", Visit { ..visit, place_in_day: 1 }.insert())
+    expect_accepted(Visit { ..visit, place_in_day: -2 }.insert())
+  })
+}
+
 // ## Saved results
 
 // An inspection to save, with a finding for each item of its version. As it stands, it's valid.
@@ -135,6 +147,7 @@ data Visit {
   inspector: Int,
   checklist: Int = 1,
   visited_on: Text = "2027-02-01",
+  place_in_day: Int = 0,
   appeal_by: Text = "2027-03-15",
   failed: List<Code> = [],
   outcome: Outcome = Outcome { score: 100, grade: :a, has_critical_breach: false },
@@ -146,10 +159,11 @@ fn Visit.insert(self) -> sql.Statement {
   """
     with added as (
       insert into inspection
-        (premises_id, inspector_id, visited_on, appeal_by, checklist_id,
+        (premises_id, inspector_id, visited_on, place_in_day, appeal_by, checklist_id,
           score, grade, has_critical_breach)
-      values ({@kitchen}, {@inspector}, {@visited_on}::text::date, {@appeal_by}::text::date,
-        {@checklist}, {@outcome.score}, {@outcome.grade}, {@outcome.has_critical_breach})
+      values ({@kitchen}, {@inspector}, {@visited_on}::text::date, {@place_in_day},
+        {@appeal_by}::text::date, {@checklist},
+        {@outcome.score}, {@outcome.grade}, {@outcome.has_critical_breach})
       returning id)
     insert into finding (inspection_id, checklist_id, item, position, passed)
     select added.id, checklist_id, code, position, code <> all({@failed})
@@ -472,5 +486,31 @@ test "an appeal from the first release, whose last day is long past, can still b
     sue = county.Person { id: 2, client: county.with_token("Sue", "sue") }
     expect county.result_of(county.post_decision(sue, 1, ["pests"])) == "3 A"
     expect test_db.rows("select filed_on from appeal") == [[none]]
+  })
+}
+
+const old_same_day_visit: [Sql] = [
+  "insert into account (name, role, token_hash) values ('Jon', 'inspector', sha256('jon'))",
+  """
+    with added as (
+      insert into inspection
+        (premises_id, inspector_id, visited_on, appeal_by, checklist_id,
+          score, grade, has_critical_breach)
+      values (1, 5, '2026-06-01', '2026-06-15', 1, 3, 'A', false))
+    insert into finding values (2, 1, 'pests', 0, true)
+    """,
+]
+
+test "one day's visits from the first release keep their order, and new ones go around them" {
+  inserts = old_rows + old_same_day_visit
+  test_db.run(main.main, Migrations.steps[..first_release], inserts: inserts, () => {
+    jon = county.Person { id: 5, client: county.with_token("Jon", "jon") }
+    for word in ["before", "after"] {
+      report = county.report_json("2026-06-01", [], ["pests"], word)
+      expect jon.client.post("/premises/1/inspections", report).status() == 201
+    }
+
+    expect county.listed_ids(jon, "/premises/1/inspections") == [4, 2, 1, 3]
+    expect jon.client.get("/inspections/2").int_at("reinspection_of") == 1
   })
 }

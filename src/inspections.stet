@@ -12,6 +12,7 @@ import ./access { Inspections, Inspector, Premises }
 import ./appeal_rules
 import ./calendar
 import ./checklists
+import ./day_order { Place, SameDay }
 import ./findings { Finding, Mismatch }
 import ./inputs { ItemList }
 import ./results { Inspection }
@@ -21,7 +22,7 @@ pub fn add_routes(edit router: http.Router<access.Login>) {
 }
 
 // The inspector chooses neither the version nor the grade.
-data Report is Json { visited_on: Date, findings: ItemList<Finding> }
+data Report is Json { visited_on: Date, same_day: SameDay? = none, findings: ItemList<Finding> }
 
 data FindingRow is Row {
   inspection_id: Id<Inspections>,
@@ -48,12 +49,13 @@ fn record(
   outcome = checklist.rubric().assess(findings.breaches(report.findings))
   appeal_by = appeal_rules.last_day_to_appeal(today)
 
-  check_may_visit(edit tx, inspector, id, report.visited_on)
+  place = place_in_day(edit tx, inspector, id, report)
+  check_may_visit(edit tx, inspector, id, report.visited_on, place)
   inspection_id = row.required(tx.execute_one<Id<Inspections>>("""
     insert into {access.inspections_to_record(inspector)}
-      (premises_id, inspector_id, visited_on, appeal_by, checklist_id,
+      (premises_id, inspector_id, visited_on, place_in_day, appeal_by, checklist_id,
         score, grade, has_critical_breach)
-    values ({id}, {inspector.user.id}, {report.visited_on}, {appeal_by}, {checklist.id()},
+    values ({id}, {inspector.user.id}, {report.visited_on}, {place}, {appeal_by}, {checklist.id()},
       {outcome.score}, {outcome.grade}, {outcome.has_critical_breach})
     returning id
     """))
@@ -69,14 +71,32 @@ fn record(
   Created(results.load(edit tx, inspector.user, inspection_id))
 }
 
+fn place_in_day(edit tx: Tx, inspector: Inspector, kitchen: Id<Premises>, report: Report) -> Place {
+  taken = tx.all<Place>("""
+    select place_in_day from {access.inspections(inspector.user)}
+    where premises_id = {kitchen} and visited_on = {report.visited_on}
+    """)
+  day_order.place_among(taken, report.same_day) else fail error.conflict(
+    "That kitchen already has a visit on that day, so set same_day to before or after.",
+    code: "same_day_visit",
+  )
+}
+
 // An inspector can't follow their own poor result, unless someone else's visit is between. The
 // database has this rule too, but its refusal has no code.
-fn check_may_visit(edit tx: Tx, inspector: Inspector, kitchen: Id<Premises>, day: Date) {
+fn check_may_visit(
+  edit tx: Tx,
+  inspector: Inspector,
+  kitchen: Id<Premises>,
+  day: Date,
+  place: Place,
+) {
   me = inspector.user
   preceded_by = tx.one<Int>("""
     select inspector_id from {access.inspections(me)}
-    where premises_id = {kitchen} and visited_on <= {day} and (is_poor or inspector_id <> {me.id})
-    order by visited_on desc, id desc limit 1
+    where premises_id = {kitchen} and (visited_on, place_in_day) <= ({day}, {place})
+      and (is_poor or inspector_id <> {me.id})
+    order by visited_on desc, place_in_day desc, id desc limit 1
     """)
   if preceded_by == some(me.id) {
     fail error.conflict(

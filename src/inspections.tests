@@ -103,7 +103,7 @@ test "the visit after a poor result goes to a different inspector" {
     here = new_county()
     poor = here.inspect(here.ida, "2027-02-01", [each("pests", "walls")]).int_at("id")
     for later in ["2027-02-01", "2027-03-01"] {
-      refused = here.inspect(here.ida, later, [])
+      refused = here.inspect(here.ida, later, [], same_day: "after")
       expect refusal(refused) == "409 same_inspector" and refused.contains("another inspector")
     }
 
@@ -121,7 +121,8 @@ test "a C is poor, and so is a critical breach that's capped at B" {
 
     (item, result) = each(("floors", "85 C"), ("pests", "97 B"))
     expect result_of(here.inspect(here.ida, "2027-03-02", [item])) == result
-    expect refusal(here.inspect(here.ida, "2027-03-02", [])) == "409 same_inspector"
+    expect refusal(here.inspect(here.ida, "2027-03-02", [], same_day: "after"))
+      == "409 same_inspector"
   })
 }
 

@@ -66,7 +66,7 @@ fn Visit.was_poor(self) -> Bool {
   @version.graded(@failed).1 >= "C" or @failed.any(item => @version.is_critical(item))
 }
 
-// `visits` are in the order that they were reported, which the sort keeps for those of one day.
+// In `visits`, those of one kitchen and day are earliest first, and each sort keeps them so.
 fn consecutive(visits: [Visit]) -> List<(Visit, Visit)> {
   sorted = visits.sorted_by(visit => (visit.kitchen, visit.day))
   var pairs = List<(Visit, Visit)>()
@@ -203,12 +203,20 @@ fn report_visit(
   var order = visit.version.items.map(item => item.code[..])
   rng.shuffle(edit order)
 
-  reply = here.inspect(by, date_of(visit.day), visit.failed.map(item => item[..]), order)
-  if follows_own_poor_result(visits + [visit], visit) {
+  same_day: Str? =
+    [none, some("before"), some("before"), some("after"), some("after")][rng.below(5)]
+  failed = visit.failed.map(item => item[..])
+  reply = here.inspect(by, date_of(visit.day), failed, order, same_day)
+
+  at = if same_day is some("before") { 0 } else { visits.size }
+  shares_day = visits.any(other => other.kitchen == visit.kitchen and other.day == visit.day)
+  if shares_day and same_day is none {
+    expect refusal(reply) == "409 same_day_visit"
+  } else if follows_own_poor_result(visits[..at] + [visit] + visits[at..], visit) {
     expect refusal(reply) == "409 same_inspector"
   } else {
     expect reply.status() == 201
-    visits.push(Visit { ..visit, id: reply.int_at("id") })
+    visits.insert(at, Visit { ..visit, id: reply.int_at("id") })
   }
 }
 

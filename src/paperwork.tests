@@ -1,9 +1,10 @@
 // The order in which reports are filed mustn't hide a breach.
 import keys
+import tasks
 import server/scenarios { Reply }
 import ./county {
-  County, Person, county_without_checklist, listed_ids, post_appeal, post_decision, refusal,
-  result_of, test_keys, with_server,
+  County, Person, county_without_checklist, listed_ids, new_person, report_json, post_appeal,
+  post_decision, refusal, result_of, test_keys, with_server,
 }
 
 with scenarios
@@ -24,9 +25,11 @@ fn with_kitchen(scene: fn(County)) {
   })
 }
 
+const items: [Str] = ["raw-meat", "floor", "rest"]
+
 // `day` is in 2026.
-fn report(here: County, by: Person, day: Str, failed: [Str]) -> Reply {
-  here.inspect(by, "2026-{day}", failed, ["raw-meat", "floor", "rest"])
+fn report(here: County, by: Person, day: Str, failed: [Str], same_day: Str? = none) -> Reply {
+  here.inspect(by, "2026-{day}", failed, items, same_day)
 }
 
 fn saved_id(reply: Reply) -> Int {
@@ -36,6 +39,10 @@ fn saved_id(reply: Reply) -> Int {
 
 fn shown(here: County, id: Int) -> Reply { here.olga.client.get("/inspections/{id}") }
 fn due(viewer: Person) -> List<Int> { listed_ids(viewer, "/reinspections-due") }
+
+fn history(here: County) -> List<Int> {
+  listed_ids(here.olga, "/premises/{here.kitchen}/inspections")
+}
 
 fn grade(here: County) -> Text {
   letter = here.olga.client.get("/premises/{here.kitchen}").text_at("grade")
@@ -98,5 +105,145 @@ test "a due result counts toward the kitchen's grade as it stands after an appea
 
     expect report(here, here.jon, "02-05", []).int_at("reinspection_of") == breach
     expect due(here.sue).is_empty() and grade(here) == "B"
+  })
+}
+
+// ## Visits on one day
+
+test "a morning's clean visit that's filed second doesn't hide the afternoon's breach" {
+  with_kitchen(here => {
+    breach = saved_id(report(here, here.ida, "03-01", ["raw-meat"]))
+    expect refusal(report(here, here.jon, "03-01", [])) == "409 same_day_visit"
+    expect report(here, here.jon, "03-01", [], "noon").status() == 400
+    expect history(here) == [breach]
+
+    morning = report(here, here.jon, "03-01", [], "before")
+    expect morning.json_at("reinspection_of") == "null"
+    expect grade(here) == "C" and due(here.sue) == [breach]
+    expect history(here) == [breach, saved_id(morning)]
+  })
+}
+
+test "a visit later that day is the re-inspection" {
+  with_kitchen(here => {
+    breach = saved_id(report(here, here.ida, "03-01", ["raw-meat"]))
+    evening = report(here, here.jon, "03-01", [], "after")
+    expect evening.int_at("reinspection_of") == breach
+    expect grade(here) == "A" and due(here.sue).is_empty()
+    expect history(here) == [saved_id(evening), breach]
+  })
+}
+
+test "an inspector's visit may go before their own breach that day, but not after it" {
+  with_kitchen(here => {
+    breach = saved_id(report(here, here.ida, "03-01", ["raw-meat"], "before"))
+    expect refusal(report(here, here.ida, "03-01", [])) == "409 same_day_visit"
+    expect refusal(report(here, here.ida, "03-01", [], "after")) == "409 same_inspector"
+    earlier = saved_id(report(here, here.ida, "03-01", [], "before"))
+    expect grade(here) == "C"
+
+    earliest = saved_id(report(here, here.jon, "03-01", [], "before"))
+    expect history(here) == [breach, earlier, earliest]
+    expect refusal(report(here, here.ida, "03-02", [])) == "409 same_inspector"
+  })
+}
+
+test "re-inspections and repeat failures follow the day's order" {
+  with_kitchen(here => {
+    idas = saved_id(report(here, here.ida, "03-01", ["raw-meat"]))
+    kims = saved_id(report(here, new_person("Kim", "inspector"), "03-05", []))
+    word = each("before", "after")
+    jons = saved_id(report(here, here.jon, "03-05", ["raw-meat"], word))
+    if word == "before" {
+      expect repeats(here) == ["raw-meat Ida Jon"]
+      expect shown(here, jons).int_at("reinspection_of") == idas
+      expect shown(here, kims).int_at("reinspection_of") == jons
+      expect grade(here) == "A" and due(here.sue).is_empty()
+    } else {
+      expect repeats(here).is_empty()
+      expect grade(here) == "C" and due(here.sue) == [jons]
+    }
+  })
+}
+
+test "with nothing due, a kitchen shows the grade of the day's last visit" {
+  with_kitchen(here => {
+    _ = saved_id(report(here, here.ida, "03-01", ["floor"]))
+    _ = saved_id(report(here, here.jon, "03-01", [], "before"))
+    expect grade(here) == "B"
+  })
+}
+
+test "the due list and the repeat failures are listed in the day's order" {
+  with_kitchen(here => {
+    evening = saved_id(report(here, here.ida, "03-01", ["raw-meat"]))
+    noon = saved_id(report(here, here.ida, "03-01", ["raw-meat"], "before"))
+    _ = saved_id(report(here, here.jon, "03-01", ["raw-meat"], "before"))
+    expect due(here.sue) == [noon, evening]
+
+    expect repeats(here) == ["raw-meat Ida Ida", "raw-meat Jon Ida"]
+    next = here.sue.client.get("/reports/repeat-critical-failures?limit=1").text_at("next")
+    expect repeats(here, "?after={next}") == ["raw-meat Jon Ida"]
+    expect report(here, here.jon, "03-02", []).int_at("reinspection_of") == evening
+  })
+}
+
+test "on a kitchen's first visit of a day, same_day changes nothing" {
+  with_kitchen(here => {
+    words: List<Str?> = ["after", none, "before"]
+    ids = words.map(word => {
+      another = County { ..here, kitchen: county.new_kitchen(here.sue, "Another", here.olga) }
+      saved_id(report(another, here.ida, "03-01", ["raw-meat"], word))
+    })
+
+    expect due(here.sue) == ids
+  })
+}
+
+// `same_day` is any JSON.
+fn send_same_day(here: County, same_day: Str) -> Reply {
+  body = report_json("2026-03-01", [], items, "WORD").replace(`"WORD"`, same_day)
+  here.ida.client.post("/premises/{here.kitchen}/inspections", body)
+}
+
+test "a null same_day is left out, and any other value or fault is refused first" {
+  with_kitchen(here => {
+    for has_visit in [false, true] {
+      for wrong in [
+        `""`,
+        `"Before"`,
+        "0",
+        "true",
+        `["before"]`,
+        `{"before":[]}`,
+        `{"after":null}`,
+      ] {
+        expect send_same_day(here, wrong).status() == 400
+      }
+
+      expect refusal(here.inspect(here.ida, "2026-03-01", [], ["floor"])) == "400 missing_item"
+      reply = send_same_day(here, "null")
+      expect if has_visit { refusal(reply) == "409 same_day_visit" } else { reply.status() == 201 }
+    }
+  })
+}
+
+test "of a day's reports that arrive at once with no order, one is saved" {
+  with_kitchen(here => {
+    inspectors = [here.ida, here.jon, new_person("Kim", "inspector")]
+    failed: List<Str> = each([], ["raw-meat"])
+    replies = tasks.map_index(12, i => report(here, inspectors[i % 3], "04-01", failed))
+    refusals = replies.filter(reply => reply.status() != 201).map(reply => refusal(reply))
+    expect refusals.size == 11 and refusals.all(text => text == "409 same_day_visit")
+    expect history(here).size == 1
+  })
+}
+
+test "a retry under its key isn't a second visit that day" {
+  with_kitchen(here => {
+    ida = Person { ..here.ida, client: here.ida.client.with_header("idempotency-key", "k") }
+    at_once = tasks.map_index(2, _ => saved_id(report(here, ida, "04-02", [])))
+    later = saved_id(report(here, ida, "04-02", []))
+    expect at_once == [later, later] and history(here) == [later]
   })
 }

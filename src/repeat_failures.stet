@@ -6,6 +6,7 @@ import server/db { Page }
 import server/http
 import server/verbs { Verbs }
 import ./access { Supervisor, User }
+import ./day_order { Place }
 import ./grading { Code }
 import ./inputs { Paging }
 
@@ -14,7 +15,7 @@ pub fn add_routes(edit router: http.Router<access.Login>) {
 }
 
 // One item and one pair of visits. Failing it three times in a row makes two of these.
-data Repeat is Json, Row {
+data Repeat is Row {
   premises_id: Int,
   premises_name: Text,
   item: Code,
@@ -25,9 +26,12 @@ data Repeat is Json, Row {
   earlier_inspector_name: Text,
   later_inspection_id: Int,
   later_visited_on: Date,
+  later_place_in_day: Place = 0,
   later_inspector_id: Int,
   later_inspector_name: Text,
 }
+
+Repeat is Json { skip later_place_in_day }
 
 data Filter is http.Query { premises_id: Int? = none, item: Code? = none, since: Date? = none }
 
@@ -37,7 +41,11 @@ fn list_repeats(supervisor: Supervisor, filter: Filter, paging: Paging) -> Page<
   if filter.premises_id is some(id) { rows = rows.where("premises_id = {id}") }
   if filter.item is some(item) { rows = rows.where("item = {item}") }
   if filter.since is some(day) { rows = rows.where("later_visited_on >= {day}") }
-  db.page<Repeat>(rows, "later_visited_on desc, later_inspection_id desc, item desc", paging.page())
+  db.page<Repeat>(
+    rows,
+    "later_visited_on desc, later_place_in_day desc, later_inspection_id desc, item desc",
+    paging.page(),
+  )
 }
 
 // The earlier visit is found among all of the kitchen's, so a clean one in between ends the run.
@@ -51,13 +59,16 @@ fn repeats(supervisor: Supervisor) -> sql.Rows<Repeat> {
       earlier.id as earlier_inspection_id, earlier.visited_on as earlier_visited_on,
       earlier.inspector_id as earlier_inspector_id, earlier_by.name as earlier_inspector_name,
       later.id as later_inspection_id, later.visited_on as later_visited_on,
+      later.place_in_day as later_place_in_day,
       later.inspector_id as later_inspector_id, later_by.name as later_inspector_name
     from {visits} later
     cross join lateral (
       select * from {visits} previous
       where previous.premises_id = later.premises_id
-        and (previous.visited_on, previous.id) < (later.visited_on, later.id)
-      order by previous.visited_on desc, previous.id desc limit 1) earlier
+        and (previous.visited_on, previous.place_in_day, previous.id)
+          < (later.visited_on, later.place_in_day, later.id)
+      order by previous.visited_on desc, previous.place_in_day desc, previous.id desc
+      limit 1) earlier
     cross join lateral (
       select item, title from {breaches} breach
       where breach.inspection_id = later.id and breach.item = any(array(

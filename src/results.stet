@@ -9,6 +9,7 @@ import server/http
 import server/row_ids { Id }
 import server/verbs { Verbs }
 import ./access { Checklists, Inspections, Premises, User, Viewer }
+import ./day_order { Place }
 import ./findings { Finding }
 import ./grading { Code, Grade, Outcome }
 import ./inputs { Paging }
@@ -24,6 +25,7 @@ pub data Summary is Row {
   premises_id: Int,
   inspector_id: Int,
   visited_on: Date,
+  place_in_day: Place = 0,
   recorded_at: Moment,
   appeal_by: Date,
   checklist_id: Id<Checklists>,
@@ -41,14 +43,20 @@ pub data Summary is Row {
   reinspection_of: Int?,     // The latest of the poor results that this visit settled.
 }
 
-pub Summary is Json { writes_null = true }
+pub Summary is Json {
+  writes_null = true
+  skip place_in_day
+}
+
+pub Summary is row_ids.Searchable
 
 // A poor result's re-inspection is the first later visit by another inspector. A visit that settles
 // any result settles the last poor one before it, so `reinspection_of` only has to try that one.
 pub fn summaries(user: User) -> sql.Rows<Summary> {
   visits = access.inspections(user)
   """
-    select id, premises_id, inspector_id, visited_on, recorded_at, appeal_by, checklist_id,
+    select id, premises_id, inspector_id, visited_on, place_in_day,
+      recorded_at, appeal_by, checklist_id,
       coalesce(decision.score, visit.score) as score,
       coalesce(decision.grade, visit.grade) as grade,
       coalesce(decision.has_critical_breach, visit.has_critical_breach) as has_critical_breach,
@@ -56,17 +64,21 @@ pub fn summaries(user: User) -> sql.Rows<Summary> {
       is_poor and not exists (
         select 1 from {visits} later
         where later.premises_id = visit.premises_id and later.inspector_id <> visit.inspector_id
-          and (later.visited_on, later.id) > (visit.visited_on, visit.id)) as needs_reinspection,
+          and (later.visited_on, later.place_in_day, later.id)
+            > (visit.visited_on, visit.place_in_day, visit.id)) as needs_reinspection,
       (select poor.id from (
           select * from {visits} previous
           where previous.premises_id = visit.premises_id and previous.is_poor
-            and (previous.visited_on, previous.id) < (visit.visited_on, visit.id)
-          order by previous.visited_on desc, previous.id desc limit 1) poor
+            and (previous.visited_on, previous.place_in_day, previous.id)
+              < (visit.visited_on, visit.place_in_day, visit.id)
+          order by previous.visited_on desc, previous.place_in_day desc, previous.id desc
+          limit 1) poor
         where visit.id = (
           select later.id from {visits} later
           where later.premises_id = poor.premises_id and later.inspector_id <> poor.inspector_id
-            and (later.visited_on, later.id) > (poor.visited_on, poor.id)
-          order by later.visited_on, later.id limit 1)) as reinspection_of
+            and (later.visited_on, later.place_in_day, later.id)
+              > (poor.visited_on, poor.place_in_day, poor.id)
+          order by later.visited_on, later.place_in_day, later.id limit 1)) as reinspection_of
     from {visits} visit left join {access.decisions(user)} on decision.inspection_id = visit.id
     """
 }
@@ -103,18 +115,18 @@ fn show_inspection(viewer: Viewer, edit tx: Tx, id: Id<Inspections>) -> Inspecti
   load(edit tx, viewer.user, id)
 }
 
-// The latest visit comes first. Visits on one day count in the order that they were recorded.
+// The latest visit comes first.
 fn list_history(viewer: Viewer, edit tx: Tx, id: Id<Premises>, paging: Paging) -> Page<Summary> {
   access.check_sees_premises(edit tx, viewer.user, id)
   visits = summaries(viewer.user).where("premises_id = {id}")
-  tx.page<Summary>(visits, "visited_on desc, id desc", paging.page())
+  tx.page<Summary>(visits, "visited_on desc, place_in_day desc, id desc", paging.page())
 }
 
 // Lists the poor results that await a re-inspection, oldest first. An inspector isn't shown their
 // own, which they may not follow up.
 fn list_due(viewer: Viewer, paging: Paging) -> Page<Summary> {
   due = summaries(viewer.user).where("needs_reinspection and inspector_id <> {viewer.user.id}")
-  db.page<Summary>(due, "visited_on, id", paging.page())
+  db.page<Summary>(due, "visited_on, place_in_day, id", paging.page())
 }
 
 // Fails with 404 if it's another owner's.

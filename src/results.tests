@@ -12,7 +12,7 @@ test "a kitchen's history and grade go by the day of each visit, not by when it 
     expect olga.get(path).json_at("grade") == "null"
 
     morning = here.inspect(here.ida, "2027-02-10", []).int_at("id")
-    afternoon = here.inspect(here.ida, "2027-02-10", ["floors"]).int_at("id")
+    afternoon = here.inspect(here.ida, "2027-02-10", ["floors"], same_day: "after").int_at("id")
     late = here.inspect(here.jon, "2027-02-01", ["walls"]).int_at("id")
     expect olga.get(path).text_at("grade") == "B"
     expect olga.get("/premises").text_at("items.0.grade") == "B"

@@ -40,11 +40,14 @@ test "an item is worth what its own day's version says, in whatever order it's r
   with_revision(here => {
     order = each(copy revised, revised.reversed())
     expect result_of(here.inspect(here.ida, "2027-03-01", ["floors"])) == "85 B"
-    expect result_of(here.inspect(here.ida, "2027-03-01", ["walls"])) == "20 F"
+    expect result_of(here.inspect(here.ida, "2027-03-01", ["walls"], same_day: "after")) == "20 F"
     expect result_of(here.inspect(here.jon, "2027-03-02", ["walls"], order)) == "88 B"
-    expect result_of(here.inspect(here.jon, "2027-03-02", ["floors"], order)) == "20 F"
-    expect result_of(here.inspect(here.ida, "2027-03-02", ["pests"], order)) == "93 C"
-    expect result_of(here.inspect(here.jon, "2027-03-02", ["hands"], order)) == "99 C"
+    expect result_of(here.inspect(here.jon, "2027-03-02", ["floors"], order, same_day: "after"))
+      == "20 F"
+    expect result_of(here.inspect(here.ida, "2027-03-02", ["pests"], order, same_day: "after"))
+      == "93 C"
+    expect result_of(here.inspect(here.jon, "2027-03-02", ["hands"], order, same_day: "after"))
+      == "99 C"
   })
 }
 
