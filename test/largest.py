@@ -1,6 +1,6 @@
 #!/usr/bin/env python3
 """Sends the largest checklist, report, appeal and decision through two copies of the server that
-share a database, and races the copies for a re-inspection."""
+share a database, and races the copies for a re-inspection and for a place in one day."""
 import json
 import os
 import subprocess
@@ -15,11 +15,12 @@ PROSE = "🥗" * 2000  # Each is sent as a 12-byte escape, the longest that a ch
 CODES = [f"{n:040}" for n in range(300)]
 
 
-def call(token, path, body=None, expect=None, copy=0):
+def call(token, path, body=None, expect=None, copy=0, method=None):
     request = urllib.request.Request(
         f"http://127.0.0.1:{PORTS[copy]}{path}",
         data=None if body is None else json.dumps(body).encode(),
         headers={"Authorization": f"Bearer {token}", "Content-Type": "application/json"},
+        method=method,
     )
     try:
         response = urllib.request.urlopen(request, timeout=60)
@@ -57,6 +58,8 @@ def check():
         "critical_cap": "C",
     }
     call(sue, "/checklists", {**checklist, "items": items + [{**items[0], "code": "x"}]}, [400])
+    mistaken = call(sue, "/checklists", checklist)["id"]
+    call(sue, f"/checklists/{mistaken}", expect=[204], method="DELETE")
     call(sue, "/checklists", checklist)
     assert call(olga, "/checklists/in-force", copy=1)["items"] == items
 
@@ -97,6 +100,20 @@ def check():
             statuses = list(pool.map(send, range(6)))
         ids = [visit["id"] for visit in call(olga, visits)["items"]]
         assert statuses[-1] == 201 and len(ids) == statuses.count(201) and ids == sorted(ids)
+
+    inspectors = [ida, jon, new_person("inspector")[1]]
+    clean = {"visited_on": "2020-04-01", "findings": [{"item": c, "passed": True} for c in CODES]}
+    for same_day, saved in [(None, 1), ("before", 12), ("after", 12)]:
+        visits = new_kitchen()
+
+        def send(n):
+            report = {**clean, "same_day": same_day}
+            return call(inspectors[n % 3], visits, report, [201, 409], copy=n % 2)
+
+        with ThreadPoolExecutor(12) as pool:
+            assert list(pool.map(send, range(12))).count(201) == saved
+        ids = [visit["id"] for visit in call(olga, visits)["items"]]
+        assert len(ids) == saved and ids == sorted(ids, reverse=same_day == "after")
 
 
 servers = [
