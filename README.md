@@ -15,6 +15,12 @@ Postgres 14 or later, and creates its own tables. Several copies can share a dat
 `TIME_ZONE` says when the county's days begin, and is UTC if it's unset. `HOST` and `PORT` are
 127.0.0.1 and 8080 unless they're set, and `HOSTS` lists the names that the server answers to.
 
+The admin is trusted with tokens. Whoever has `ADMIN_TOKEN` can issue a token for any account, and
+so could act as that person.
+
+When you upgrade from a build that has no `same_day`, stop its copies and don't go back to it. It
+orders a day's visits by filing, and lets an inspector's own later visit hide a breach.
+
 ## From a checklist to an appeal
 This is for an empty database, where the admin is account 1.
 
@@ -87,6 +93,8 @@ between.
   the best whose threshold that reaches. A critical breach holds it to the cap, and never leaves an A.
 - A report fits a checklist exactly when it answers each item once and nothing else. The items that
   count as breaches are exactly those that it failed.
+- Given the places of a day's visits, a report is refused a place exactly when there are some and it
+  has no `same_day`. With "before" its place is below all of theirs, and with "after" below none.
 - The last day to appeal is 14 days after the day that's given. An appeal passes its check exactly
   when it's in time and contests only breaches.
 - A decision can overturn only contested items, and grades the visit as if those had passed. It never
@@ -100,6 +108,7 @@ right kind of caller, is only tested.
 
 **Checked by the database** at run time, whichever route or copy writes:
 - An inspection names the version in force on its day, and no later version can take that day over.
+  A version that has graded a visit can't be withdrawn.
 - Its score, grade and critical breach are the ones that its findings and that version give. No
   version's cap is an A, so there's never an A beside a critical breach that stands.
 - No new visit comes after its own inspector's poor result, with nobody else's visit between.
@@ -123,11 +132,15 @@ tests send each a write that breaks it, and compare the rules on results with th
   many kitchens and visits the county has.
 - That the second check of a token works, so that nothing is saved with one after it's revoked or
   replaced.
-- That days turn at the county's midnight, and that a version can't be replaced or withdrawn for a
-  day that has begun.
+- That days turn at the county's midnight, and that once a report is saved, no version can be added
+  or withdrawn for a day that has begun. That includes a race with the first report.
+- That only another inspector's visit settles a poor result, that the kitchen shows no better grade
+  until then, and that a later visit never shuts a report out.
+- That a report finds its day's visits, even when several arrive at once, and that each answer puts
+  them in order.
 - That the saved findings are the ones that the inspector sent, and that replies show what's saved.
 - The report of repeat failures, the lists, and retries after crashes.
 
-Grades, re-inspections and the report are compared with a plain model on random histories, under
-versions that add, drop, move and reweight items. Scripts run the largest requests, a race between
-two copies, and the lists and writes over 100,000 visits.
+Grades, re-inspections, the order of visits and the report are compared with a plain model on random
+histories, under versions that add, drop, move and reweight items. Scripts run the largest requests,
+races between two copies, and the lists and writes over 100,000 visits.
