@@ -87,6 +87,8 @@ test "the database keeps each visit under the version of its day" {
         """,
     )
 
+    expect_refused("checklist_id", "delete from checklist")
+
     april = county.post_checklist(here.sue, "2027-04-01").int_at("id")
     skip_days(31)
     visit = Visit { ..clean_visit(here), visited_on: "2027-04-01", appeal_by: "2027-04-15" }
