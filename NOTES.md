@@ -8,16 +8,18 @@ None.
    published or withdrawn later, and that version never changes. A visit's score and grade follow
    from the findings, and from nothing else.
 2. While a critical breach stands, a kitchen's grade is no better than that checklist's cap.
-3. Only another inspector's visit is the re-inspection of a poor result. Until then it stays due,
-   and the kitchen shows no better grade than that result now has.
+3. A poor result stays due until a supervisor voids it, or another inspector makes a later visit
+   whose report isn't void. Until then the kitchen shows no better grade than that result now has.
 4. What the inspector submitted stays readable exactly as it was, whatever an appeal decides.
-5. Only a supervisor's decision on my own timely appeal changes my grade, and never for the worse.
-   It overturns only failed items that I contested.
+5. Only a supervisor's decision on my own timely appeal changes a report's grade, and never for the
+   worse. It overturns only failed items that I contested.
 6. No other owner sees or appeals my results, and nobody acts outside their role.
 7. The report of repeat failures has every kitchen that failed the same critical item on two visits
-   in a row, with both inspectors, and no others.
+   in a row, with both inspectors, and no others. Void reports aren't counted as visits.
 8. Once the admin is told that a token is revoked or replaced, nothing more is saved with it.
 9. A poor report is never refused because of who made a later visit.
+10. A void report stays readable exactly as submitted, with who voided it and why. It never gives a
+    kitchen its grade, settles a poor result, or makes or hides a repeat failure.
 
 ## Other rules
 - There's one checklist for the whole county, in versions.
@@ -38,7 +40,6 @@ None.
   before reports had to say so keep the order that they were filed in.
 - In a list of several kitchens, one day's visits count in the order that they were filed, except
   that those that went before another count as earlier than those that didn't.
-- A report can't be taken back, even by its inspector. An appeal is the only way to change its grade.
 - A poor result is a grade of C or F, or any critical breach, as the inspector submitted it. A won
   appeal doesn't cancel its re-inspection.
 - A poor result's re-inspection is the first later visit by another inspector. One visit may settle
@@ -47,6 +48,19 @@ None.
   visit between. After one visit by another, the inspector may return, even if that was poor too.
 - A kitchen shows the worst grade among its latest visit and its results that await re-inspection,
   each as it stands after any appeal.
+- Only a supervisor may void a report. Any may be voided, at any time, and that's final. The
+  kitchen's grade, re-inspections, repeat failures and the `same_inspector` refusal go by the reports
+  that aren't void. So a kitchen's grade may rise or fall, and it has none if all of them are void.
+- A void report still holds its place in its day, and still counts as the county's first report.
+- A void report can't be appealed, and its pending appeal is moot and can't be decided. An appeal of
+  it gets `report_void` even if it's also late or a second one. A decision gets that only if an
+  appeal was pending, and otherwise 404 or `already_decided`, as for any report.
+- A void report may be replaced once, by its own inspector at the same kitchen. With the same date,
+  the replacement takes its place in every order, and is never refused for the visits around it.
+  With another date it's placed or refused as any report is, even if that was the date of a report
+  further back in a chain of replacements. Its version, its grade and its appeal are its own.
+- If a void races with a report, an appeal, a decision or another void, the outcome is as if one
+  came first.
 - A kitchen can't change hands. Register it again for the new owner, who starts with no history.
 - Any inspector may visit any kitchen. Nobody is assigned, and a re-inspection has no deadline.
 - An owner may appeal until the end of the 14th day after the report was filed, which each inspection
