@@ -3,61 +3,13 @@ import keys
 import tasks
 import server/scenarios { Reply }
 import ./county {
-  County, Person, county_without_checklist, listed_ids, new_person, report_json, post_appeal,
-  post_decision, refusal, result_of, test_keys, with_server,
+  County, Person, new_person, report_json, post_appeal, post_decision, refusal, result_of,
+  test_keys,
 }
+import ./kitchen { due, grade, history, items, repeats, report, saved_id, shown, with_kitchen }
 
 with scenarios
 with Keys, keys.KeyChecks = test_keys()
-
-const checklist: Str = `
-  {"effective_from":"2026-01-01","thresholds":{"a":90,"b":80,"c":70},"critical_cap":"C","items":[
-    {"code":"raw-meat","title":"Raw meat is below salad","points":5,"is_critical":true},
-    {"code":"floor","title":"The floor is clean","points":15,"is_critical":false},
-    {"code":"rest","title":"The rest is clean","points":80,"is_critical":false}]}
-  `
-
-fn with_kitchen(scene: fn(County)) {
-  with_server(() => {
-    here = county_without_checklist()
-    expect here.sue.client.post("/checklists", checklist).status() == 201
-    scene(here)
-  })
-}
-
-const items: [Str] = ["raw-meat", "floor", "rest"]
-
-// `day` is in 2026.
-fn report(here: County, by: Person, day: Str, failed: [Str], same_day: Str? = none) -> Reply {
-  here.inspect(by, "2026-{day}", failed, items, same_day)
-}
-
-fn saved_id(reply: Reply) -> Int {
-  expect reply.status() == 201
-  reply.int_at("id")
-}
-
-fn shown(here: County, id: Int) -> Reply { here.olga.client.get("/inspections/{id}") }
-fn due(viewer: Person) -> List<Int> { listed_ids(viewer, "/reinspections-due") }
-
-fn history(here: County) -> List<Int> {
-  listed_ids(here.olga, "/premises/{here.kitchen}/inspections")
-}
-
-fn grade(here: County) -> Text {
-  letter = here.olga.client.get("/premises/{here.kitchen}").text_at("grade")
-  expect here.olga.client.get("/premises").text_at("items.0.grade") == letter
-  letter
-}
-
-fn repeats(here: County, query: Str = "") -> List<Text> {
-  reply = here.sue.client.get("/reports/repeat-critical-failures{query}")
-  List.filled_by(reply.int_at("items.size"), at => {
-    ["item", "earlier_inspector_name", "later_inspector_name"]
-      .map(field => reply.text_at("items.{at}.{field}"))
-      .join(" ")
-  })
-}
 
 // ## Late reports
 
