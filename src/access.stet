@@ -314,3 +314,23 @@ pub fn decisions(user: User) -> Rows<Decisions> {
 }
 
 pub fn decisions_to_make(_: Supervisor) -> Writable<Decisions, Everyone> { Decisions.rows() }
+
+// ## Void reports
+
+pub type Voidings {}
+Voidings is tables.Shared { name = "voiding" }
+
+pub fn voidings(user: User) -> Rows<Voidings> {
+  Voidings.rows()
+    .read_only()
+    .where("exists (select 1 from {inspections(user)} where inspection.id = voiding.inspection_id)")
+}
+
+pub fn voidings_to_make(_: Supervisor) -> Writable<Voidings, Everyone> { Voidings.rows() }
+
+// The reports that aren't void. Whatever compares one visit with another goes by these.
+pub fn counted_visits(user: User) -> Rows<Inspections> {
+  inspections(user).where(
+    "not exists (select 1 from {Voidings.rows()} where voiding.inspection_id = inspection.id)"
+  )
+}

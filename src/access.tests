@@ -7,7 +7,7 @@ import server/test_db
 import server/two_worlds
 import ./county {
   County, Person, admin, new_county, new_kitchen, new_person, post_appeal, post_checklist,
-  post_decision, report_json, test_keys, with_server,
+  post_decision, post_void, report_json, test_keys, with_server,
 }
 
 with scenarios
@@ -34,6 +34,7 @@ const roles_by_route: List<(Str, Str)> = [
   ("GET /reinspections-due", everyone),
   ("POST /inspections/:id/appeal", "owner"),
   ("POST /inspections/:id/appeal/decision", "supervisor"),
+  ("POST /inspections/:id/void", "supervisor"),
   ("GET /appeals", everyone),
   ("GET /reports/repeat-critical-failures", "supervisor"),
 ]
@@ -66,7 +67,8 @@ fn with_checklists(scene: fn()) {
   })
 }
 
-// An owner has a kitchen with a decided appeal, a pending one, and a result still to appeal.
+// An owner has a kitchen with a decided appeal, a pending one, a result still to appeal, and a
+// void report.
 fn set_up_owner(name: Str) -> Customer {
   (sue, olga) = (new_person("Sue", "supervisor"), new_person(name, "owner"))
   (ida, jon) = (new_person("Ida", "inspector"), new_person("Jon", "inspector"))
@@ -86,7 +88,8 @@ fn set_up_owner(name: Str) -> Customer {
   _ = post_decision(here.sue, ids[0], [])
 
   // The tests copy these requests, which they couldn't make up.
-  _ = here.inspect(here.ida, "2027-01-15", [], same_day: "after")
+  mistaken = here.inspect(here.ida, "2027-01-15", [], same_day: "after").int_at("id")
+  _ = post_void(here.sue, mistaken, "It wasn't at {name}")
   draft = post_checklist(here.sue, "{2100 + here.olga.id}-01-01").int_at("id")
   _ = here.sue.client.delete("/checklists/{draft}")
   report = "/reports/repeat-critical-failures?limit=1"
@@ -100,9 +103,13 @@ fn set_up_owner(name: Str) -> Customer {
       "POST DELETE /checklists/*",
       "POST /premises/*",
       "POST /inspections/:id/appeal/decision",
+      "POST /inspections/:id/void",
       "/reports/*",
     ],
-    never_changes: [([here.olga.client], "select * from decision")],
+    never_changes: [
+      ([here.olga.client], "select * from decision"),
+      ([here.olga.client], "select * from voiding"),
+    ],
   }
 }
 
@@ -140,9 +147,9 @@ fn add_omar(here: County) -> Person {
   omar
 }
 
-type Secret = visit | appeal | decision
+type Secret = visit | appeal | decision | void
 
-test "another owner can't tell that a kitchen had a visit, an appeal or a decision" {
+test "another owner can't tell that a kitchen had a visit, an appeal, a decision or a void" {
   set_time_limit(5m)
   secret = each(Secret.all)
   two_worlds.run(with_server, worlds => {
@@ -156,6 +163,7 @@ test "another owner can't tell that a kitchen had a visit, an appeal or a decisi
         :visit => here.inspect(here.ida, "2027-02-02", ["pests"])
         :appeal => post_appeal(here.olga, id, ["pests"])
         :decision => post_decision(here.sue, id, ["pests"])
+        :void => post_void(here.sue, id)
       }
     })
 

@@ -139,6 +139,12 @@ pub fn post_decision(by: Person, inspection_id: Int, overturned: [Text]) -> Repl
   by.client.post("/inspections/{inspection_id}/appeal/decision", body)
 }
 
+// ## Void reports
+
+pub fn post_void(by: Person, inspection_id: Int, reason: Str = "Wrong kitchen") -> Reply {
+  by.client.post("/inspections/{inspection_id}/void", json.object().text("reason", reason).finish())
+}
+
 // ## Replies
 
 // Returns an inspection's score and grade, as in "85 B".

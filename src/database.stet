@@ -416,5 +416,44 @@ pub Migrations is db.Schema {
       message: "You gave the last poor result, so another inspector has to re-inspect.",
     ),
     db_rules.drop("same_inspector"),
+
+    // A report is void if it has a row here. An older build would count it, so that mustn't start.
+    db.step(
+      "create_voiding",
+      """
+        create table voiding (
+          inspection_id bigint primary key references inspection,
+          position bigserial,
+          reason text not null,
+          voided_by bigint not null references account,
+          voided_at timestamptz not null default now(),
+          unique (voided_at, position))
+        """,
+    ).block_rollback(),
+    db_rules.on_update("voiding_is_final", "voiding", "false"),
+    db_rules.on_delete("voiding_is_kept", "voiding", "false"),
+    db_rules.on_insert(
+      "voided_by_a_supervisor",
+      "voiding",
+      "(select role from account where id = new.voided_by) = 'supervisor'",
+    ),
+
+    // This is `same_inspector` again, among the reports that aren't void.
+    db_rules.on_insert(
+      "same_inspector_unless_void",
+      "inspection",
+      """
+        false is distinct from (
+          select previous.inspector_id <> new.inspector_id from inspection previous
+          where previous.premises_id = new.premises_id
+            and (previous.visited_on, previous.place_in_day, previous.id)
+              < (new.visited_on, new.place_in_day, new.id)
+            and (previous.is_poor or previous.inspector_id <> new.inspector_id)
+            and not exists (select 1 from voiding where voiding.inspection_id = previous.id)
+          order by previous.visited_on desc, previous.place_in_day desc, previous.id desc limit 1)
+        """,
+      message: "You gave the last poor result, so another inspector has to re-inspect.",
+    ),
+    db_rules.drop("same_inspector_in_day_order"),
   ]
 }

@@ -425,6 +425,39 @@ test "the database saves a decision with the proved result, and with no other" {
   })
 }
 
+// ## Void reports
+
+fn voiding(inspection: Int, by: Int) -> sql.Statement {
+  "insert into voiding (inspection_id, reason, voided_by) values ({inspection}, 'Mistaken', {by})"
+}
+
+test "the database lets only a supervisor void a report, once and for good" {
+  with_server(() => {
+    here = new_county()
+    id = here.inspect(here.ida, "2027-02-01", []).int_at("id")
+    for by in [1, here.ida.id, here.olga.id] {
+      expect_refused("voided_by_a_supervisor", voiding(id, by))
+    }
+
+    expect_accepted(voiding(id, here.sue.id))
+    expect_refused("voiding_pkey", voiding(id, here.sue.id))
+    expect_refused("voiding_is_final", "update voiding set reason = 'Another'")
+    expect_refused("voiding_is_kept", "delete from voiding")
+  })
+}
+
+test "the database leaves void reports out when it asks who may visit" {
+  with_server(() => {
+    here = new_county()
+    poor = here.inspect(here.ida, "2027-01-10", ["pests"]).int_at("id")
+    follow_up = here.inspect(here.jon, "2027-01-20", []).int_at("id")
+    expect_accepted(voiding(follow_up, here.sue.id))
+    expect_refused("another inspector", clean_visit(here).insert())
+    expect_accepted(voiding(poor, here.sue.id))
+    expect_accepted(clean_visit(here).insert())
+  })
+}
+
 // ## Roles
 
 test "the database saves each record only in the name of someone whose job it is" {

@@ -93,7 +93,7 @@ fn check_may_visit(
 ) {
   me = inspector.user
   preceded_by = tx.one<Int>("""
-    select inspector_id from {access.inspections(me)}
+    select inspector_id from {access.counted_visits(me)}
     where premises_id = {kitchen} and (visited_on, place_in_day) <= ({day}, {place})
       and (is_poor or inspector_id <> {me.id})
     order by visited_on desc, place_in_day desc, id desc limit 1

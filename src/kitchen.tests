@@ -1,6 +1,6 @@
 // Helpers for scenes that follow a kitchen through 2026, under a checklist of three items.
 import server/scenarios { Reply }
-import ./county { County, Person, county_without_checklist, listed_ids, with_server }
+import ./county { County, Person, county_without_checklist, listed_ids, post_void, with_server }
 
 pub const checklist: Str = `
   {"effective_from":"2026-01-01","thresholds":{"a":90,"b":80,"c":70},"critical_cap":"C","items":[
@@ -28,6 +28,8 @@ pub fn saved_id(reply: Reply) -> Int {
   expect reply.status() == 201
   reply.int_at("id")
 }
+
+pub fn void(here: County, id: Int) { expect saved_id(post_void(here.sue, id)) == id }
 
 pub fn shown(here: County, id: Int) -> Reply { here.olga.client.get("/inspections/{id}") }
 pub fn due(viewer: Person) -> List<Int> { listed_ids(viewer, "/reinspections-due") }

@@ -19,6 +19,7 @@ import ./inspections
 import ./premises
 import ./repeat_failures
 import ./results
+import ./voiding
 
 fn add_routes(edit router: http.Router<access.Login>) {
   accounts.add_routes(edit router)
@@ -27,6 +28,7 @@ fn add_routes(edit router: http.Router<access.Login>) {
   inspections.add_routes(edit router)
   results.add_routes(edit router)
   appeals.add_routes(edit router)
+  voiding.add_routes(edit router)
   repeat_failures.add_routes(edit router)
   router.health("/healthz", () => true)
 }

@@ -19,7 +19,7 @@ pub fn add_routes(edit router: http.Router<access.Login>) {
 }
 
 // The grade is the worst among its latest visit and its results that await re-inspection, and is
-// null until it has had a visit.
+// null unless it has a report that isn't void.
 data Kitchen is Row { id: Id<Premises>, name: Text, address: Text, owner_id: Int, grade: Grade? }
 Kitchen is Json { writes_null = true }
 
@@ -27,7 +27,8 @@ Kitchen is Json { writes_null = true }
 fn kitchens(user: User) -> sql.Rows<Kitchen> {
   """
     select id, name, address, owner_id, greatest(
-      (select grade from {results.summaries(user)} visit where visit.premises_id = kitchen.id
+      (select grade from {results.summaries(user)} visit
+        where visit.premises_id = kitchen.id and not is_void
         order by visited_on desc, place_in_day desc, visit.id desc limit 1),
       (select max(grade) from {results.summaries(user)} visit
         where visit.premises_id = kitchen.id and needs_reinspection)) as grade

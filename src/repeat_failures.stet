@@ -48,11 +48,11 @@ fn list_repeats(supervisor: Supervisor, filter: Filter, paging: Paging) -> Page<
   )
 }
 
-// The earlier visit is found among all of the kitchen's, so a clean one in between ends the run.
+// The earlier visit is found among all that count, so a clean one in between ends the run.
 // `offset 0` has Postgres look up the breaches of each pair of visits. Without it, it may pair up
 // all of the county's breaches by item first, which takes minutes.
 fn repeats(supervisor: Supervisor) -> sql.Rows<Repeat> {
-  (visits, breaches) = (access.inspections(supervisor.user), critical_breaches(supervisor.user))
+  (visits, breaches) = (access.counted_visits(supervisor.user), critical_breaches(supervisor.user))
   inspectors = access.inspectors(supervisor)
   """
     select premises.id as premises_id, premises.name as premises_name, again.item, again.title,

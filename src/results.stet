@@ -41,6 +41,8 @@ pub data Summary is Row {
 
   needs_reinspection: Bool,  // It was poor, and no other inspector has visited since.
   reinspection_of: Int?,     // The latest of the poor results that this visit settled.
+
+  is_void: Bool,
 }
 
 pub Summary is Json {
@@ -53,7 +55,7 @@ pub Summary is row_ids.Searchable
 // A poor result's re-inspection is the first later visit by another inspector. A visit that settles
 // any result settles the last poor one before it, so `reinspection_of` only has to try that one.
 pub fn summaries(user: User) -> sql.Rows<Summary> {
-  visits = access.inspections(user)
+  visits = access.counted_visits(user)
   """
     select id, premises_id, inspector_id, visited_on, place_in_day,
       recorded_at, appeal_by, checklist_id,
@@ -61,7 +63,8 @@ pub fn summaries(user: User) -> sql.Rows<Summary> {
       coalesce(decision.grade, visit.grade) as grade,
       coalesce(decision.has_critical_breach, visit.has_critical_breach) as has_critical_breach,
       visit.score as original_score, visit.grade as original_grade,
-      is_poor and not exists (
+      voiding.inspection_id is not null as is_void,
+      is_poor and voiding.inspection_id is null and not exists (
         select 1 from {visits} later
         where later.premises_id = visit.premises_id and later.inspector_id <> visit.inspector_id
           and (later.visited_on, later.place_in_day, later.id)
@@ -79,7 +82,9 @@ pub fn summaries(user: User) -> sql.Rows<Summary> {
             and (later.visited_on, later.place_in_day, later.id)
               > (poor.visited_on, poor.place_in_day, poor.id)
           order by later.visited_on, later.place_in_day, later.id limit 1)) as reinspection_of
-    from {visits} visit left join {access.decisions(user)} on decision.inspection_id = visit.id
+    from {access.inspections(user)} visit
+    left join {access.decisions(user)} on decision.inspection_id = visit.id
+    left join {access.voidings(user)} on voiding.inspection_id = visit.id
     """
 }
 
@@ -98,17 +103,21 @@ pub data Decision is Json, Row {
   decided_at: Moment,
 }
 
+pub data Voiding is Json, Row { reason: Text, voided_by: Int, voided_at: Moment }
+
 pub data Inspection is Json {
   summary: format.Flat<Summary>,
   findings: List<Finding>,
   appeal: Appeal?,
   decision: Decision?,
+  void: Voiding?,
 }
 
 // An inspection's parts are never deleted without it.
 pub Inspection is row_ids.Searchable {
   skip findings
   skip decision
+  skip void
 }
 
 fn show_inspection(viewer: Viewer, edit tx: Tx, id: Id<Inspections>) -> Inspection {
@@ -137,5 +146,6 @@ pub fn load(edit tx: Tx, user: User, id: Id<Inspections>) -> Inspection {
   )
   appeal = tx.one<Appeal>("select * from {access.appeals(user)} where inspection_id = {id}")
   decision = tx.one<Decision>("select * from {access.decisions(user)} where inspection_id = {id}")
-  Inspection { summary: format.Flat(summary), findings, appeal, decision }
+  void = tx.one<Voiding>("select * from {access.voidings(user)} where inspection_id = {id}")
+  Inspection { summary: format.Flat(summary), findings, appeal, decision, void }
 }

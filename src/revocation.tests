@@ -30,6 +30,7 @@ fn valid_write(here: County, method: Str, pattern: Str) -> Write {
       expect post_appeal(here.olga, failed_visit, ["pests"]).status() == 201
       (here.sue, failed_visit, `{"overturned":["pests"],"reason":"Agreed"}`)
     }
+    "POST /inspections/:id/void" => (here.sue, failed_visit, `{"reason":"Wrong kitchen"}`)
     else => panic("give a valid request for {method} {pattern}")
   }
 

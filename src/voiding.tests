@@ -1,0 +1,91 @@
+import keys
+import server/scenarios
+import ./county { Person, admin, new_person, post_void, refusal, result_of, skip_days, test_keys }
+import ./kitchen { due, grade, history, repeats, report, saved_id, shown, void, with_kitchen }
+
+with scenarios
+with Keys, keys.KeyChecks = test_keys()
+
+test "a void report stays readable, but gives no grade, settles nothing and bars nobody" {
+  with_kitchen(here => {
+    breach = saved_id(report(here, here.ida, "02-01", ["raw-meat"]))
+    submitted = report(here, here.jon, "02-05", [])
+    mistaken = saved_id(submitted)
+    expect grade(here) == "A" and submitted.json_at("is_void") == "false"
+
+    voided = post_void(here.sue, mistaken, "Wrong kitchen")
+    expect voided.status() == 201 and voided.body == shown(here, mistaken).body
+    expect grade(here) == "C" and due(here.jon) == [breach] and history(here) == [mistaken, breach]
+    expect voided.json_at("findings") == submitted.json_at("findings")
+    expect result_of(voided) == "100 A"
+    expect voided.json_at("is_void") == "true" and voided.json_at("reinspection_of") == "null"
+    expect voided.text_at("void.reason") == "Wrong kitchen"
+    expect voided.int_at("void.voided_by") == here.sue.id
+
+    listed = here.olga.client.get("/premises/{here.kitchen}/inspections")
+    expect listed.json_at("items.0.is_void") == "true"
+    expect listed.json_at("items.1.is_void") == "false"
+    expect refusal(report(here, here.ida, "02-08", [])) == "409 same_inspector"
+
+    void(here, breach)
+    expect here.olga.client.get("/premises/{here.kitchen}").json_at("grade") == "null"
+    expect due(here.sue).is_empty() and shown(here, breach).json_at("needs_reinspection") == "false"
+    expect report(here, here.ida, "02-08", []).status() == 201
+  })
+}
+
+test "re-inspections and repeat failures close up around a void report" {
+  with_kitchen(here => {
+    first = saved_id(report(here, here.ida, "02-01", ["raw-meat"]))
+    jons = saved_id(report(here, here.jon, "02-05", []))
+    second = saved_id(report(here, here.ida, "02-10", ["raw-meat", "floor"]))
+    kims = saved_id(report(here, new_person("Kim", "inspector"), "02-15", ["floor"]))
+    expect result_of(shown(here, second)) == "80 C" and result_of(shown(here, kims)) == "85 B"
+    expect repeats(here).is_empty()
+
+    void(here, jons)
+    expect repeats(here) == ["raw-meat Ida Ida"] and due(here.sue).is_empty()
+    expect shown(here, kims).int_at("reinspection_of") == second and grade(here) == "B"
+
+    void(here, kims)
+    expect due(here.sue) == [first, second] and grade(here) == "C"
+
+    void(here, second)
+    expect repeats(here).is_empty() and due(here.sue) == [first]
+  })
+}
+
+test "only a supervisor voids a report, with a reason, however old it is, and only once" {
+  with_kitchen(here => {
+    id = saved_id(report(here, here.ida, "04-01", []))
+    for other in [here.ida, here.olga, Person { id: 1, client: admin() }] {
+      expect post_void(other, id).status() == 403
+    }
+
+    for reason in ["", " ", "x".repeat(2001)] {
+      expect post_void(here.sue, id, reason).status() == 400
+    }
+
+    expect post_void(here.sue, 99).status() == 404
+
+    skip_days(30)
+    expect post_void(here.sue, id, "First").text_at("void.voided_at").starts_with("2027-03-31")
+    expect refusal(post_void(here.sue, id, "Second")) == "409 report_void"
+    expect shown(here, id).text_at("void.reason") == "First"
+  })
+}
+
+test "a void report still counts as the county's first" {
+  with_kitchen(here => {
+    sue = here.sue.client
+    june = sue.post("/checklists", kitchen.checklist.replace("01-01", "06-01")).int_at("id")
+    only = report(here, here.ida, "05-01", ["raw-meat"])
+    void(here, saved_id(only))
+    for version in [only.int_at("checklist_id"), june] {
+      expect refusal(sue.delete("/checklists/{version}")) == "409 already_started"
+    }
+
+    march = kitchen.checklist.replace("01-01", "03-01")
+    expect refusal(sue.post("/checklists", march)) == "409 starts_too_soon"
+  })
+}
