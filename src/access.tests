@@ -156,7 +156,7 @@ test "another owner can't tell that a kitchen had a visit, an appeal, a decision
     here = new_county()
     omar = add_omar(here)
     id = here.inspect(here.jon, "2027-01-20", ["pests"]).int_at("id")
-    if secret is :decision { expect post_appeal(here.olga, id, ["pests"]).status() == 201 }
+    if secret is :decision | :void { expect post_appeal(here.olga, id, ["pests"]).status() == 201 }
 
     made = worlds.secretly(owner: here.olga.client, outsiders: [omar.client, anonymous()], () => {
       match secret {
@@ -169,6 +169,8 @@ test "another owner can't tell that a kitchen had a visit, an appeal, a decision
 
     // The test couldn't make up an appeal that names the right item.
     for item in ["pests", "floors"] { _ = post_appeal(omar, made.int_at("id"), [item]) }
-    worlds.also_get(["/appeals?limit=1", "/reinspections-due?limit=1", "/premises?limit=1"])
+    worlds.also_get([
+      "/appeals?limit=1", "/appeals?status=moot", "/reinspections-due?limit=1", "/premises?limit=1",
+    ])
   })
 }

@@ -14,6 +14,7 @@ import ./findings
 import ./grading { Code }
 import ./inputs { ItemList, Paging, Prose }
 import ./results { Appeal, Inspection }
+import ./voiding
 
 pub fn add_routes(edit router: http.Router<access.Login>) {
   router.change("POST /inspections/:id/appeal", file_appeal)
@@ -30,6 +31,7 @@ fn file_appeal(
   new: NewAppeal,
 ) -> Created<Inspection> {
   inspection = results.load(edit tx, owner.user, id)
+  voiding.check_not_void(inspection)
   if inspection.appeal is not none {
     fail error.conflict("That inspection has already been appealed.", code: "already_appealed")
   }
@@ -66,6 +68,7 @@ fn decide_appeal(
     fail error.conflict("That appeal has already been decided.", code: "already_decided")
   }
 
+  voiding.check_not_void(inspection)
   inputs.check_distinct(new.overturned)
   rubric = checklists.load(edit tx, inspection.summary.value.checklist_id).rubric()
   breaches = findings.breaches(inspection.findings)
@@ -82,7 +85,8 @@ fn decide_appeal(
   Created(results.load(edit tx, supervisor.user, id))
 }
 
-type Status = pending | decided
+// An appeal is moot if its report was voided before it was decided.
+type Status = pending | decided | moot
 data Filter is http.Query { status: Status? = none }
 
 // The oldest comes first.
@@ -93,6 +97,14 @@ fn list_appeals(viewer: Viewer, filter: Filter, paging: Paging) -> Page<Appeal> 
       {status == :decided} = exists (
         select 1 from {access.decisions(viewer.user)}
         where decision.inspection_id = appeal.inspection_id)
+      """)
+  }
+
+  if filter.status is some(status) and status != :decided {
+    appeals = appeals.where("""
+      {status == :moot} = exists (
+        select 1 from {access.voidings(viewer.user)}
+        where voiding.inspection_id = appeal.inspection_id)
       """)
   }
 

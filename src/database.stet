@@ -455,5 +455,17 @@ pub Migrations is db.Schema {
       message: "You gave the last poor result, so another inspector has to re-inspect.",
     ),
     db_rules.drop("same_inspector_in_day_order"),
+
+    // A void report keeps the appeal and the decision that it has, and gains neither.
+    db_rules.on_insert(
+      "void_report_gains_no_appeal",
+      "appeal",
+      "not exists (select 1 from voiding where inspection_id = new.inspection_id)",
+    ),
+    db_rules.on_insert(
+      "void_report_gains_no_decision",
+      "decision",
+      "not exists (select 1 from voiding where inspection_id = new.inspection_id)",
+    ),
   ]
 }

@@ -458,6 +458,19 @@ test "the database leaves void reports out when it asks who may visit" {
   })
 }
 
+test "the database saves no appeal or decision on a void report" {
+  with_server(() => {
+    here = new_county()
+    ruling = rejection(here)
+    inspection = here.inspect(here.jon, "2027-02-02", ["pests"]).int_at("id")
+    for id in [ruling.inspection, inspection] { expect_accepted(voiding(id, here.sue.id)) }
+
+    plea = Plea { inspection, by: here.olga.id, items: ["pests"] }
+    expect_refused("void_report_gains_no_appeal", plea.insert())
+    expect_refused("void_report_gains_no_decision", ruling.insert())
+  })
+}
+
 // ## Roles
 
 test "the database saves each record only in the name of someone whose job it is" {

@@ -30,7 +30,7 @@ fn void_report(
   Created(results.load(edit tx, supervisor.user, id))
 }
 
-fn check_not_void(inspection: Inspection) {
+pub fn check_not_void(inspection: Inspection) {
   if inspection.void is not none {
     fail error.conflict("That report is void.", code: "report_void")
   }

@@ -1,6 +1,9 @@
 import keys
 import server/scenarios
-import ./county { Person, admin, new_person, post_void, refusal, result_of, skip_days, test_keys }
+import ./county {
+  County, Person, admin, new_person, post_appeal, post_decision, post_void, refusal, result_of,
+  skip_days, test_keys,
+}
 import ./kitchen { due, grade, history, repeats, report, saved_id, shown, void, with_kitchen }
 
 with scenarios
@@ -87,5 +90,58 @@ test "a void report still counts as the county's first" {
 
     march = kitchen.checklist.replace("01-01", "03-01")
     expect refusal(sue.post("/checklists", march)) == "409 starts_too_soon"
+  })
+}
+
+// ## Appeals
+
+// Returns each status that lists the report's appeal.
+fn appeal_statuses(here: County, id: Int) -> List<Str> {
+  ["pending", "decided", "moot"].filter(status => {
+    here.olga.client.get("/appeals?status={status}").body.contains("\"inspection_id\":{id},")
+  })
+}
+
+test "voiding makes a pending appeal moot, and leaves others pending" {
+  with_kitchen(here => {
+    id = saved_id(report(here, here.ida, "02-01", ["raw-meat"]))
+    other = saved_id(report(here, here.jon, "02-05", ["raw-meat"]))
+    for appealed in [id, other] { _ = saved_id(post_appeal(here.olga, appealed, ["raw-meat"])) }
+
+    void(here, id)
+    expect here.sue.client.get("/appeals").int_at("items.0.inspection_id") == id
+    expect appeal_statuses(here, id) == ["moot"] and appeal_statuses(here, other) == ["pending"]
+    expect shown(here, id).json_at("appeal.items") == `["raw-meat"]`
+    expect refusal(post_decision(here.sue, id, ["raw-meat"])) == "409 report_void"
+    expect refusal(post_appeal(here.olga, id, ["raw-meat"])) == "409 report_void"
+  })
+}
+
+test "a void report keeps its decision, and its appeal stays decided" {
+  with_kitchen(here => {
+    id = saved_id(report(here, here.ida, "02-01", ["raw-meat"]))
+    expect post_appeal(here.olga, id, ["raw-meat"]).status() == 201
+    decided = post_decision(here.sue, id, ["raw-meat"])
+
+    void(here, id)
+    voided = shown(here, id)
+    expect result_of(voided) == "100 A"
+    expect voided.int_at("original_score") == 95 and voided.text_at("original_grade") == "C"
+    expect voided.json_at("decision") == decided.json_at("decision")
+    expect appeal_statuses(here, id) == ["decided"]
+    expect refusal(post_decision(here.sue, id, [])) == "409 already_decided"
+  })
+}
+
+test "a void report can't be appealed, and stays hidden from other owners" {
+  with_kitchen(here => {
+    id = saved_id(report(here, here.jon, "02-05", ["floor"]))
+    void(here, id)
+    expect refusal(post_appeal(here.olga, id, ["floor"])) == "409 report_void"
+    expect post_decision(here.sue, id, []).status() == 404
+
+    omar = new_person("Omar", "owner")
+    expect omar.client.get("/inspections/{id}").status() == 404
+    expect post_appeal(omar, id, ["floor"]).status() == 404
   })
 }
