@@ -106,11 +106,13 @@ pub fn report_json(
   failed: [Str],
   items: [Str] = usual_items,
   same_day: Str? = none,
+  replaces: Int? = none,
 ) -> Text {
   answers =
     items.map(item => json.object().text("item", item).put("passed", not failed.has(item)).finish())
   order = same_day.map(word => "\"same_day\":\"{word}\",") else ""
-  "\{\"visited_on\":\"{visited_on}\",{order}\"findings\":[{answers.join(",")}]}"
+  link = replaces.map(id => "\"replaces\":{id},") else ""
+  "\{\"visited_on\":\"{visited_on}\",{order}{link}\"findings\":[{answers.join(",")}]}"
 }
 
 pub fn County.inspect(
@@ -120,10 +122,11 @@ pub fn County.inspect(
   failed: [Str],
   items: [Str] = usual_items,
   same_day: Str? = none,
+  replaces: Int? = none,
 ) -> Reply {
   by.client.post(
     "/premises/{@kitchen}/inspections",
-    report_json(visited_on, failed, items, same_day),
+    report_json(visited_on, failed, items, same_day, replaces),
   )
 }
 

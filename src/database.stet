@@ -467,5 +467,26 @@ pub Migrations is db.Schema {
       "decision",
       "not exists (select 1 from voiding where inspection_id = new.inspection_id)",
     ),
+
+    // A void report may be replaced once, by its own inspector at the same kitchen.
+    db.step("add_replaces", "alter table inspection add replaces bigint references inspection"),
+    db.step(
+      "index_replacements",
+      """
+        create unique index concurrently if not exists replaced_once
+          on inspection (replaces) where replaces is not null
+        """,
+    ),
+    db_rules.on_insert(
+      "replaces_own_void_report",
+      "inspection",
+      """
+        new.replaces is null or (
+          exists (select 1 from voiding where inspection_id = new.replaces) and exists (
+            select 1 from inspection replaced
+            where replaced.id = new.replaces and replaced.premises_id = new.premises_id
+              and replaced.inspector_id = new.inspector_id))
+        """,
+    ),
   ]
 }

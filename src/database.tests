@@ -150,6 +150,7 @@ data Visit {
   checklist: Int = 1,
   visited_on: Text = "2027-02-01",
   place_in_day: Int = 0,
+  replaces: Int? = none,
   appeal_by: Text = "2027-03-15",
   failed: List<Code> = [],
   outcome: Outcome = Outcome { score: 100, grade: :a, has_critical_breach: false },
@@ -162,10 +163,10 @@ fn Visit.insert(self) -> sql.Statement {
     with added as (
       insert into inspection
         (premises_id, inspector_id, visited_on, place_in_day, appeal_by, checklist_id,
-          score, grade, has_critical_breach)
+          score, grade, has_critical_breach, replaces)
       values ({@kitchen}, {@inspector}, {@visited_on}::text::date, {@place_in_day},
         {@appeal_by}::text::date, {@checklist},
-        {@outcome.score}, {@outcome.grade}, {@outcome.has_critical_breach})
+        {@outcome.score}, {@outcome.grade}, {@outcome.has_critical_breach}, {@replaces})
       returning id)
     insert into finding (inspection_id, checklist_id, item, position, passed)
     select added.id, checklist_id, code, position, code <> all({@failed})
@@ -468,6 +469,22 @@ test "the database saves no appeal or decision on a void report" {
     plea = Plea { inspection, by: here.olga.id, items: ["pests"] }
     expect_refused("void_report_gains_no_appeal", plea.insert())
     expect_refused("void_report_gains_no_decision", ruling.insert())
+  })
+}
+
+test "the database lets a void report be replaced once, by its inspector at its kitchen" {
+  with_server(() => {
+    here = new_county()
+    id = here.inspect(here.ida, "2027-01-10", []).int_at("id")
+    visit = Visit { ..clean_visit(here), replaces: id }
+    expect_refused("replaces_own_void_report", visit.insert())
+
+    expect_accepted(voiding(id, here.sue.id))
+    kitchen = new_kitchen(here.sue, "Next door", here.olga)
+    expect_refused("replaces_own_void_report", Visit { ..visit, kitchen }.insert())
+    expect_refused("replaces_own_void_report", Visit { ..visit, inspector: here.jon.id }.insert())
+    expect_accepted(visit.insert())
+    expect_refused("replaced_once", visit.insert())
   })
 }
 

@@ -22,7 +22,12 @@ pub fn add_routes(edit router: http.Router<access.Login>) {
 }
 
 // The inspector chooses neither the version nor the grade.
-data Report is Json { visited_on: Date, same_day: SameDay? = none, findings: ItemList<Finding> }
+data Report is Json {
+  visited_on: Date,
+  same_day: SameDay? = none,
+  replaces: Int? = none,
+  findings: ItemList<Finding>,
+}
 
 data FindingRow is Row {
   inspection_id: Id<Inspections>,
@@ -49,14 +54,15 @@ fn record(
   outcome = checklist.rubric().assess(findings.breaches(report.findings))
   appeal_by = appeal_rules.last_day_to_appeal(today)
 
+  if report.replaces is some(replaced) { check_replaceable(edit tx, inspector, id, replaced) }
   place = place_in_day(edit tx, inspector, id, report)
   check_may_visit(edit tx, inspector, id, report.visited_on, place)
   inspection_id = row.required(tx.execute_one<Id<Inspections>>("""
     insert into {access.inspections_to_record(inspector)}
       (premises_id, inspector_id, visited_on, place_in_day, appeal_by, checklist_id,
-        score, grade, has_critical_breach)
+        score, grade, has_critical_breach, replaces)
     values ({id}, {inspector.user.id}, {report.visited_on}, {place}, {appeal_by}, {checklist.id()},
-      {outcome.score}, {outcome.grade}, {outcome.has_critical_breach})
+      {outcome.score}, {outcome.grade}, {outcome.has_critical_breach}, {report.replaces})
     returning id
     """))
 
@@ -69,6 +75,19 @@ fn record(
 
   _ = tx.insert_all(access.findings_to_record(inspector), rows)
   Created(results.load(edit tx, inspector.user, inspection_id))
+}
+
+fn check_replaceable(edit tx: Tx, inspector: Inspector, kitchen: Id<Premises>, id: Int) {
+  me = inspector.user
+  _ = tx.one<Int>("""
+    select id from {results.summaries(me)} report
+    where id = {id} and premises_id = {kitchen} and inspector_id = {me.id}
+      and is_void and replaced_by is null
+    """)
+    else fail error.conflict(
+      "You can only replace a void report of your own at that kitchen, and only once.",
+      code: "not_replaceable",
+    )
 }
 
 fn place_in_day(edit tx: Tx, inspector: Inspector, kitchen: Id<Premises>, report: Report) -> Place {

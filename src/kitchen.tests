@@ -24,6 +24,17 @@ pub fn report(here: County, by: Person, day: Str, failed: [Str], same_day: Str? 
   here.inspect(by, "2026-{day}", failed, items, same_day)
 }
 
+pub fn replacement(
+  here: County,
+  by: Person,
+  id: Int,
+  day: Str,
+  failed: [Str],
+  same_day: Str? = none,
+) -> Reply {
+  here.inspect(by, "2026-{day}", failed, items, same_day, replaces: id)
+}
+
 pub fn saved_id(reply: Reply) -> Int {
   expect reply.status() == 201
   reply.int_at("id")

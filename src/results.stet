@@ -43,6 +43,8 @@ pub data Summary is Row {
   reinspection_of: Int?,     // The latest of the poor results that this visit settled.
 
   is_void: Bool,
+  replaces: Int?,
+  replaced_by: Int?,
 }
 
 pub Summary is Json {
@@ -55,7 +57,7 @@ pub Summary is row_ids.Searchable
 // A poor result's re-inspection is the first later visit by another inspector. A visit that settles
 // any result settles the last poor one before it, so `reinspection_of` only has to try that one.
 pub fn summaries(user: User) -> sql.Rows<Summary> {
-  visits = access.counted_visits(user)
+  (reports, visits) = (access.inspections(user), access.counted_visits(user))
   """
     select id, premises_id, inspector_id, visited_on, place_in_day,
       recorded_at, appeal_by, checklist_id,
@@ -63,7 +65,8 @@ pub fn summaries(user: User) -> sql.Rows<Summary> {
       coalesce(decision.grade, visit.grade) as grade,
       coalesce(decision.has_critical_breach, visit.has_critical_breach) as has_critical_breach,
       visit.score as original_score, visit.grade as original_grade,
-      voiding.inspection_id is not null as is_void,
+      voiding.inspection_id is not null as is_void, replaces,
+      (select newer.id from {reports} newer where newer.replaces = visit.id) as replaced_by,
       is_poor and voiding.inspection_id is null and not exists (
         select 1 from {visits} later
         where later.premises_id = visit.premises_id and later.inspector_id <> visit.inspector_id
@@ -82,7 +85,7 @@ pub fn summaries(user: User) -> sql.Rows<Summary> {
             and (later.visited_on, later.place_in_day, later.id)
               > (poor.visited_on, poor.place_in_day, poor.id)
           order by later.visited_on, later.place_in_day, later.id limit 1)) as reinspection_of
-    from {access.inspections(user)} visit
+    from {reports} visit
     left join {access.decisions(user)} on decision.inspection_id = visit.id
     left join {access.voidings(user)} on voiding.inspection_id = visit.id
     """
