@@ -5,12 +5,14 @@ import error
 import json { Json }
 import keys
 import sql { Everyone, Row, Rows, Writable }
+import time { Date }
 import server/auth
 import server/db { Tx }
 import server/http { SignedIn }
 import server/row_ids { Id }
 import server/tables
 import server/verbs { Caller, NoDatabase }
+import ./day_order { Place }
 
 // ## Signing in
 
@@ -328,9 +330,22 @@ pub fn voidings(user: User) -> Rows<Voidings> {
 
 pub fn voidings_to_make(_: Supervisor) -> Writable<Voidings, Everyone> { Voidings.rows() }
 
+// day_order.stet explains the place and the turn.
+pub data CountedVisit is Row {
+  id: Int,
+  premises_id: Int,
+  inspector_id: Int,
+  visited_on: Date,
+  place_in_day: Place,
+  turn: Int,
+  is_poor: Bool,
+  has_critical_breach: Bool,
+}
+
 // The reports that aren't void. Whatever compares one visit with another goes by these.
-pub fn counted_visits(user: User) -> Rows<Inspections> {
-  inspections(user).where(
-    "not exists (select 1 from {Voidings.rows()} where voiding.inspection_id = inspection.id)"
-  )
+pub fn counted_visits(user: User) -> Rows<CountedVisit> {
+  """
+    select *, coalesce(inherited_turn, id) as turn from {inspections(user)}
+    where not exists (select 1 from {Voidings.rows()} where voiding.inspection_id = inspection.id)
+    """
 }

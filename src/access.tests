@@ -68,7 +68,7 @@ fn with_checklists(scene: fn()) {
 }
 
 // An owner has a kitchen with a decided appeal, a pending one, a result still to appeal, and a
-// void report.
+// void report with its replacement.
 fn set_up_owner(name: Str) -> Customer {
   (sue, olga) = (new_person("Sue", "supervisor"), new_person(name, "owner"))
   (ida, jon) = (new_person("Ida", "inspector"), new_person("Jon", "inspector"))
@@ -90,6 +90,7 @@ fn set_up_owner(name: Str) -> Customer {
   // The tests copy these requests, which they couldn't make up.
   mistaken = here.inspect(here.ida, "2027-01-15", [], same_day: "after").int_at("id")
   _ = post_void(here.sue, mistaken, "It wasn't at {name}")
+  _ = here.inspect(here.ida, "2027-01-15", [], same_day: "after", replaces: mistaken)
   draft = post_checklist(here.sue, "{2100 + here.olga.id}-01-01").int_at("id")
   _ = here.sue.client.delete("/checklists/{draft}")
   report = "/reports/repeat-critical-failures?limit=1"

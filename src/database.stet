@@ -438,24 +438,6 @@ pub Migrations is db.Schema {
       "(select role from account where id = new.voided_by) = 'supervisor'",
     ),
 
-    // This is `same_inspector` again, among the reports that aren't void.
-    db_rules.on_insert(
-      "same_inspector_unless_void",
-      "inspection",
-      """
-        false is distinct from (
-          select previous.inspector_id <> new.inspector_id from inspection previous
-          where previous.premises_id = new.premises_id
-            and (previous.visited_on, previous.place_in_day, previous.id)
-              < (new.visited_on, new.place_in_day, new.id)
-            and (previous.is_poor or previous.inspector_id <> new.inspector_id)
-            and not exists (select 1 from voiding where voiding.inspection_id = previous.id)
-          order by previous.visited_on desc, previous.place_in_day desc, previous.id desc limit 1)
-        """,
-      message: "You gave the last poor result, so another inspector has to re-inspect.",
-    ),
-    db_rules.drop("same_inspector_in_day_order"),
-
     // A void report keeps the appeal and the decision that it has, and gains neither.
     db_rules.on_insert(
       "void_report_gains_no_appeal",
@@ -488,5 +470,59 @@ pub Migrations is db.Schema {
               and replaced.inspector_id = new.inspector_id))
         """,
     ),
+
+    // A replacement with the same date takes the void report's place and turn (day_order.stet), and
+    // no other report inherits a turn.
+    db.step("add_inherited_turn", "alter table inspection add inherited_turn bigint"),
+    db_rules.on_insert(
+      "replacement_keeps_its_place",
+      "inspection",
+      """
+        coalesce(
+          (select new.place_in_day = replaced.place_in_day
+              and new.inherited_turn is not distinct from coalesce(replaced.inherited_turn, replaced.id)
+            from inspection replaced
+            where replaced.id = new.replaces and replaced.visited_on = new.visited_on),
+          new.inherited_turn is null)
+        """,
+    ),
+    db.step(
+      "index_visits_by_turn",
+      """
+        create index concurrently if not exists turn_by_premises
+          on inspection (premises_id, visited_on, place_in_day, coalesce(inherited_turn, id), id)
+        """,
+    ),
+    db.step(
+      "index_days_by_turn",
+      """
+        create index concurrently if not exists turn_by_day
+          on inspection (visited_on, place_in_day, coalesce(inherited_turn, id))
+        """,
+    ),
+    db.step("drop_visit_by_premises", "drop index concurrently if exists visit_by_premises"),
+    db.step("drop_visit_by_day", "drop index concurrently if exists visit_by_day"),
+
+    // This is `same_inspector` again, among the reports that aren't void. A report that inherits
+    // its turn is of a visit that was already accepted.
+    db_rules.on_insert(
+      "same_inspector_unless_void",
+      "inspection",
+      """
+        new.inherited_turn is not null or false is distinct from (
+          select previous.inspector_id <> new.inspector_id from inspection previous
+          where previous.premises_id = new.premises_id
+            and (previous.visited_on, previous.place_in_day,
+                coalesce(previous.inherited_turn, previous.id))
+              < (new.visited_on, new.place_in_day, new.id)
+            and (previous.is_poor or previous.inspector_id <> new.inspector_id)
+            and not exists (select 1 from voiding where voiding.inspection_id = previous.id)
+          order by previous.visited_on desc, previous.place_in_day desc,
+            coalesce(previous.inherited_turn, previous.id) desc
+          limit 1)
+        """,
+      message: "You gave the last poor result, so another inspector has to re-inspect.",
+    ),
+    db_rules.drop("same_inspector_in_day_order"),
   ]
 }

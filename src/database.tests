@@ -151,6 +151,7 @@ data Visit {
   visited_on: Text = "2027-02-01",
   place_in_day: Int = 0,
   replaces: Int? = none,
+  inherited_turn: Int? = none,
   appeal_by: Text = "2027-03-15",
   failed: List<Code> = [],
   outcome: Outcome = Outcome { score: 100, grade: :a, has_critical_breach: false },
@@ -163,10 +164,11 @@ fn Visit.insert(self) -> sql.Statement {
     with added as (
       insert into inspection
         (premises_id, inspector_id, visited_on, place_in_day, appeal_by, checklist_id,
-          score, grade, has_critical_breach, replaces)
+          score, grade, has_critical_breach, replaces, inherited_turn)
       values ({@kitchen}, {@inspector}, {@visited_on}::text::date, {@place_in_day},
         {@appeal_by}::text::date, {@checklist},
-        {@outcome.score}, {@outcome.grade}, {@outcome.has_critical_breach}, {@replaces})
+        {@outcome.score}, {@outcome.grade}, {@outcome.has_critical_breach},
+        {@replaces}, {@inherited_turn})
       returning id)
     insert into finding (inspection_id, checklist_id, item, position, passed)
     select added.id, checklist_id, code, position, code <> all({@failed})
@@ -488,6 +490,40 @@ test "the database lets a void report be replaced once, by its inspector at its 
   })
 }
 
+test "the database gives a void report's place to its replacement for that day, and to no other" {
+  with_server(() => {
+    here = new_county()
+    id = here.inspect(here.ida, "2027-02-01", []).int_at("id")
+    expect_accepted(voiding(id, here.sue.id))
+    visit = Visit { ..clean_visit(here), replaces: id, inherited_turn: id }
+    for wrong in [
+      Visit { ..visit, inherited_turn: none },
+      Visit { ..visit, inherited_turn: 99 },
+      Visit { ..visit, place_in_day: -1 },
+      Visit { ..visit, visited_on: "2027-02-02" },
+      Visit { ..visit, replaces: none },
+    ] {
+      expect_refused("replacement_keeps_its_place", wrong.insert())
+    }
+
+    expect here.inspect(here.ida, "2027-01-10", ["pests"]).status() == 201
+    moved = Visit { ..visit, visited_on: "2027-02-02", inherited_turn: none }
+    expect_refused("another inspector", moved.insert())
+    expect_accepted(visit.insert())
+  })
+}
+
+test "the database goes by a replacement's turn, and not by when it was saved" {
+  with_server(() => {
+    here = new_county()
+    jons = here.inspect(here.jon, "2027-02-01", []).int_at("id")
+    expect here.inspect(here.ida, "2027-02-01", ["pests"], same_day: "after").status() == 201
+    expect_accepted(voiding(jons, here.sue.id))
+    expect here.inspect(here.jon, "2027-02-01", [], replaces: jons).status() == 201
+    expect_refused("another inspector", clean_visit(here).insert())
+  })
+}
+
 // ## Roles
 
 test "the database saves each record only in the name of someone whose job it is" {
@@ -577,5 +613,19 @@ test "one day's visits from the first release keep their order, and new ones go 
 
     expect county.listed_ids(jon, "/premises/1/inspections") == [4, 2, 1, 3]
     expect jon.client.get("/inspections/2").int_at("reinspection_of") == 1
+  })
+}
+
+test "a report from the first release can be voided and replaced" {
+  inserts = old_rows + old_same_day_visit
+  test_db.run(main.main, Migrations.steps[..first_release], inserts: inserts, () => {
+    sue = county.Person { id: 2, client: county.with_token("Sue", "sue") }
+    expect county.post_void(sue, 2).status() == 201
+    expect sue.client.get("/premises/1").text_at("grade") == "F"
+
+    report = county.report_json("2026-06-01", [], ["pests"], replaces: 2)
+    new = county.with_token("Jon", "jon").post("/premises/1/inspections", report)
+    expect new.int_at("reinspection_of") == 1
+    expect county.listed_ids(sue, "/premises/1/inspections") == [3, 2, 1]
   })
 }

@@ -1,12 +1,13 @@
 // A date can't settle the order of one day's visits, so a report has to say where it goes.
-// A kitchen's visits are ordered by `(visited_on, place_in_day, id)`.
+// A kitchen's visits are ordered by `(visited_on, place_in_day, turn)`. A report's turn is its id,
+// unless it replaces one with the same date. It then inherits that one's place and turn.
 import json { Json }
 
 pub type SameDay = before | after
 pub SameDay is Json
 
-// A visit's place is 0 unless it was put before others. Visits that share a place go by their ids,
-// so a new one at 0 comes last.
+// A visit's place is 0 unless it was put before others. Visits that share a place go by their
+// turns, so a new one at 0 comes last.
 pub type Place = Int where it <= 0
 
 // `taken` has the places of the kitchen's visits on that day. Returns none if there are some, and

@@ -15,7 +15,7 @@ import ./checklists
 import ./day_order { Place, SameDay }
 import ./findings { Finding, Mismatch }
 import ./inputs { ItemList }
-import ./results { Inspection }
+import ./results { Inspection, Summary }
 
 pub fn add_routes(edit router: http.Router<access.Login>) {
   router.with(inputs.large_body, group => group.change("POST /premises/:id/inspections", record))
@@ -54,15 +54,14 @@ fn record(
   outcome = checklist.rubric().assess(findings.breaches(report.findings))
   appeal_by = appeal_rules.last_day_to_appeal(today)
 
-  if report.replaces is some(replaced) { check_replaceable(edit tx, inspector, id, replaced) }
-  place = place_in_day(edit tx, inspector, id, report)
-  check_may_visit(edit tx, inspector, id, report.visited_on, place)
+  Placing { place, inherited_turn } = place_report(edit tx, inspector, id, report)
   inspection_id = row.required(tx.execute_one<Id<Inspections>>("""
     insert into {access.inspections_to_record(inspector)}
       (premises_id, inspector_id, visited_on, place_in_day, appeal_by, checklist_id,
-        score, grade, has_critical_breach, replaces)
+        score, grade, has_critical_breach, replaces, inherited_turn)
     values ({id}, {inspector.user.id}, {report.visited_on}, {place}, {appeal_by}, {checklist.id()},
-      {outcome.score}, {outcome.grade}, {outcome.has_critical_breach}, {report.replaces})
+      {outcome.score}, {outcome.grade}, {outcome.has_critical_breach},
+      {report.replaces}, {inherited_turn})
     returning id
     """))
 
@@ -77,11 +76,33 @@ fn record(
   Created(results.load(edit tx, inspector.user, inspection_id))
 }
 
-fn check_replaceable(edit tx: Tx, inspector: Inspector, kitchen: Id<Premises>, id: Int) {
-  me = inspector.user
-  _ = tx.one<Int>("""
-    select id from {results.summaries(me)} report
-    where id = {id} and premises_id = {kitchen} and inspector_id = {me.id}
+// Where a report goes in its day.
+data Placing { place: Place, inherited_turn: Int? = none }
+
+fn place_report(
+  edit tx: Tx,
+  inspector: Inspector,
+  kitchen: Id<Premises>,
+  report: Report,
+) -> Placing {
+  if report.replaces is some(id) {
+    replaced = find_replaceable(edit tx, inspector, kitchen, id)
+
+    // That visit was already accepted, whatever has been filed or voided around it since.
+    if replaced.visited_on == report.visited_on {
+      return Placing { place: replaced.place_in_day, inherited_turn: replaced.turn }
+    }
+  }
+
+  place = place_in_day(edit tx, inspector, kitchen, report)
+  check_may_visit(edit tx, inspector, kitchen, report.visited_on, place)
+  Placing { place }
+}
+
+fn find_replaceable(edit tx: Tx, inspector: Inspector, kitchen: Id<Premises>, id: Int) -> Summary {
+  tx.one<Summary>("""
+    select * from {results.summaries(inspector.user)} report
+    where id = {id} and premises_id = {kitchen} and inspector_id = {inspector.user.id}
       and is_void and replaced_by is null
     """)
     else fail error.conflict(
@@ -115,7 +136,7 @@ fn check_may_visit(
     select inspector_id from {access.counted_visits(me)}
     where premises_id = {kitchen} and (visited_on, place_in_day) <= ({day}, {place})
       and (is_poor or inspector_id <> {me.id})
-    order by visited_on desc, place_in_day desc, id desc limit 1
+    order by visited_on desc, place_in_day desc, turn desc limit 1
     """)
   if preceded_by == some(me.id) {
     fail error.conflict(

@@ -29,7 +29,7 @@ fn kitchens(user: User) -> sql.Rows<Kitchen> {
     select id, name, address, owner_id, greatest(
       (select grade from {results.summaries(user)} visit
         where visit.premises_id = kitchen.id and not is_void
-        order by visited_on desc, place_in_day desc, visit.id desc limit 1),
+        order by visited_on desc, place_in_day desc, visit.turn desc limit 1),
       (select max(grade) from {results.summaries(user)} visit
         where visit.premises_id = kitchen.id and needs_reinspection)) as grade
     from {access.premises(user)} kitchen

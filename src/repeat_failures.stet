@@ -27,11 +27,15 @@ data Repeat is Row {
   later_inspection_id: Int,
   later_visited_on: Date,
   later_place_in_day: Place = 0,
+  later_turn: Int = 0,
   later_inspector_id: Int,
   later_inspector_name: Text,
 }
 
-Repeat is Json { skip later_place_in_day }
+Repeat is Json {
+  skip later_place_in_day
+  skip later_turn
+}
 
 data Filter is http.Query { premises_id: Int? = none, item: Code? = none, since: Date? = none }
 
@@ -43,7 +47,7 @@ fn list_repeats(supervisor: Supervisor, filter: Filter, paging: Paging) -> Page<
   if filter.since is some(day) { rows = rows.where("later_visited_on >= {day}") }
   db.page<Repeat>(
     rows,
-    "later_visited_on desc, later_place_in_day desc, later_inspection_id desc, item desc",
+    "later_visited_on desc, later_place_in_day desc, later_turn desc, item desc",
     paging.page(),
   )
 }
@@ -59,15 +63,15 @@ fn repeats(supervisor: Supervisor) -> sql.Rows<Repeat> {
       earlier.id as earlier_inspection_id, earlier.visited_on as earlier_visited_on,
       earlier.inspector_id as earlier_inspector_id, earlier_by.name as earlier_inspector_name,
       later.id as later_inspection_id, later.visited_on as later_visited_on,
-      later.place_in_day as later_place_in_day,
+      later.place_in_day as later_place_in_day, later.turn as later_turn,
       later.inspector_id as later_inspector_id, later_by.name as later_inspector_name
     from {visits} later
     cross join lateral (
       select * from {visits} previous
       where previous.premises_id = later.premises_id
-        and (previous.visited_on, previous.place_in_day, previous.id)
-          < (later.visited_on, later.place_in_day, later.id)
-      order by previous.visited_on desc, previous.place_in_day desc, previous.id desc
+        and (previous.visited_on, previous.place_in_day, previous.turn)
+          < (later.visited_on, later.place_in_day, later.turn)
+      order by previous.visited_on desc, previous.place_in_day desc, previous.turn desc
       limit 1) earlier
     cross join lateral (
       select item, title from {breaches} breach

@@ -3,10 +3,12 @@ import keys
 import tasks
 import server/scenarios
 import ./county {
-  County, new_kitchen, post_appeal, post_decision, refusal, report_json, result_of, skip_days,
-  test_keys,
+  County, new_kitchen, new_person, post_appeal, post_decision, refusal, report_json, result_of,
+  skip_days, test_keys,
 }
-import ./kitchen { due, history, items, replacement, report, saved_id, shown, void, with_kitchen }
+import ./kitchen {
+  due, grade, history, items, repeats, replacement, report, saved_id, shown, void, with_kitchen,
+}
 
 with scenarios
 with Keys, keys.KeyChecks = test_keys()
@@ -21,14 +23,14 @@ test "only a void report is replaced, by its own inspector at its own kitchen, a
     expect refusal(replacement(here, here.jon, first, "04-01", [])) == "409 not_replaceable"
     expect refusal(replacement(next_door, here.ida, first, "04-01", [])) == "409 not_replaceable"
 
-    replies = tasks.map_index(6, _ => replacement(here, here.ida, first, "04-01", [], "after"))
+    replies = tasks.map_index(6, _ => replacement(here, here.ida, first, "04-01", []))
     refusals = replies.filter(reply => reply.status() != 201).map(reply => refusal(reply))
     expect refusals.size == 5 and refusals.all(text => text == "409 not_replaceable")
 
     second = shown(here, first).int_at("replaced_by")
     void(here, second)
     expect refusal(replacement(here, here.ida, first, "04-01", [])) == "409 not_replaceable"
-    third = saved_id(replacement(here, here.ida, second, "04-01", [], "after"))
+    third = saved_id(replacement(here, here.ida, second, "04-01", []))
     expect history(here) == [third, second, first]
 
     listed = here.olga.client.get("/premises/{here.kitchen}/inspections")
@@ -90,7 +92,7 @@ test "a replacement inherits no appeal or decision, and has its own 14 days" {
     void(here, first)
 
     skip_days(20)
-    new = replacement(here, here.ida, first, "02-01", ["raw-meat"], "after")
+    new = replacement(here, here.ida, first, "02-01", ["raw-meat"])
     second = saved_id(new)
     expect not new.body.contains(`"appeal":`) and new.text_at("appeal_by") == "2027-04-04"
     expect post_appeal(here.olga, second, ["raw-meat"]).status() == 201
@@ -98,7 +100,76 @@ test "a replacement inherits no appeal or decision, and has its own 14 days" {
 
     void(here, second)
     expect result_of(shown(here, second)) == "100 A"
-    third = replacement(here, here.ida, second, "02-01", ["raw-meat"], "after")
+    third = replacement(here, here.ida, second, "02-01", ["raw-meat"])
     expect result_of(third) == "95 C" and not third.body.contains(`"decision":`)
+  })
+}
+
+// ## Its place
+
+test "a replacement with the same date takes the void report's place, even between two visits" {
+  with_kitchen(here => {
+    idas = saved_id(report(here, here.ida, "03-01", ["raw-meat"]))
+    jons = saved_id(report(here, here.jon, "03-01", [], "after"))
+    kims = saved_id(report(here, new_person("Kim", "inspector"), "03-01", ["floor"], "after"))
+    void(here, jons)
+    expect shown(here, kims).int_at("reinspection_of") == idas
+
+    same_day: Str? = each(none, some("before"), some("after"))
+    new = saved_id(replacement(here, here.jon, jons, "03-01", ["raw-meat"], same_day))
+    expect shown(here, new).int_at("replaces") == jons
+    expect shown(here, jons).int_at("replaced_by") == new
+    expect history(here) == [kims, new, jons, idas]
+    expect shown(here, new).int_at("reinspection_of") == idas
+    expect shown(here, kims).int_at("reinspection_of") == new
+    expect repeats(here) == ["raw-meat Ida Jon"] and grade(here) == "B"
+
+    void(here, new)
+    newest = saved_id(replacement(here, here.jon, new, "03-01", [], same_day))
+    expect history(here) == [kims, newest, new, jons, idas]
+  })
+}
+
+test "a void report holds its day, and only its replacement for that day is let past the checks" {
+  with_kitchen(here => {
+    later = saved_id(report(here, here.ida, "02-10", ["raw-meat"]))
+    earlier = saved_id(report(here, here.ida, "02-01", ["raw-meat"]))
+    void(here, later)
+    expect refusal(report(here, here.jon, "02-10", [])) == "409 same_day_visit"
+    expect refusal(replacement(here, here.ida, later, "02-11", [])) == "409 same_inspector"
+    expect refusal(replacement(here, here.ida, later, "02-01", [])) == "409 same_day_visit"
+
+    new = replacement(here, here.ida, later, "02-10", ["raw-meat", "rest"])
+    expect result_of(new) == "15 F" and new.json_at("reinspection_of") == "null"
+    expect due(here.sue) == [earlier, saved_id(new)] and grade(here) == "F"
+  })
+}
+
+test "replacing the morning's report doesn't settle the afternoon's breach" {
+  with_kitchen(here => {
+    morning = saved_id(report(here, here.jon, "03-01", ["floor"]))
+    breach = saved_id(report(here, here.ida, "03-01", ["raw-meat"], "after"))
+    void(here, morning)
+    new = replacement(here, here.jon, morning, "03-01", [], "after")
+    expect new.json_at("reinspection_of") == "null"
+    expect due(here.sue) == [breach] and grade(here) == "C"
+    expect refusal(report(here, here.ida, "03-02", [])) == "409 same_inspector"
+  })
+}
+
+test "a replacement keeps its place among other kitchens' visits too" {
+  with_kitchen(here => {
+    next_door = County { ..here, kitchen: new_kitchen(here.sue, "Next door", here.olga) }
+    _ = saved_id(report(here, here.ida, "02-01", ["raw-meat"]))
+    _ = saved_id(report(next_door, here.jon, "02-01", ["raw-meat"]))
+    first = saved_id(report(here, here.jon, "03-01", ["raw-meat"]))
+    second = saved_id(report(next_door, here.ida, "03-01", ["raw-meat"]))
+
+    void(here, first)
+    new = saved_id(replacement(here, here.jon, first, "03-01", ["raw-meat"]))
+    expect due(here.sue) == [new, second]
+    expect repeats(here) == ["raw-meat Jon Ida", "raw-meat Ida Jon"]
+    next = here.sue.client.get("/reports/repeat-critical-failures?limit=1").text_at("next")
+    expect repeats(here, "?after={next}") == ["raw-meat Ida Jon"]
   })
 }

@@ -26,6 +26,7 @@ pub data Summary is Row {
   inspector_id: Int,
   visited_on: Date,
   place_in_day: Place = 0,
+  turn: Int = 0,
   recorded_at: Moment,
   appeal_by: Date,
   checklist_id: Id<Checklists>,
@@ -50,6 +51,7 @@ pub data Summary is Row {
 pub Summary is Json {
   writes_null = true
   skip place_in_day
+  skip turn
 }
 
 pub Summary is row_ids.Searchable
@@ -59,7 +61,7 @@ pub Summary is row_ids.Searchable
 pub fn summaries(user: User) -> sql.Rows<Summary> {
   (reports, visits) = (access.inspections(user), access.counted_visits(user))
   """
-    select id, premises_id, inspector_id, visited_on, place_in_day,
+    select id, premises_id, inspector_id, visited_on, place_in_day, turn,
       recorded_at, appeal_by, checklist_id,
       coalesce(decision.score, visit.score) as score,
       coalesce(decision.grade, visit.grade) as grade,
@@ -70,22 +72,22 @@ pub fn summaries(user: User) -> sql.Rows<Summary> {
       is_poor and voiding.inspection_id is null and not exists (
         select 1 from {visits} later
         where later.premises_id = visit.premises_id and later.inspector_id <> visit.inspector_id
-          and (later.visited_on, later.place_in_day, later.id)
-            > (visit.visited_on, visit.place_in_day, visit.id)) as needs_reinspection,
+          and (later.visited_on, later.place_in_day, later.turn)
+            > (visit.visited_on, visit.place_in_day, visit.turn)) as needs_reinspection,
       (select poor.id from (
           select * from {visits} previous
           where previous.premises_id = visit.premises_id and previous.is_poor
-            and (previous.visited_on, previous.place_in_day, previous.id)
-              < (visit.visited_on, visit.place_in_day, visit.id)
-          order by previous.visited_on desc, previous.place_in_day desc, previous.id desc
+            and (previous.visited_on, previous.place_in_day, previous.turn)
+              < (visit.visited_on, visit.place_in_day, visit.turn)
+          order by previous.visited_on desc, previous.place_in_day desc, previous.turn desc
           limit 1) poor
         where visit.id = (
           select later.id from {visits} later
           where later.premises_id = poor.premises_id and later.inspector_id <> poor.inspector_id
-            and (later.visited_on, later.place_in_day, later.id)
-              > (poor.visited_on, poor.place_in_day, poor.id)
-          order by later.visited_on, later.place_in_day, later.id limit 1)) as reinspection_of
-    from {reports} visit
+            and (later.visited_on, later.place_in_day, later.turn)
+              > (poor.visited_on, poor.place_in_day, poor.turn)
+          order by later.visited_on, later.place_in_day, later.turn limit 1)) as reinspection_of
+    from (select *, coalesce(inherited_turn, id) as turn from {reports}) visit
     left join {access.decisions(user)} on decision.inspection_id = visit.id
     left join {access.voidings(user)} on voiding.inspection_id = visit.id
     """
@@ -127,18 +129,18 @@ fn show_inspection(viewer: Viewer, edit tx: Tx, id: Id<Inspections>) -> Inspecti
   load(edit tx, viewer.user, id)
 }
 
-// The latest visit comes first.
+// The latest visit comes first, and a replacement is just ahead of the report whose turn it has.
 fn list_history(viewer: Viewer, edit tx: Tx, id: Id<Premises>, paging: Paging) -> Page<Summary> {
   access.check_sees_premises(edit tx, viewer.user, id)
   visits = summaries(viewer.user).where("premises_id = {id}")
-  tx.page<Summary>(visits, "visited_on desc, place_in_day desc, id desc", paging.page())
+  tx.page<Summary>(visits, "visited_on desc, place_in_day desc, turn desc, id desc", paging.page())
 }
 
 // Lists the poor results that await a re-inspection, oldest first. An inspector isn't shown their
 // own, which they may not follow up.
 fn list_due(viewer: Viewer, paging: Paging) -> Page<Summary> {
   due = summaries(viewer.user).where("needs_reinspection and inspector_id <> {viewer.user.id}")
-  db.page<Summary>(due, "visited_on, place_in_day, id", paging.page())
+  db.page<Summary>(due, "visited_on, place_in_day, turn", paging.page())
 }
 
 // Fails with 404 if it's another owner's.
