@@ -203,6 +203,10 @@ pub fn inspectors(_: Supervisor) -> Rows<Accounts> {
   Accounts.rows().where("role = 'inspector'").read_only()
 }
 
+pub fn supervisors(_: Supervisor) -> Rows<Accounts> {
+  Accounts.rows().where("role = 'supervisor'").read_only()
+}
+
 // ## Checklists
 // They're no secret, since owners have to know what they're graded on.
 

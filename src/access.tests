@@ -37,6 +37,7 @@ const roles_by_route: List<(Str, Str)> = [
   ("POST /inspections/:id/void", "supervisor"),
   ("GET /appeals", everyone),
   ("GET /reports/repeat-critical-failures", "supervisor"),
+  ("GET /reports/voided-inspections", "supervisor"),
 ]
 
 test "each route needs a token, and refuses every role but its own" {
@@ -67,8 +68,8 @@ fn with_checklists(scene: fn()) {
   })
 }
 
-// An owner has a kitchen with a decided appeal, a pending one, a result still to appeal, and a
-// void report with its replacement.
+// An owner has a kitchen with a decided appeal, a pending one, a result still to appeal, and
+// two void reports, of which one was replaced.
 fn set_up_owner(name: Str) -> Customer {
   (sue, olga) = (new_person("Sue", "supervisor"), new_person(name, "owner"))
   (ida, jon) = (new_person("Ida", "inspector"), new_person("Jon", "inspector"))
@@ -91,10 +92,15 @@ fn set_up_owner(name: Str) -> Customer {
   mistaken = here.inspect(here.ida, "2027-01-15", [], same_day: "after").int_at("id")
   _ = post_void(here.sue, mistaken, "It wasn't at {name}")
   _ = here.inspect(here.ida, "2027-01-15", [], same_day: "after", replaces: mistaken)
+  again = here.inspect(here.ida, "2027-01-15", [], same_day: "after").int_at("id")
+  _ = post_void(here.sue, again, "It wasn't at {name} either")
   draft = post_checklist(here.sue, "{2100 + here.olga.id}-01-01").int_at("id")
   _ = here.sue.client.delete("/checklists/{draft}")
-  report = "/reports/repeat-critical-failures?limit=1"
-  _ = here.sue.client.get("{report}&after={here.sue.client.get(report).text_at("next")}")
+  for report in [
+    "/reports/repeat-critical-failures?limit=1", "/reports/voided-inspections?limit=1",
+  ] {
+    _ = here.sue.client.get("{report}&after={here.sue.client.get(report).text_at("next")}")
+  }
 
   Customer {
     people: [here.olga.client],

@@ -2,16 +2,20 @@
 // was, but no longer counts.
 import error
 import json { Json }
-import server/db { Tx }
+import sql { Row }
+import time { Date }
+import server/db { Page, Tx }
 import server/http { Created }
 import server/row_ids { Id }
 import server/verbs { Verbs }
 import ./access { Inspections, Supervisor }
-import ./inputs { Prose }
+import ./grading { Grade }
+import ./inputs { Paging, Prose }
 import ./results { Inspection }
 
 pub fn add_routes(edit router: http.Router<access.Login>) {
   router.change("POST /inspections/:id/void", void_report)
+  router.read("GET /reports/voided-inspections", list_voided)
 }
 
 data NewVoiding is Json { reason: Prose }
@@ -34,4 +38,42 @@ pub fn check_not_void(inspection: Inspection) {
   if inspection.void is not none {
     fail error.conflict("That report is void.", code: "report_void")
   }
+}
+
+// ## Oversight
+
+data Voided is Row {
+  inspection_id: Int,
+  premises_id: Int,
+  premises_name: Text,
+  visited_on: Date,
+  inspector_name: Text,
+  original_grade: Grade,
+  reason: Text,
+  voided_by_name: Text,
+  voided_at: Moment,
+  position: Int = 0,  // This orders those that were voided at one moment.
+  replaced_by: Int?,
+}
+
+Voided is Json {
+  writes_null = true
+  skip position
+}
+
+// The latest to be voided comes first.
+fn list_voided(supervisor: Supervisor, paging: Paging) -> Page<Voided> {
+  reports = access.inspections(supervisor.user)
+  rows: sql.Rows<Voided> = """
+    select inspection_id, premises_id, premises.name as premises_name, visited_on,
+      inspector.name as inspector_name, report.grade as original_grade,
+      reason, voider.name as voided_by_name, voided_at, position,
+      (select newer.id from {reports} newer where newer.replaces = report.id) as replaced_by
+    from {access.voidings(supervisor.user)}
+    join {reports} report on report.id = voiding.inspection_id
+    join {access.premises(supervisor.user)} on premises.id = report.premises_id
+    join {access.inspectors(supervisor)} inspector on inspector.id = report.inspector_id
+    join {access.supervisors(supervisor)} voider on voider.id = voiding.voided_by
+    """
+  db.page<Voided>(rows, "voided_at desc, position desc", paging.page())
 }

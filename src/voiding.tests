@@ -145,3 +145,41 @@ test "a void report can't be appealed, and stays hidden from other owners" {
     expect post_appeal(omar, id, ["floor"]).status() == 404
   })
 }
+
+// ## Oversight
+
+test "supervisors see each void report, with the latest voided first" {
+  with_kitchen(here => {
+    next_door = County { ..here, kitchen: county.new_kitchen(here.sue, "Next door", here.olga) }
+    jons = saved_id(report(here, here.jon, "02-01", []))
+    idas = saved_id(report(next_door, here.ida, "02-10", ["raw-meat"]))
+    if each(false, true) {  // A won appeal doesn't change the grade that's listed.
+      _ = saved_id(post_appeal(here.olga, idas, ["raw-meat"]))
+      _ = saved_id(post_decision(here.sue, idas, ["raw-meat"]))
+    }
+
+    voided_at = post_void(here.sue, idas, "Wrong item").text_at("void.voided_at")
+    void(here, jons)
+    new = saved_id(kitchen.replacement(next_door, here.ida, idas, "02-10", ["floor"]))
+
+    (sue, path) = (here.sue.client, "/reports/voided-inspections")
+    all = sue.get(path)
+    rows = json.decode<List<Voided>>(all.json_at("items"))
+    expect rows.map(row => (row.inspection_id, row.premises_id, row.original_grade))
+      == [(jons, here.kitchen, Grade.a), (idas, next_door.kitchen, Grade.c)]
+    expect rows.map(row => "{row.inspector_name} at {row.premises_name} on {row.visited_on}")
+      == ["Jon at Olga's on 2026-02-01", "Ida at Next door on 2026-02-10"]
+    expect rows.map(row => "{row.voided_by_name}: {row.reason}")
+      == ["Sue: Wrong kitchen", "Sue: Wrong item"]
+    expect all.json_at("items.0.replaced_by") == "null" and all.int_at("items.1.replaced_by") == new
+    expect all.text_at("items.1.voided_at") == voided_at
+
+    first = sue.get("{path}?limit=1")
+    second = sue.get("{path}?limit=1&after={first.text_at("next")}")
+    for at, page in [first, second] {
+      expect page.json_at("items") == "[{all.json_at("items.{at}")}]"
+    }
+
+    for other in [here.ida, here.olga] { expect other.client.get(path).status() == 403 }
+  })
+}
