@@ -1,5 +1,6 @@
-// Sends the server random visits, in any order of their days, with appeals and decisions between
-// them. Its answers have to match a plain model's, which shares no code with it.
+// Sends the server random visits, in any order of their days, with appeals, decisions, voids and
+// replacements between them. Its answers have to match a plain model's, which shares no code
+// with it.
 import json { Json }
 import keys
 import random
@@ -53,6 +54,21 @@ data Visit {
   failed: List<Text>,
   overturned: List<Text> = [],
   is_appealed: Bool = false,
+  is_void: Bool = false,
+  replaces: Int? = none,
+}
+
+// The rules below know nothing of void reports, and are given just the others.
+fn not_void(visits: [Visit]) -> List<Visit> { visits.filter(visit => not visit.is_void) }
+
+fn replacement_id(visits: [Visit], replaced: Visit) -> Int? {
+  visits.first_where(visit => visit.replaces == some(replaced.id))?.id
+}
+
+fn may_replace(visits: [Visit], new: Visit, replaced: Visit) -> Bool {
+  replaced.is_void
+    and replacement_id(visits, replaced) is none
+    and (new.inspector, new.kitchen) == (replaced.inspector, replaced.kitchen)
 }
 
 fn Visit.standing(self) -> List<Text> { @failed.filter(item => not @overturned.has(item)) }
@@ -179,8 +195,13 @@ fn some_of(edit rng: random.Rng, items: [Text]) -> List<Text> {
   chosen
 }
 
-fn random_visit(edit rng: random.Rng, kitchen: Int, inspector: Int, versions: [Version]) -> Visit {
-  day = 1 + rng.below(6)
+fn random_visit(
+  edit rng: random.Rng,
+  kitchen: Int,
+  inspector: Int,
+  day: Int,
+  versions: [Version],
+) -> Visit {
   version = version_on(versions, day)
 
   // An item that's worth most of the points is seldom failed, or half of the grades would be F.
@@ -198,21 +219,31 @@ fn report_visit(
   by: county.Person,
   versions: [Version],
   edit visits: List<Visit>,
+  replaced: Visit? = none,
 ) {
-  visit = random_visit(edit rng, here.kitchen, by.id, versions)
+  var day = 1 + rng.below(6)
+  if replaced is some(earlier) and rng.below(3) > 0 { day = earlier.day }
+  var visit = random_visit(edit rng, here.kitchen, by.id, day, versions)
+  visit.replaces = replaced?.id
   var order = visit.version.items.map(item => item.code[..])
   rng.shuffle(edit order)
 
   same_day: Str? =
     [none, some("before"), some("before"), some("after"), some("after")][rng.below(5)]
   failed = visit.failed.map(item => item[..])
-  reply = here.inspect(by, date_of(visit.day), failed, order, same_day)
+  reply = here.inspect(by, date_of(visit.day), failed, order, same_day, visit.replaces)
 
   at = if same_day is some("before") { 0 } else { visits.size }
   shares_day = visits.any(other => other.kitchen == visit.kitchen and other.day == visit.day)
-  if shares_day and same_day is none {
+  if replaced is some(earlier) and not may_replace(visits, visit, earlier) {
+    expect refusal(reply) == "409 not_replaceable"
+  } else if visits.find_where(other => some(other.id) == visit.replaces and other.day == day)
+      is some(place) {
+    expect reply.status() == 201
+    visits.insert(place + 1, Visit { ..visit, id: reply.int_at("id") })
+  } else if shares_day and same_day is none {
     expect refusal(reply) == "409 same_day_visit"
-  } else if follows_own_poor_result(visits[..at] + [visit] + visits[at..], visit) {
+  } else if follows_own_poor_result(not_void(visits[..at] + [visit] + visits[at..]), visit) {
     expect refusal(reply) == "409 same_inspector"
   } else {
     expect reply.status() == 201
@@ -223,14 +254,28 @@ fn report_visit(
 fn appeal_visit(edit rng: random.Rng, here: County, edit visit: Visit) {
   contested = some_of(edit rng, visit.failed)
   if visit.is_appealed or contested.is_empty() { return }
-  expect post_appeal(here.olga, visit.id, contested).status() == 201
+  reply = post_appeal(here.olga, visit.id, contested)
+  if visit.is_void {
+    expect refusal(reply) == "409 report_void"
+    return
+  }
+
+  expect reply.status() == 201
   visit.is_appealed = true
   visit.overturned = some_of(edit rng, contested)
   expect post_decision(here.sue, visit.id, visit.overturned).status() == 201
 }
 
-fn expect_agreement(here: County, visits: [Visit]) {
-  for visit in visits {
+fn void_visit(here: County, edit visit: Visit) {
+  expect county.post_void(here.sue, visit.id).status() == if visit.is_void { 409 } else { 201 }
+  visit.is_void = true
+}
+
+fn id_json(id: Int?) -> Text { id.map(number => "{number}") else "null" }
+
+fn expect_agreement(here: County, reports: [Visit]) {
+  visits = not_void(reports)
+  for visit in reports {
     shown = here.olga.client.get("/inspections/{visit.id}")
     expect result_of(shown) == visit.result()
     is_breached = visit.standing().any(item => visit.version.is_critical(item))
@@ -239,20 +284,23 @@ fn expect_agreement(here: County, visits: [Visit]) {
 
     settled = history(visits, visit.kitchen)
       .last_where(poor => reinspection_id(visits, poor) == some(visit.id))
-    expect shown.json_at("reinspection_of") == (settled.map(poor => "{poor.id}") else "null")
-    expect shown.json_at("needs_reinspection") == "{is_due(visits, visit)}"
+    expect shown.json_at("reinspection_of") == id_json(settled?.id)
+    expect shown.json_at("needs_reinspection") == "{not visit.is_void and is_due(visits, visit)}"
+    expect shown.json_at("is_void") == "{visit.is_void}"
+    expect shown.json_at("replaces") == id_json(visit.replaces)
+    expect shown.json_at("replaced_by") == id_json(replacement_id(reports, visit))
   }
 
   due = county.listed_ids(here.sue, "/reinspections-due")
-  for kitchen in Set.of(visits.map(visit => visit.kitchen)) {
-    grade = here.olga.client.get("/premises/{kitchen}").text_at("grade")
-    expect kitchen_grade(visits, kitchen) == some(grade)
+  for kitchen in Set.of(reports.map(visit => visit.kitchen)) {
+    grade = here.olga.client.get("/premises/{kitchen}").json_at("grade")
+    expect grade == (kitchen_grade(visits, kitchen).map(letter => json.quote(letter)) else "null")
 
-    all = history(visits, kitchen)
+    all = history(reports, kitchen)
     ids = all.map(visit => visit.id)
     expect county.listed_ids(here.olga, "/premises/{kitchen}/inspections") == ids.reversed()
     expect due.filter(id => ids.has(id))
-      == all.filter(visit => is_due(visits, visit)).map(visit => visit.id)
+      == not_void(all).filter(visit => is_due(visits, visit)).map(visit => visit.id)
   }
 
   reported = here.sue.client.get("/reports/repeat-critical-failures").json_at("items")
@@ -264,7 +312,7 @@ fn in_order(rows: [Repeat]) -> List<Repeat> {
 }
 
 // `revisions` follow the county's first version. It sends at least 40 reports, and goes on until it
-// has compared a history that `is_wanted`.
+// has compared a history that `is_wanted`. Then it voids and replaces some of them.
 fn compare_with_model(edit rng: random.Rng, revisions: [Version], is_wanted: fn([Visit]) -> Bool) {
   here = new_county()
   kitchens = [copy here, County { ..here, kitchen: new_kitchen(here.sue, "Next door", here.olga) }]
@@ -290,11 +338,40 @@ fn compare_with_model(edit rng: random.Rng, revisions: [Version], is_wanted: fn(
     if step >= 40 and is_wanted(visits) {
       // The run is only worth having if it met both a refusal and a repeat.
       expect visits.size < step and not repeats(visits).is_empty()
-      return
+      return compare_after_voids(edit rng, here, inspectors, versions, edit visits)
     }
   }
 
   panic("the run never met the history that it was for")
+}
+
+fn compare_after_voids(
+  edit rng: random.Rng,
+  here: County,
+  inspectors: [county.Person],
+  versions: [Version],
+  edit visits: List<Visit>,
+) {
+  for step in 1..=30 {
+    void_visit(here, edit visits[rng.below(visits.size)])
+
+    // Most replacements are of a void report and by its inspector, so that they're accepted.
+    candidates = if rng.below(8) == 0 { copy visits } else { visits.filter(visit => visit.is_void) }
+    replaced = candidates[rng.below(candidates.size)]
+    own = inspectors.find_where(person => person.id == replaced.inspector) else panic("it's theirs")
+    by = inspectors[if rng.below(5) == 0 { rng.below(3) } else { own }]
+    there = County { ..here, kitchen: replaced.kitchen }
+    report_visit(edit rng, there, by, versions, edit visits, replaced)
+
+    if step % 3 == 0 {
+      report_visit(edit rng, there, inspectors[rng.below(3)], versions, edit visits)
+      appeal_visit(edit rng, here, edit visits[rng.below(visits.size)])
+    }
+
+    if step % 10 == 0 { expect_agreement(here, visits) }
+  }
+
+  expect visits.count(visit => visit.replaces is not none) >= 5
 }
 
 fn has_repeat_across_days(visits: [Visit]) -> Bool {
