@@ -1,5 +1,6 @@
 import keys
-import server/scenarios
+import tasks
+import server/scenarios { Reply }
 import ./county {
   County, Person, admin, new_person, post_appeal, post_decision, post_void, refusal, result_of,
   skip_days, test_keys,
@@ -181,5 +182,75 @@ test "supervisors see each void report, with the latest voided first" {
     }
 
     for other in [here.ida, here.olga] { expect other.client.get(path).status() == 403 }
+  })
+}
+
+// ## Races and retries
+
+// Sue voids the report while another request is sent. Returns her reply, and then the other.
+fn race_with_void(here: County, id: Int, other: fn() -> Reply) -> (Reply, Reply) {
+  simulate(only: [], () => tasks.all(() => post_void(here.sue, id), () => other()))
+}
+
+test "an appeal or a decision that races with a void is either in the void's reply or refused" {
+  set_time_limit(5m)
+  with_kitchen(here => {
+    (sam, kind) = (new_person("Sam", "supervisor"), each("appeal", "decision"))
+    id = saved_id(report(here, here.ida, "02-01", ["raw-meat"]))
+    if kind == "decision" { _ = saved_id(post_appeal(here.olga, id, ["raw-meat"])) }
+
+    (voided, other) = race_with_void(here, id, () => {
+      if kind == "appeal" {
+        post_appeal(here.olga, id, ["raw-meat"])
+      } else {
+        post_decision(sam, id, ["raw-meat"])
+      }
+    })
+
+    expect voided.status() == 201 and voided.body == shown(here, id).body
+    if voided.body.contains("\"{kind}\":") {
+      expect other.status() == 201 and other.json_at("is_void") == "false"
+    } else {
+      expect refusal(other) == "409 report_void"
+    }
+  })
+}
+
+test "of two voids at once, one is saved" {
+  set_time_limit(5m)
+  with_kitchen(here => {
+    sam = new_person("Sam", "supervisor")
+    id = saved_id(report(here, here.ida, "02-01", []))
+    (sues, sams) = race_with_void(here, id, () => post_void(sam, id, "Wrong day"))
+    (won, lost) = if sues.status() == 201 { (sues, sams) } else { (sams, sues) }
+    expect won.body == shown(here, id).body and refusal(lost) == "409 report_void"
+  })
+}
+
+test "a breach is due again if its re-inspection is voided just as its inspector returns" {
+  set_time_limit(5m)
+  with_kitchen(here => {
+    breach = saved_id(report(here, here.ida, "02-01", ["raw-meat"]))
+    jons = saved_id(report(here, here.jon, "02-05", []))
+    (voided, idas) = race_with_void(here, jons, () => report(here, here.ida, "02-08", []))
+    expect voided.status() == 201
+    expect idas.status() == 201 or refusal(idas) == "409 same_inspector"
+    expect due(here.sue) == [breach] and grade(here) == "C"
+  })
+}
+
+fn with_key(person: Person) -> Person {
+  Person { ..person, client: person.client.with_header("idempotency-key", "k") }
+}
+
+test "a void or a replacement that's retried under its key gets its first reply" {
+  with_kitchen(here => {
+    (sue, ida) = (with_key(here.sue), with_key(here.ida))
+    id = saved_id(report(here, here.ida, "02-01", []))
+    voids = tasks.map_index(2, _ => post_void(sue, id))
+    new = tasks.map_index(2, _ => saved_id(kitchen.replacement(here, ida, id, "02-01", [])))
+    later = post_void(sue, id)
+    expect later.status() == 201 and voids.all(reply => reply.body == later.body)
+    expect new[0] == new[1] and history(here) == [new[0], id]
   })
 }
