@@ -69,8 +69,8 @@ fn with_checklists(scene: fn()) {
 }
 
 // An owner has a kitchen with a decided appeal, a pending one, a result still to appeal, and
-// two void reports, of which one was replaced.
-fn set_up_owner(name: Str) -> Customer {
+// two void reports.
+fn set_up_kitchen(name: Str, has_replacement: Bool) -> Customer {
   (sue, olga) = (new_person("Sue", "supervisor"), new_person(name, "owner"))
   (ida, jon) = (new_person("Ida", "inspector"), new_person("Jon", "inspector"))
 
@@ -89,11 +89,14 @@ fn set_up_owner(name: Str) -> Customer {
   _ = post_decision(here.sue, ids[0], [])
 
   // The tests copy these requests, which they couldn't make up.
-  mistaken = here.inspect(here.ida, "2027-01-15", [], same_day: "after").int_at("id")
-  _ = post_void(here.sue, mistaken, "It wasn't at {name}")
-  _ = here.inspect(here.ida, "2027-01-15", [], same_day: "after", replaces: mistaken)
-  again = here.inspect(here.ida, "2027-01-15", [], same_day: "after").int_at("id")
-  _ = post_void(here.sue, again, "It wasn't at {name} either")
+  for is_replaced in [has_replacement, false] {
+    mistaken = here.inspect(here.ida, "2027-01-15", [], same_day: "after").int_at("id")
+    _ = post_void(here.sue, mistaken, "It wasn't at {name}")
+    if is_replaced {
+      _ = here.inspect(here.ida, "2027-01-15", [], replaces: mistaken)
+    }
+  }
+
   draft = post_checklist(here.sue, "{2100 + here.olga.id}-01-01").int_at("id")
   _ = here.sue.client.delete("/checklists/{draft}")
   for report in [
@@ -120,6 +123,9 @@ fn set_up_owner(name: Str) -> Customer {
   }
 }
 
+// The access test has to send a report twice, and a replacement only works once.
+fn set_up_owner(name: Str) -> Customer { set_up_kitchen(name, has_replacement: false) }
+
 test "each route keeps owners apart" {
   set_time_limit(5m)
   access_test.run(
@@ -132,7 +138,7 @@ test "each route keeps owners apart" {
 
 // Here every role sends requests.
 fn set_up_everyone(name: Str) -> Customer {
-  customer = set_up_owner(name)
+  customer = set_up_kitchen(name, has_replacement: true)
   Customer { people: customer.people + customer.staff }
 }
 
