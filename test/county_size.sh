@@ -1,7 +1,7 @@
 #!/bin/bash
 # Fills the database with ten years of a large county's visits, asks for each list, and saves a
-# visit, an appeal and a decision. A query or a rule that's planned badly runs past the server's
-# time limit, and fails the script.
+# visit, an appeal, a decision, a void and a replacement. A query or a rule that's planned badly runs
+# past the server's time limit, and fails the script.
 set -e
 command -v psql > /dev/null || { echo "psql isn't installed" > "$SKIP_FILE"; exit 0; }
 
@@ -45,11 +45,14 @@ select id, '{item-1}', 'Unfair', 5 from inspection where id % 20 = 0;
 insert into decision
   (inspection_id, overturned, reason, score, grade, has_critical_breach, decided_by)
 select inspection_id, items, 'Agreed', 90, 'A', false, 2 from appeal where inspection_id < 99000;
+insert into voiding (inspection_id, reason, voided_by)
+select id, 'Mistaken', 2 from inspection where id % 41 = 0;
 alter table inspection enable trigger user;
 alter table finding enable trigger user;
 alter table appeal enable trigger user;
 alter table decision enable trigger user;
-analyze account, premises, checklist, checklist_item, inspection, finding, appeal, decision;
+analyze account, premises, checklist, checklist_item, inspection, finding, appeal, decision,
+  voiding;
 SQL
 
 ask() {
@@ -57,7 +60,8 @@ ask() {
 }
 
 for who in sue olga; do
-  for path in /premises /premises/3000/inspections /reinspections-due "/appeals?status=pending"; do
+  for path in /premises /premises/3000/inspections /reinspections-due \
+    "/appeals?status=pending" "/appeals?status=moot"; do
     ask $who "$path"
   done
 done
@@ -66,6 +70,8 @@ for query in "?premises_id=77" "?item=item-9" "?item=item-3" "?since=2025-01-01"
   ask sue "/reports/repeat-critical-failures$query"
 done
 
+grep -q '"next"' reply.json
+ask sue /reports/voided-inspections
 grep -q '"next"' reply.json
 
 # Kim is new, so she may follow any result. Kitchen 3000 is Olga's.
@@ -83,3 +89,7 @@ grep -q '"grade":"C"' reply.json
 send olga /inspections/100001/appeal '{"items":["item-1"],"reason":"Unfair"}'
 send sue /inspections/100001/appeal/decision '{"overturned":["item-1"],"reason":"Agreed"}'
 grep -q '"grade":"A"' reply.json
+send sue /inspections/100001/void '{"reason":"Mistaken"}'
+send kim /premises/3000/inspections \
+  '{"visited_on":"2025-12-31","replaces":100001,"findings":[{"item":"item-1","passed":true}'"$passes]}"
+grep -q '"replaces":100001' reply.json

@@ -1,6 +1,7 @@
 #!/usr/bin/env python3
-"""Sends the largest checklist, report, appeal and decision through two copies of the server that
-share a database, and races the copies for a re-inspection and for a place in one day."""
+"""Sends the largest checklist, report, appeal, decision, void and replacement through two copies of
+the server that share a database. Races the copies for a re-inspection, for a place in one day, and
+to void and replace a report."""
 import json
 import os
 import subprocess
@@ -87,6 +88,13 @@ def check():
     assert (shown["grade"], shown["original_grade"]) == ("A", "F")
     assert shown["findings"] == findings
 
+    call(sue, f"{inspection}/void", {"reason": PROSE})
+    again = {"visited_on": "2020-02-02", "findings": findings, "replaces": second["id"]}
+    replacement = call(jon, visits, again, copy=1)
+    shown = call(olga, inspection)
+    assert shown["findings"] == findings and shown["void"]["reason"] == PROSE
+    assert shown["replaced_by"] == replacement["id"]
+
     # Each of Ida's poor reports is saved only if it's for an earlier day than any saved before it.
     brief = [{"item": c, "passed": False} for c in CODES]
     for _ in range(3):
@@ -114,6 +122,24 @@ def check():
             assert list(pool.map(send, range(12))).count(201) == saved
         ids = [visit["id"] for visit in call(olga, visits)["items"]]
         assert len(ids) == saved and ids == sorted(ids, reverse=same_day == "after")
+
+    def race(tokens, path, body):
+        def send(n):
+            return call(tokens[n], path, body, [201, 409], copy=n % 2)
+
+        with ThreadPoolExecutor(len(tokens)) as pool:
+            assert list(pool.map(send, range(len(tokens)))).count(201) == 1
+
+    # This chain of replacements fills a page of the voided inspections.
+    (_, sam), visits, voided = new_person("supervisor"), new_kitchen(), []
+    latest = call(ida, visits, clean)["id"]
+    for _ in range(100):
+        race([sue, sam], f"/inspections/{latest}/void", {"reason": PROSE})
+        race([ida, ida], visits, {**clean, "replaces": latest})
+        voided.insert(0, latest)
+        latest = call(olga, f"/inspections/{latest}")["replaced_by"]
+    rows = call(sue, "/reports/voided-inspections")["items"]
+    assert [row["inspection_id"] for row in rows] == voided
 
 
 servers = [
