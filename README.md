@@ -2,7 +2,8 @@
 
 An HTTP service on Postgres that grades a county's kitchen inspections. Supervisors publish versions
 of a checklist, inspectors report a pass or a fail for each item, and owners see and appeal their
-own results. NOTES.md has the rules, and the choices that were made where SPEC.md is silent.
+own results. A supervisor can void a mistaken report, and its inspector can then replace it.
+NOTES.md has the rules, and the choices that were made where SPEC.md is silent.
 
 ## Running it
 Build it with `stet build`, which writes tmp/main, or for production with `stet release`. It needs
@@ -18,8 +19,8 @@ Postgres 14 or later, and creates its own tables. Several copies can share a dat
 The admin is trusted with tokens. Whoever has `ADMIN_TOKEN` can issue a token for any account, and
 so could act as that person.
 
-When you upgrade from a build that has no `same_day`, stop its copies and don't go back to it. It
-orders a day's visits by filing, and lets an inspector's own later visit hide a breach.
+When you upgrade from a build that can't void a report, stop its copies first, since they would count
+void reports. Such a build won't start on the upgraded database.
 
 ## From a checklist to an appeal
 This is for an empty database, where the admin is account 1.
@@ -63,14 +64,16 @@ api "$OLGA" /inspections/1
 | `GET /checklists/in-force?on=` | all | Shows the version for a day, or for today |
 | `POST /premises` | supervisor | Registers a kitchen |
 | `GET /premises`, `/premises/:id` | all | Shows kitchens, with the worst grade among their latest visit and their results that await re-inspection |
-| `POST /premises/:id/inspections` | inspector | Reports a visit |
+| `POST /premises/:id/inspections` | inspector | Reports a visit, or replaces a void report |
 | `GET /premises/:id/inspections` | all | Lists a kitchen's visits, latest first |
-| `GET /inspections/:id` | all | Shows the grade, the findings, and any appeal and decision |
+| `GET /inspections/:id` | all | Shows the grade, the findings, and any appeal, decision and void |
+| `POST /inspections/:id/void` | supervisor | Voids a report for good, with a `reason` |
 | `GET /reinspections-due` | all | Lists poor results that no other inspector has followed up, but not an inspector's own |
 | `POST /inspections/:id/appeal` | owner | Contests some failed items |
 | `POST /inspections/:id/appeal/decision` | supervisor | Overturns some, all or none of those |
-| `GET /appeals?status=` | all | Lists appeals, or just the `pending` or `decided` ones |
+| `GET /appeals?status=` | all | Lists appeals, or just the `pending`, `decided` or `moot` ones. An appeal is moot if its report was voided before a decision |
 | `GET /reports/repeat-critical-failures` | supervisor | Lists each critical item that was failed on two visits in a row, with the kitchen and both inspectors. Filter by `premises_id`, `item` or `since` |
+| `GET /reports/voided-inspections` | supervisor | Lists the void reports, latest voided first, with who voided each and why, and any replacement |
 | `GET /healthz` | anyone | Says that the server is up |
 
 A list has up to 100 `items`, or `limit`. If it has a `next`, pass that as `after` for more. A
@@ -80,12 +83,23 @@ send it with an `Idempotency-Key` header.
 ## The order of visits
 A report may be filed late, and takes its place by `visited_on`. If the kitchen already has a visit
 on that day, the report must say `"same_day": "before"` or `"same_day": "after"`, or it gets 409
-`same_day_visit`. It then counts before, or after, all of that day's visits saved so far. A report
-can't go between two.
+`same_day_visit`. It then counts before, or after, all of that day's visits saved so far. Only a
+replacement can go between two.
 
 A poor result's re-inspection is the first later visit by another inspector. A report gets 409
 `same_inspector` if it would come after its own inspector's poor result, with nobody else's visit
 between.
+
+## Voiding and replacing a report
+A void report stays readable, and stays in its kitchen's history. It shows `is_void`, and when it's
+read alone, a `void` with the `reason`, `voided_by` and `voided_at`. The kitchen's grade,
+re-inspections, repeat failures and `same_inspector` go by the other reports. Appealing it, deciding
+its pending appeal or voiding it again gets 409 `report_void`.
+
+Its inspector may file one report at that kitchen with `"replaces"` and its id. Any other id gets 409
+`not_replaceable`. The two then name each other in `replaces` and `replaced_by`. With the same
+`visited_on`, the replacement takes the void report's place, even between two visits, and never gets
+`same_day_visit` or `same_inspector`. With another date, it's placed or refused as any report is.
 
 ## What's proved, and what isn't
 **Proved,** of the functions that make these decisions:
@@ -95,6 +109,7 @@ between.
   count as breaches are exactly those that it failed.
 - Given the places of a day's visits, a report is refused a place exactly when there are some and it
   has no `same_day`. With "before" its place is below all of theirs, and with "after" below none.
+  A replacement with the same date doesn't go through this.
 - The last day to appeal is 14 days after the day that's given. An appeal passes its check exactly
   when it's in time and contests only breaches.
 - A decision can overturn only contested items, and grades the visit as if those had passed. It never
@@ -111,25 +126,28 @@ right kind of caller, is only tested.
   A version that has graded a visit can't be withdrawn.
 - Its score, grade and critical breach are the ones that its findings and that version give. No
   version's cap is an A, so there's never an A beside a critical breach that stands.
-- No new visit comes after its own inspector's poor result, with nobody else's visit between.
+- No new visit comes after its own inspector's poor result, with nobody else's visit between. Void
+  reports don't count here, and a replacement with the same date is exempt.
+- A void report gains no appeal or decision. Only a void report is replaced, at most once, by its own
+  inspector at the same kitchen. With the same date, the replacement has its place.
 - An appeal is in the name of the kitchen's owner, and contests only items that the visit failed.
 - A decision overturns only contested items. Its result is the visit's with those passed, and is
   never worse.
 - A visit isn't dated after its report, the last day to appeal is 14 days after the report, and an
   appeal is filed by then. The database doesn't know `TIME_ZONE`, so it takes the server's word for
   the day, as long as it's that day somewhere on earth, give or take an hour.
-- Each version and decision names a supervisor, each visit an inspector, and each kitchen an owner.
-  Roles and owners never change. The database can't tell whether that person sent the request.
-- Inspections, findings, appeals and decisions are never changed or deleted, and a version is never
-  edited. An inspection has at most one appeal, and that has at most one decision.
+- Each version, decision and void names a supervisor, each visit an inspector, and each kitchen an
+  owner. Roles and owners never change. The database can't tell whether that person sent the request.
+- Inspections, findings, appeals, decisions and voids are never changed or deleted, and a version is
+  never edited. An inspection has at most one appeal, one decision and one void.
 
 These rules check a row as it's saved, and don't look back at rows from before they were added. The
 tests send each a write that breaks it, and compare the rules on results with the proved functions.
 
 **Only tested:**
 - Who may see and do what. Another owner gets the same replies whether or not a kitchen had a visit,
-  an appeal or a decision. But ids count up, so the gaps between an owner's own show roughly how
-  many kitchens and visits the county has.
+  an appeal, a decision or a void. But ids count up, so the gaps between an owner's own show roughly
+  how many kitchens and visits the county has.
 - That the second check of a token works, so that nothing is saved with one after it's revoked or
   replaced.
 - That days turn at the county's midnight, and that once a report is saved, no version can be added
@@ -138,9 +156,14 @@ tests send each a write that breaks it, and compare the rules on results with th
   until then, and that a later visit never shuts a report out.
 - That a report finds its day's visits, even when several arrive at once, and that each answer puts
   them in order.
+- That a void report gives no kitchen its grade, is never due, settles no poor result, and neither
+  makes nor hides a repeat failure.
+- That a void which races with a report, an appeal, a decision or another void ends as if one came
+  first.
 - That the saved findings are the ones that the inspector sent, and that replies show what's saved.
 - The report of repeat failures, the lists, and retries after crashes.
 
 Grades, re-inspections, the order of visits and the report are compared with a plain model on random
-histories, under versions that add, drop, move and reweight items. Scripts run the largest requests,
-races between two copies, and the lists and writes over 100,000 visits.
+histories, with voids and replacements, under versions that add, drop, move and reweight items.
+Scripts run the largest requests, races between two copies, and the lists and writes over 100,000
+visits.

@@ -19,7 +19,7 @@ I found no wrong grade, and no way for one owner to see another's results.
    too, and under load about 24 were answered 201 after each revocation.
 
 ### For the owner to decide
-*Since decided: 1, 2 and 4 are mended, and the rest stand. NOTES.md has today's rules.*
+*Since decided: 1 to 4 are mended, and the rest stand. NOTES.md has today's rules.*
 
 The spec is silent on these, and the program does as NOTES.md says. Each was tried, and can hurt.
 1. **A real critical breach can be shut out of the record.** Ida finds one on February 1, visits again
