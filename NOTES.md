@@ -1,7 +1,12 @@
 # Notes
 
 ## Open questions about the spec
-None.
+- **Should an inspector be able to void their own poor result?** The ticket that lets them take back
+  a slip makes no exception for one, but doesn't lift rule 3 either. They could void a critical
+  breach and file an A, with no supervisor and no second inspector. So rule 3 stands, and they get
+  409 `poor_result`, even for an honest wrong tick. That includes a result that has been
+  re-inspected, since it has to be due again if that visit is voided. To allow it, reword rule 3,
+  and drop that refusal and the database's rule `inspector_voids_no_poor_result`.
 
 ## What must always hold
 1. My kitchen is graded by the checklist that was in force on the day of the visit, whatever is
@@ -20,6 +25,8 @@ None.
 9. A poor report is never refused because of who made a later visit.
 10. A void report stays readable exactly as submitted, with who voided it and why. It never gives a
     kitchen its grade, settles a poor result, or makes or hides a repeat failure.
+11. No inspector voids another's report, or one that was filed on an earlier day.
+12. Supervisors see every void in their list, with who made it and why.
 
 ## Other rules
 - There's one checklist for the whole county, in versions.
@@ -48,9 +55,13 @@ None.
   visit between. After one visit by another, the inspector may return, even if that was poor too.
 - A kitchen shows the worst grade among its latest visit and its results that await re-inspection,
   each as it stands after any appeal.
-- Only a supervisor may void a report. Any may be voided, at any time, and that's final. The
-  kitchen's grade, re-inspections, repeat failures and the `same_inspector` refusal go by the reports
-  that aren't void. So a kitchen's grade may rise or fall, and it has none if all of them are void.
+- A supervisor may void any report, at any time. An inspector may void their own until the end of the
+  county's day on which they filed it, unless it has been appealed or is a poor result.
+- A report's day of filing is the one that its `appeal_by` counts from, even if `TIME_ZONE` has
+  changed since. A replacement has its own.
+- A void is final, whoever made it. The kitchen's grade, re-inspections, repeat failures and the
+  `same_inspector` refusal go by the reports that aren't void. So a kitchen's grade may rise or
+  fall, and it has none if all of them are void.
 - A void report still holds its place in its day, and still counts as the county's first report.
 - A void report can't be appealed, and its pending appeal is moot and can't be decided. An appeal of
   it gets `report_void` even if it's also late or a second one. A decision gets that only if an
