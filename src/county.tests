@@ -2,6 +2,7 @@
 // network and clock. Each scene starts on 2027-03-01, just after 09:00 UTC.
 import json
 import keys { FakeKeys }
+import tasks
 import server/db { Schema }
 import server/scenarios { Reply, TestClient, as_user, day, kill, start, wait }
 import server/test_db
@@ -146,6 +147,30 @@ pub fn post_decision(by: Person, inspection_id: Int, overturned: [Text]) -> Repl
 
 pub fn post_void(by: Person, inspection_id: Int, reason: Str = "Wrong kitchen") -> Reply {
   by.client.post("/inspections/{inspection_id}/void", json.object().text("reason", reason).finish())
+}
+
+// ## Races
+
+// Sends two requests, of which `loser` is the slow person's. Its transaction begins first, and then
+// waits for their account until `winner` has been answered. Returns the winner's reply first.
+pub fn overtake(slow: Person, winner: fn() -> Reply, loser: fn() -> Reply) -> (Reply, Reply) {
+  tasks.all(
+    () => with db.Pool = db.new_pool(), db.Db = test_db.of_scene() {
+      db.transaction_no_retry(tx => {
+        _ = tx.one<Int>("select id from account where id = {slow.id} for no key update")
+        wait(1s)
+        waiting = tx.one<Int>(
+          "select count(distinct pid) from pg_locks where pg_backend_pid() = any(pg_blocking_pids(pid))"
+        )
+        expect waiting is some(1)
+        winner()
+      })
+    },
+    () => {
+      wait(500ms)
+      loser()
+    },
+  )
 }
 
 // ## Replies
