@@ -150,6 +150,26 @@ pub Owner is Caller<Login> {
   }
 }
 
+// Those who may void a report.
+pub check Voider { pub user: User }
+
+pub Voider is Caller<Login> {
+  checks = all_but([:inspector, :supervisor])
+  fn admit(take by: SignedIn<Login>, _given: (), edit tx: Tx) -> Voider {
+    claim succeeds
+      == (role_of(old by) is some(:inspector | :supervisor)
+        and hold_token(login: old by.id) returned _)
+    claim if role_of(old by) is some(:inspector | :supervisor) { hold_token called }
+    claim if succeeds { is_caller(result.user, old by) }
+
+    user = user_among([:inspector, :supervisor], by)
+    hold_token(edit tx, by.id)
+    Voider { user }
+  }
+}
+
+pub fn Voider.may_void_any(self) -> Bool { @user.role is :supervisor }
+
 // Anyone who has a part in inspections, which the admin doesn't.
 pub check Viewer { pub user: User }
 
@@ -203,8 +223,8 @@ pub fn inspectors(_: Supervisor) -> Rows<Accounts> {
   Accounts.rows().where("role = 'inspector'").read_only()
 }
 
-pub fn supervisors(_: Supervisor) -> Rows<Accounts> {
-  Accounts.rows().where("role = 'supervisor'").read_only()
+pub fn voiders(_: Supervisor) -> Rows<Accounts> {
+  Accounts.rows().where("role in ('inspector', 'supervisor')").read_only()
 }
 
 // ## Checklists
@@ -332,7 +352,9 @@ pub fn voidings(user: User) -> Rows<Voidings> {
     .where("exists (select 1 from {inspections(user)} where inspection.id = voiding.inspection_id)")
 }
 
-pub fn voidings_to_make(_: Supervisor) -> Writable<Voidings, Everyone> { Voidings.rows() }
+pub fn voidings_to_make(voider: Voider) -> Writable<Voidings, Everyone> {
+  Voidings.rows().restrict_to("voided_by = {voider.user.id}")
+}
 
 // day_order.stet explains the place and the turn.
 pub data CountedVisit is Row {

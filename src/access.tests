@@ -34,7 +34,7 @@ const roles_by_route: List<(Str, Str)> = [
   ("GET /reinspections-due", everyone),
   ("POST /inspections/:id/appeal", "owner"),
   ("POST /inspections/:id/appeal/decision", "supervisor"),
-  ("POST /inspections/:id/void", "supervisor"),
+  ("POST /inspections/:id/void", "inspector supervisor"),
   ("GET /appeals", everyone),
   ("GET /reports/repeat-critical-failures", "supervisor"),
   ("GET /reports/voided-inspections", "supervisor"),

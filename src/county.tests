@@ -48,6 +48,10 @@ pub fn new_person(name: Str, role: Str) -> Person {
   Person { id, client: with_token(name, admin().post("/accounts/{id}/token", "").text_at("token")) }
 }
 
+pub fn with_key(person: Person) -> Person {
+  Person { ..person, client: person.client.with_header("idempotency-key", "k") }
+}
+
 // ## Checklists
 
 // It's out of 100, and its first two items are critical.

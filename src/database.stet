@@ -524,5 +524,17 @@ pub Migrations is db.Schema {
       message: "You gave the last poor result, so another inspector has to re-inspect.",
     ),
     db_rules.drop("same_inspector_in_day_order"),
+
+    // A report's own inspector may void it too. An older build would leave such a void out of the
+    // supervisors' list, so that mustn't start.
+    db_rules.on_insert(
+      "voided_by_supervisor_or_its_inspector",
+      "voiding",
+      """
+        (select role from account where id = new.voided_by) = 'supervisor'
+          or new.voided_by = (select inspector_id from inspection where id = new.inspection_id)
+        """,
+    ),
+    db_rules.drop("voided_by_a_supervisor").block_rollback(),
   ]
 }

@@ -434,15 +434,16 @@ fn voiding(inspection: Int, by: Int) -> sql.Statement {
   "insert into voiding (inspection_id, reason, voided_by) values ({inspection}, 'Mistaken', {by})"
 }
 
-test "the database lets only a supervisor void a report, once and for good" {
+test "the database lets only a supervisor or its inspector void a report, once and for good" {
   with_server(() => {
     here = new_county()
     id = here.inspect(here.ida, "2027-02-01", []).int_at("id")
-    for by in [1, here.ida.id, here.olga.id] {
-      expect_refused("voided_by_a_supervisor", voiding(id, by))
+    expect here.inspect(here.jon, "2027-02-02", []).status() == 201
+    for by in [1, here.jon.id, here.olga.id] {
+      expect_refused("voided_by_supervisor_or_its_inspector", voiding(id, by))
     }
 
-    expect_accepted(voiding(id, here.sue.id))
+    expect_accepted(voiding(id, each(here.sue.id, here.ida.id)))
     expect_refused("voiding_pkey", voiding(id, here.sue.id))
     expect_refused("voiding_is_final", "update voiding set reason = 'Another'")
     expect_refused("voiding_is_kept", "delete from voiding")

@@ -39,6 +39,7 @@ pub data Summary is Row {
   // As the inspector's findings gave them.
   original_score: Int,
   original_grade: Grade,
+  is_poor: Bool = false,
 
   needs_reinspection: Bool,  // It was poor, and no other inspector has visited since.
   reinspection_of: Int?,     // The latest of the poor results that this visit settled.
@@ -52,6 +53,7 @@ pub Summary is Json {
   writes_null = true
   skip place_in_day
   skip turn
+  skip is_poor
 }
 
 pub Summary is row_ids.Searchable
@@ -66,7 +68,7 @@ pub fn summaries(user: User) -> sql.Rows<Summary> {
       coalesce(decision.score, visit.score) as score,
       coalesce(decision.grade, visit.grade) as grade,
       coalesce(decision.has_critical_breach, visit.has_critical_breach) as has_critical_breach,
-      visit.score as original_score, visit.grade as original_grade,
+      visit.score as original_score, visit.grade as original_grade, is_poor,
       voiding.inspection_id is not null as is_void, replaces,
       (select newer.id from {reports} newer where newer.replaces = visit.id) as replaced_by,
       is_poor and voiding.inspection_id is null and not exists (

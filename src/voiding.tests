@@ -3,7 +3,7 @@ import tasks
 import server/scenarios { Reply }
 import ./county {
   County, Person, admin, new_person, post_appeal, post_decision, post_void, refusal, result_of,
-  skip_days, test_keys,
+  skip_days, test_keys, with_key,
 }
 import ./kitchen { due, grade, history, repeats, report, saved_id, shown, void, with_kitchen }
 
@@ -59,10 +59,10 @@ test "re-inspections and repeat failures close up around a void report" {
   })
 }
 
-test "only a supervisor voids a report, with a reason, however old it is, and only once" {
+test "a supervisor voids a report, with a reason, however old it is, and only once" {
   with_kitchen(here => {
     id = saved_id(report(here, here.ida, "04-01", []))
-    for other in [here.ida, here.olga, Person { id: 1, client: admin() }] {
+    for other in [here.jon, here.olga, Person { id: 1, client: admin() }] {
       expect post_void(other, id).status() == 403
     }
 
@@ -237,10 +237,6 @@ test "a breach is due again if its re-inspection is voided just as its inspector
     expect idas.status() == 201 or refusal(idas) == "409 same_inspector"
     expect due(here.sue) == [breach] and grade(here) == "C"
   })
-}
-
-fn with_key(person: Person) -> Person {
-  Person { ..person, client: person.client.with_header("idempotency-key", "k") }
 }
 
 test "a void or a replacement that's retried under its key gets its first reply" {
