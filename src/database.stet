@@ -536,5 +536,34 @@ pub Migrations is db.Schema {
         """,
     ),
     db_rules.drop("voided_by_a_supervisor").block_rollback(),
+
+    // These repeat void_rules.stet. The database doesn't know the county's zone, so it only refuses
+    // a void once the day of filing is over everywhere.
+    db_rules.on_insert(
+      "inspector_voids_on_day_of_filing",
+      "voiding",
+      """
+        not exists (
+          select 1 from inspection where id = new.inspection_id and inspector_id = new.voided_by
+            and appeal_by - 14 < (now() at time zone 'UTC' - interval '13 hours')::date)
+        """,
+    ),
+    db_rules.on_insert(
+      "inspector_voids_no_appealed_report",
+      "voiding",
+      """
+        new.voided_by <> (select inspector_id from inspection where id = new.inspection_id)
+          or not exists (select 1 from appeal where inspection_id = new.inspection_id)
+        """,
+    ),
+    db_rules.on_insert(
+      "inspector_voids_no_poor_result",
+      "voiding",
+      """
+        not exists (
+          select 1 from inspection where id = new.inspection_id and inspector_id = new.voided_by
+            and is_poor)
+        """,
+    ),
   ]
 }

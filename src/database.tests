@@ -450,6 +450,36 @@ test "the database lets only a supervisor or its inspector void a report, once a
   })
 }
 
+test "the database lets only a supervisor void a poor result, or an appealed report" {
+  with_server(() => {
+    here = new_county()
+    appealed = here.inspect(here.ida, "2027-02-01", ["floors"]).int_at("id")
+    expect county.post_appeal(here.olga, appealed, ["floors"]).status() == 201
+    expect_refused("inspector_voids_no_appealed_report", voiding(appealed, here.ida.id))
+
+    fair = here.inspect(here.ida, "2027-02-02", ["floors"]).int_at("id")
+    poor = here.inspect(here.ida, "2027-02-03", ["pests"]).int_at("id")
+    expect_refused("inspector_voids_no_poor_result", voiding(poor, here.ida.id))
+
+    expect_accepted(voiding(fair, here.ida.id))
+    for id in [appealed, poor] { expect_accepted(voiding(id, here.sue.id)) }
+  })
+}
+
+test "once a report's day of filing is over everywhere, only a supervisor's void is saved" {
+  with_server(() => {
+    here = new_county()
+    first = here.inspect(here.ida, "2027-02-01", []).int_at("id")
+    second = here.inspect(here.ida, "2027-02-02", []).int_at("id")
+    skip_time(day + 3h)  // It's 12:00 UTC on March 2, and March 1 is just ending in the far west.
+    expect_accepted(voiding(first, here.ida.id))
+
+    skip_time(1h)
+    expect_refused("inspector_voids_on_day_of_filing", voiding(second, here.ida.id))
+    expect_accepted(voiding(second, here.sue.id))
+  })
+}
+
 test "the database leaves void reports out when it asks who may visit" {
   with_server(() => {
     here = new_county()
