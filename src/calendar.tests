@@ -1,11 +1,13 @@
 // Each rule that goes by the day turns at the county's midnight, wherever the county is.
 import keys
 import time
-import server/scenarios
+import server/scenarios { kill, start }
 import server/test_db
 import ./county {
-  new_county, post_appeal, post_checklist, refusal, skip_time, test_keys, with_settings,
+  County, new_county, new_kitchen, post_appeal, post_checklist, post_void, refusal, skip_time,
+  test_keys, with_key, with_settings,
 }
+import ./kitchen { saved_id }
 
 with scenarios
 with Keys, keys.KeyChecks = test_keys()
@@ -77,5 +79,42 @@ test "the days to appeal count from the county's day of the report, and end at i
     // The database's own check of the deadline goes by these.
     expect test_db.rows("select filed_on from appeal order by inspection_id")
       == [["2027-03-16"], ["2027-03-17"]]
+  })
+}
+
+test "an inspector may void a report until the county's midnight, whatever the day of the visit" {
+  in_each_place(place => {
+    here = new_county()
+    next_door = County { ..here, kitchen: new_kitchen(here.sue, "Next door", here.olga) }
+    skip_to(place.march_3, early_by: 15h)
+    first = saved_id(here.inspect(here.ida, "2027-03-01", []))
+    second = saved_id(next_door.inspect(here.ida, "2027-03-01", []))
+    appealed = saved_id(here.inspect(here.ida, "2027-03-02", ["floors"]))
+    expect post_appeal(here.olga, appealed, ["floors"]).status() == 201
+
+    skip_to(place.march_3, early_by: 10s)
+    voided = post_void(with_key(here.ida), first)
+    expect voided.status() == 201
+
+    skip_to(place.march_3)
+    for id in [second, appealed] { expect refusal(post_void(here.ida, id)) == "409 too_late" }
+    expect refusal(post_void(here.ida, first)) == "409 report_void"
+    expect post_void(with_key(here.ida), first).body == voided.body
+    expect post_void(here.jon, second).status() == 403
+    expect post_void(here.sue, second).status() == 201
+
+    // A replacement has its own day of filing.
+    new = saved_id(next_door.inspect(here.ida, "2027-03-01", [], replaces: second))
+    expect post_void(here.ida, new).status() == 201
+  })
+}
+
+test "a report keeps its day of filing when the county's zone is changed" {
+  with_settings(["TIME_ZONE=Etc/GMT+12"], () => {
+    here = new_county()
+    id = saved_id(here.inspect(here.ida, "2027-02-01", []))  // It's still February 28 there.
+    kill()
+    start(["TIME_ZONE=UTC"])
+    expect refusal(post_void(here.ida, id)) == "409 too_late"
   })
 }
