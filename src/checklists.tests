@@ -153,27 +153,10 @@ test "a report that's refused settles no version" {
   })
 }
 
-type Winner = report | change | either
-
-// Sends the county's first report, for February 1, at the same time as Sue's `change`. A simulation
-// tries too few orders to be sure that each of them wins, so those two are forced as well.
+// Sends the county's first report, for February 1, at the same time as Sue's `change`.
 fn race_first_report(here: county.County, change: fn() -> Reply) -> (Reply, Reply) {
-  match each(Winner.all) {
-    :report => {
-      (report, changed) = county.overtake(here.sue, () => first_report(here), () => change())
-      expect report.status() == 201 and changed.status() == 409
-      (report, changed)
-    }
-    :change => {
-      (changed, report) = county.overtake(here.ida, () => change(), () => first_report(here))
-      expect report.status() == 201 and changed.status() < 300
-      (report, changed)
-    }
-    :either => simulate(only: [], () => tasks.all(() => first_report(here), () => change()))
-  }
+  county.race(here.ida, () => here.inspect(here.ida, "2027-02-01", []), here.sue, () => change())
 }
-
-fn first_report(here: county.County) -> Reply { here.inspect(here.ida, "2027-02-01", []) }
 
 test "a past version that races with the first report either grades it or is refused" {
   set_time_limit(2m)

@@ -155,9 +155,29 @@ pub fn post_void(by: Person, inspection_id: Int, reason: Str = "Wrong kitchen") 
 
 // ## Races
 
+type Winner = first | second | either
+
+// Sends two people's requests at once, and returns their replies. A simulation tries too few orders
+// to be sure that each of them wins, so those two are forced as well.
+pub fn race(
+  first: Person,
+  firsts: fn() -> Reply,
+  second: Person,
+  seconds: fn() -> Reply,
+) -> (Reply, Reply) {
+  match each(Winner.all) {
+    :first => overtake(second, () => firsts(), () => seconds())
+    :second => {
+      (won, lost) = overtake(first, () => seconds(), () => firsts())
+      (lost, won)
+    }
+    :either => simulate(only: [], () => tasks.all(() => firsts(), () => seconds()))
+  }
+}
+
 // Sends two requests, of which `loser` is the slow person's. Its transaction begins first, and then
-// waits for their account until `winner` has been answered. Returns the winner's reply first.
-pub fn overtake(slow: Person, winner: fn() -> Reply, loser: fn() -> Reply) -> (Reply, Reply) {
+// waits for their account until `winner` has been accepted. Returns the winner's reply first.
+fn overtake(slow: Person, winner: fn() -> Reply, loser: fn() -> Reply) -> (Reply, Reply) {
   tasks.all(
     () => with db.Pool = db.new_pool(), db.Db = test_db.of_scene() {
       db.transaction_no_retry(tx => {
@@ -167,7 +187,9 @@ pub fn overtake(slow: Person, winner: fn() -> Reply, loser: fn() -> Reply) -> (R
           "select count(distinct pid) from pg_locks where pg_backend_pid() = any(pg_blocking_pids(pid))"
         )
         expect waiting is some(1)
-        winner()
+        won = winner()
+        expect won.status() < 300
+        won
       })
     },
     () => {

@@ -30,7 +30,10 @@ fn valid_write(here: County, method: Str, pattern: Str) -> Write {
       expect post_appeal(here.olga, failed_visit, ["pests"]).status() == 201
       (here.sue, failed_visit, `{"overturned":["pests"],"reason":"Agreed"}`)
     }
-    "POST /inspections/:id/void" => (here.sue, failed_visit, `{"reason":"Wrong kitchen"}`)
+    "POST /inspections/:id/void" => {
+      idas = here.inspect(here.ida, "2027-02-02", []).int_at("id")
+      (each(here.sue, here.ida), idas, `{"reason":"Wrong kitchen"}`)
+    }
     else => panic("give a valid request for {method} {pattern}")
   }
 

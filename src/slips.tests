@@ -1,8 +1,10 @@
 // An inspector takes back a slip, by voiding their own report on the day that they filed it.
 import keys
+import tasks
 import server/scenarios
 import ./county {
-  Person, admin, post_appeal, post_decision, post_void, refusal, result_of, test_keys, with_key,
+  Person, admin, post_appeal, post_decision, post_void, race, refusal, result_of, test_keys,
+  with_key,
 }
 import ./kitchen { due, grade, replacement, report, saved_id, shown, void, with_kitchen }
 
@@ -118,5 +120,53 @@ test "a critical breach is a poor result even where the cap lets it keep a B" {
     breach = report(here, here.ida, "02-01", ["raw-meat"])
     expect result_of(breach) == "95 B"
     expect refusal(post_void(here.ida, saved_id(breach))) == "409 poor_result"
+  })
+}
+
+// ## Races
+
+test "if an inspector and a supervisor void a report at once, one is saved and named" {
+  set_time_limit(5m)
+  with_kitchen(here => {
+    id = saved_id(report(here, here.ida, "02-01", []))
+    (idas, sues) =
+      race(here.ida, () => post_void(here.ida, id), here.sue, () => post_void(here.sue, id))
+    (winner, won, lost) = if idas.status() == 201 {
+      (here.ida, idas, sues)
+    } else {
+      (here.sue, sues, idas)
+    }
+
+    expect won.status() == 201 and won.body == shown(here, id).body
+    expect won.int_at("void.voided_by") == winner.id and refusal(lost) == "409 report_void"
+  })
+}
+
+test "if an inspector voids a report just as its owner appeals, only one of them is saved" {
+  set_time_limit(5m)
+  with_kitchen(here => {
+    id = saved_id(report(here, here.ida, "02-01", ["floor"]))
+    (voided, appealed) = race(
+      here.ida,
+      () => post_void(here.ida, id),
+      here.olga,
+      () => post_appeal(here.olga, id, ["floor"]),
+    )
+
+    if voided.status() == 201 {
+      expect refusal(appealed) == "409 report_void" and voided.body == shown(here, id).body
+    } else {
+      expect refusal(voided) == "409 already_appealed"
+      expect appealed.status() == 201 and appealed.body == shown(here, id).body
+    }
+  })
+}
+
+test "an inspector's void that's sent twice at once under its key gets one reply" {
+  with_kitchen(here => {
+    id = saved_id(report(here, here.ida, "02-01", []))
+    for reply in tasks.map_index(2, _ => post_void(with_key(here.ida), id)) {
+      expect reply.status() == 201 and reply.body == shown(here, id).body
+    }
   })
 }
