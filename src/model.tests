@@ -55,6 +55,7 @@ data Visit {
   overturned: List<Text> = [],
   is_appealed: Bool = false,
   is_void: Bool = false,
+  is_filed_today: Bool = true,
   replaces: Int? = none,
 }
 
@@ -69,6 +70,15 @@ fn may_replace(visits: [Visit], new: Visit, replaced: Visit) -> Bool {
   replaced.is_void
     and replacement_id(visits, replaced) is none
     and (new.inspector, new.kitchen) == (replaced.inspector, replaced.kitchen)
+}
+
+// Returns none if that inspector may void it. The last of these is rule 3's.
+fn Visit.void_refusal(self, inspector: Int) -> Str? {
+  if inspector != @inspector { return "403 not_your_report" }
+  if @is_void { return "409 report_void" }
+  if not @is_filed_today { return "409 too_late" }
+  if @is_appealed { return "409 already_appealed" }
+  if @was_poor() { "409 poor_result" } else { none }
 }
 
 fn Visit.standing(self) -> List<Text> { @failed.filter(item => not @overturned.has(item)) }
@@ -271,6 +281,21 @@ fn void_visit(here: County, edit visit: Visit) {
   visit.is_void = true
 }
 
+// Returns whether it was accepted.
+fn take_back(by: county.Person, edit visit: Visit) -> Bool {
+  reply = county.post_void(by, visit.id)
+  if visit.void_refusal(by.id) is some(expected) {
+    expect refusal(reply) == expected
+    return false
+  }
+
+  expect reply.status() == 201 and reply.int_at("void.voided_by") == by.id
+  visit.is_void = true
+  true
+}
+
+data Voided is Json { inspection_id: Int }
+
 fn id_json(id: Int?) -> Text { id.map(number => "{number}") else "null" }
 
 fn expect_agreement(here: County, reports: [Visit]) {
@@ -302,6 +327,10 @@ fn expect_agreement(here: County, reports: [Visit]) {
     expect due.filter(id => ids.has(id))
       == not_void(all).filter(visit => is_due(visits, visit)).map(visit => visit.id)
   }
+
+  voided = here.sue.client.get("/reports/voided-inspections").json_at("items")
+  expect json.decode<List<Voided>>(voided).map(row => row.inspection_id).sorted()
+    == reports.filter(visit => visit.is_void).map(visit => visit.id).sorted()
 
   reported = here.sue.client.get("/reports/repeat-critical-failures").json_at("items")
   expect in_order(json.decode<List<Repeat>>(reported)) == in_order(repeats(visits))
@@ -345,6 +374,12 @@ fn compare_with_model(edit rng: random.Rng, revisions: [Version], is_wanted: fn(
   panic("the run never met the history that it was for")
 }
 
+// Most tries are by the report's own inspector.
+fn random_sender(edit rng: random.Rng, inspectors: [county.Person], visit: Visit) -> county.Person {
+  own = inspectors.find_where(person => person.id == visit.inspector) else panic("it's theirs")
+  inspectors[if rng.below(5) == 0 { rng.below(3) } else { own }]
+}
+
 fn compare_after_voids(
   edit rng: random.Rng,
   here: County,
@@ -352,14 +387,27 @@ fn compare_after_voids(
   versions: [Version],
   edit visits: List<Visit>,
 ) {
+  var taken_back = 0
   for step in 1..=30 {
+    if step == 21 {
+      skip_days(1)
+      for edit visit in visits { visit.is_filed_today = false }
+    }
+
+    // Few reports may be taken back, so every other try is at one that may.
+    var at = rng.below(visits.size)
+    if step % 2 == 0 {
+      at = visits.find_last_where(visit => visit.void_refusal(visit.inspector) is none) else at
+    }
+
+    sender = random_sender(edit rng, inspectors, visits[at])
+    if take_back(sender, edit visits[at]) { taken_back += 1 }
     void_visit(here, edit visits[rng.below(visits.size)])
 
     // Most replacements are of a void report and by its inspector, so that they're accepted.
     candidates = if rng.below(8) == 0 { copy visits } else { visits.filter(visit => visit.is_void) }
     replaced = candidates[rng.below(candidates.size)]
-    own = inspectors.find_where(person => person.id == replaced.inspector) else panic("it's theirs")
-    by = inspectors[if rng.below(5) == 0 { rng.below(3) } else { own }]
+    by = random_sender(edit rng, inspectors, replaced)
     there = County { ..here, kitchen: replaced.kitchen }
     report_visit(edit rng, there, by, versions, edit visits, replaced)
 
@@ -371,7 +419,7 @@ fn compare_after_voids(
     if step % 10 == 0 { expect_agreement(here, visits) }
   }
 
-  expect visits.count(visit => visit.replaces is not none) >= 5
+  expect visits.count(visit => visit.replaces is not none) >= 5 and taken_back > 0
 }
 
 fn has_repeat_across_days(visits: [Visit]) -> Bool {
