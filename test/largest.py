@@ -95,6 +95,11 @@ def check():
     assert shown["findings"] == findings and shown["void"]["reason"] == PROSE
     assert shown["replaced_by"] == replacement["id"]
 
+    passes = [{**finding, "passed": True} for finding in findings]
+    slip = call(ida, new_kitchen(), {"visited_on": "2020-02-03", "findings": passes})
+    shown = call(ida, f"/inspections/{slip['id']}/void", {"reason": PROSE}, copy=1)
+    assert shown["findings"] == passes and shown["void"]["reason"] == PROSE
+
     # Each of Ida's poor reports is saved only if it's for an earlier day than any saved before it.
     brief = [{"item": c, "passed": False} for c in CODES]
     for _ in range(3):
@@ -134,7 +139,7 @@ def check():
     (_, sam), visits, voided = new_person("supervisor"), new_kitchen(), []
     latest = call(ida, visits, clean)["id"]
     for _ in range(100):
-        race([sue, sam], f"/inspections/{latest}/void", {"reason": PROSE})
+        race([sue, sam, ida], f"/inspections/{latest}/void", {"reason": PROSE})
         race([ida, ida], visits, {**clean, "replaces": latest})
         voided.insert(0, latest)
         latest = call(olga, f"/inspections/{latest}")["replaced_by"]
