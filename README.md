@@ -2,8 +2,9 @@
 
 An HTTP service on Postgres that grades a county's kitchen inspections. Supervisors publish versions
 of a checklist, inspectors report a pass or a fail for each item, and owners see and appeal their
-own results. A supervisor can void a mistaken report, and its inspector can then replace it.
-NOTES.md has the rules, and the choices that were made where SPEC.md is silent.
+own results. A supervisor can void a mistaken report, and its inspector can then replace it. An
+inspector can also take back a slip on the day that they filed it. NOTES.md has the rules, and the
+choices that were made where SPEC.md is silent.
 
 ## Running it
 Build it with `stet build`, which writes tmp/main, or for production with `stet release`. It needs
@@ -19,8 +20,9 @@ Postgres 14 or later, and creates its own tables. Several copies can share a dat
 The admin is trusted with tokens. Whoever has `ADMIN_TOKEN` can issue a token for any account, and
 so could act as that person.
 
-When you upgrade from a build that can't void a report, stop its copies first, since they would count
-void reports. Such a build won't start on the upgraded database.
+When you upgrade from a build in which inspectors can't void a report, stop its copies first. They
+would leave those voids out of the supervisors' list, and a build that can't void at all would count
+void reports. Neither will start on the upgraded database.
 
 ## From a checklist to an appeal
 This is for an empty database, where the admin is account 1.
@@ -67,7 +69,7 @@ api "$OLGA" /inspections/1
 | `POST /premises/:id/inspections` | inspector | Reports a visit, or replaces a void report |
 | `GET /premises/:id/inspections` | all | Lists a kitchen's visits, latest first |
 | `GET /inspections/:id` | all | Shows the grade, the findings, and any appeal, decision and void |
-| `POST /inspections/:id/void` | supervisor | Voids a report for good, with a `reason` |
+| `POST /inspections/:id/void` | supervisor, inspector | Voids a report for good, with a `reason`. An inspector may void only their own, on the day that they filed it |
 | `GET /reinspections-due` | all | Lists poor results that no other inspector has followed up, but not an inspector's own |
 | `POST /inspections/:id/appeal` | owner | Contests some failed items |
 | `POST /inspections/:id/appeal/decision` | supervisor | Overturns some, all or none of those |
@@ -96,10 +98,23 @@ read alone, a `void` with the `reason`, `voided_by` and `voided_at`. The kitchen
 re-inspections, repeat failures and `same_inspector` go by the other reports. Appealing it, deciding
 its pending appeal or voiding it again gets 409 `report_void`.
 
-Its inspector may file one report at that kitchen with `"replaces"` and its id. Any other id gets 409
-`not_replaceable`. The two then name each other in `replaces` and `replaced_by`. With the same
-`visited_on`, the replacement takes the void report's place, even between two visits, and never gets
-`same_day_visit` or `same_inspector`. With another date, it's placed or refused as any report is.
+A supervisor may void any report. An inspector may void their own until the end of the county's day
+on which they filed it, whatever the day of the visit. They get the first of these that applies:
+
+| Refusal | When |
+|-|-|
+| 404 | No report has that id |
+| 403 `not_your_report` | It's another inspector's |
+| 409 `report_void` | It's already void |
+| 409 `too_late` | It was filed on an earlier day |
+| 409 `already_appealed` | Its owner has appealed it, even if that has been decided |
+| 409 `poor_result` | It's a C or an F, or has a critical breach, even if it has been re-inspected |
+
+Whoever voided a report, its inspector may file one report at that kitchen with `"replaces"` and its
+id. Any other id gets 409 `not_replaceable`. The two then name each other in `replaces` and
+`replaced_by`. With the same `visited_on`, the replacement takes the void report's place, even between
+two visits, and never gets `same_day_visit` or `same_inspector`. With another date, it's placed or
+refused as any report is.
 
 ## What's proved, and what isn't
 **Proved,** of the functions that make these decisions:
@@ -114,6 +129,10 @@ Its inspector may file one report at that kitchen with `"replaces"` and its id. 
   when it's in time and contests only breaches.
 - A decision can overturn only contested items, and grades the visit as if those had passed. It never
   lowers the score or the grade, and keeps the cap while any critical breach stands.
+- Given what's saved about a report and today's date, an inspector's void passes its check exactly
+  when the report is theirs, wasn't filed on an earlier day, and isn't void, appealed or poor.
+  Otherwise the check gives the first of those reasons that applies. The day of filing is taken to be
+  14 days before `appeal_by`. That the route makes this check for an inspector is only tested.
 - Each kind of caller, such as `Supervisor`, lets in exactly its own roles, under the id that sign-in
   gave. For a write, everyone but the admin also has to pass a second check of their token.
 
@@ -136,8 +155,11 @@ right kind of caller, is only tested.
 - A visit isn't dated after its report, the last day to appeal is 14 days after the report, and an
   appeal is filed by then. The database doesn't know `TIME_ZONE`, so it takes the server's word for
   the day, as long as it's that day somewhere on earth, give or take an hour.
-- Each version, decision and void names a supervisor, each visit an inspector, and each kitchen an
-  owner. Roles and owners never change. The database can't tell whether that person sent the request.
+- Each version and decision names a supervisor, each visit an inspector, and each kitchen an owner.
+  Each void names a supervisor, or the report's own inspector. Roles and owners never change. The
+  database can't tell whether that person sent the request.
+- An inspector voids no poor result and no appealed report. Nor do they void one whose day of filing
+  has been over everywhere on earth for an hour.
 - Inspections, findings, appeals, decisions and voids are never changed or deleted, and a version is
   never edited. An inspection has at most one appeal, one decision and one void.
 
@@ -151,7 +173,9 @@ tests send each a write that breaks it, and compare the rules on results with th
 - That the second check of a token works, so that nothing is saved with one after it's revoked or
   replaced.
 - That days turn at the county's midnight, and that once a report is saved, no version can be added
-  or withdrawn for a day that has begun. That includes a race with the first report.
+  or withdrawn for a day that has begun. That includes a race with the first report, in both orders.
+- That an inspector's time to void ends at the county's midnight, and that supervisors see every
+  void in their list, with who made it and why.
 - That only another inspector's visit settles a poor result, that the kitchen shows no better grade
   until then, and that a later visit never shuts a report out.
 - That a report finds its day's visits, even when several arrive at once, and that each answer puts
