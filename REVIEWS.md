@@ -49,3 +49,45 @@ They'd allow an appeal against no items, which its type and the database both re
 callers took sign-in's answer as it stood, however old, which was the bug above. No claim covers the
 choice of version, the re-inspection rule or the report of repeats. The database checks the first
 two, and the third is only tested, as README.md says.
+
+## 2027-01-07: review after voids and replacements
+I read the spec, the code and the claims, and ran the built server on Postgres. I tried:
+- 150 random histories of reports, voids, replacements, appeals and decisions under three versions,
+  against my own model of NOTES.md. Each grade, refusal and list agreed, with small pages too.
+- Odd reasons, ids, dates and cursors, each role, and revoking a token during a void.
+- An inspector's void racing with an appeal, a report, a supervisor's void and its own retry, 120
+  times each across two copies. Then 100 inspectors at once, and killing the server eight times while
+  callers retried under their keys. Nothing was lost or saved twice.
+- The largest report and its void. A retry under its key gets 409 `already_done` and not the first
+  reply, since the server library keeps none over 1 MiB.
+- Upgrading from the two builds before this one, neither of which then starts. I ended a day of
+  filing by changing `TIME_ZONE`, and didn't wait for a real midnight.
+- 103,000 visits of 50 items, with 9,000 voids. The slowest page took about half a second.
+
+### Bugs
+I found none.
+
+### For the owner to decide
+The program does as NOTES.md says in each of these. Each was tried, and can hurt.
+1. **An inspector can't take back the slips that hurt a kitchen most.** Ida ticks `raw-meat` by
+   mistake, or files a breach against the wrong kitchen. Her void a moment later gets 409
+   `poor_result`, which the ticket doesn't list, and a corrected report gets `same_inspector`. The
+   kitchen shows a C until someone else acts. This is the open question in NOTES.md. The alternative
+   is to allow the void, which supervisors would see in their list, and reword rule 3.
+2. **A kitchen that's registered to the wrong owner stays theirs.** Sue mistypes `owner_id`. That
+   owner reads its results, and the real one gets 404 and can't appeal. No route corrects or closes a
+   kitchen. Registering it again, as for a sale, drops its history: Ida gave the new entry an A
+   straight after her own breach at the old one, which stayed on the due list. The alternative is to
+   let a supervisor change the owner, or close an entry.
+3. **An inspector can now get past `same_inspector` with no supervisor, and so hide a repeat failure.**
+   Ida files a clean February 3 and voids it herself. She files `raw-meat` for February 1, and Jon
+   files it for February 5, which is a repeat failure. A new clean February 3 from Ida gets 409, but
+   with `replaces` it gets 201, and the repeat leaves the report. Her void and its replacement do show
+   in the supervisors' list. The alternative is to exempt a replacement only after a supervisor's void.
+
+### What the claims permit
+The new claim fixes which refusal an inspector's void gets, given the facts that the route hands it.
+It would still hold if the route took an inspector for a supervisor, or got the day wrong. The
+database refuses most such voids, but not one that's only some hours late. The claim on a day's order
+allows "after" to tie with that day's other visits, and SQL breaks the tie. No claim covers what a
+void or a replacement does to a kitchen's grade, its re-inspections or the lists.
