@@ -122,23 +122,24 @@ refused as any report is.
   the best whose threshold that reaches. A critical breach holds it to the cap, and never leaves an A.
 - A report fits a checklist exactly when it answers each item once and nothing else. The items that
   count as breaches are exactly those that it failed.
-- Given the places of a day's visits, a report is refused a place exactly when there are some and it
-  has no `same_day`. With "before" its place is below all of theirs, and with "after" below none.
-  A replacement with the same date doesn't go through this.
-- The last day to appeal is 14 days after the day that's given. An appeal passes its check exactly
-  when it's in time and contests only breaches.
+- A report needs `same_day` exactly when its kitchen already has a visit that day. With "before" it
+  goes ahead of all of them. That "after" puts it last, and where a replacement with the same date
+  goes, aren't proved.
+- The last day to appeal is 14 days after the day of filing. An appeal passes its check exactly when
+  it's in time and contests only breaches. Refusing a second appeal, another owner's, or one of a void
+  report isn't proved.
 - A decision can overturn only contested items, and grades the visit as if those had passed. It never
   lowers the score or the grade, and keeps the cap while any critical breach stands.
-- Given what's saved about a report and today's date, an inspector's void passes its check exactly
-  when the report is theirs, wasn't filed on an earlier day, and isn't void, appealed or poor.
-  Otherwise the check gives the first of those reasons that applies. The day of filing is taken to be
-  14 days before `appeal_by`. That the route makes this check for an inspector is only tested.
-- Each kind of caller, such as `Supervisor`, lets in exactly its own roles, under the id that sign-in
-  gave. For a write, everyone but the admin also has to pass a second check of their token.
+- An inspector's void passes its check exactly when the report is theirs, isn't void, wasn't filed on
+  an earlier day, hasn't been appealed and isn't poor. Otherwise the refusal is for the first of
+  those that fails. That the route makes this check for an inspector is only tested.
+- Each kind of caller, such as `Supervisor`, lets in exactly its own roles, as the account that signed
+  in. For a write, everyone but the admin also has to pass a second check of their token.
 
-The proofs stop at those functions, and say nothing of SQL. What the routes pass to them and save is
-checked by the database. That sign-in finds the right account, and that each route asks for the
-right kind of caller, is only tested.
+The proofs stop at those functions. They take the version, the saved reports and today's date as
+they're given, and say nothing of SQL. The database checks what's saved as far as the next list says,
+and the rest is only tested. That includes the county's exact day, the order that `same_day` gives,
+that sign-in finds the right account, and that each route asks for the right kind of caller.
 
 **Checked by the database** at run time, whichever route or copy writes:
 - An inspection names the version in force on its day, and no later version can take that day over.
