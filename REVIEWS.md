@@ -91,3 +91,56 @@ It would still hold if the route took an inspector for a supervisor, or got the 
 database refuses most such voids, but not one that's only some hours late. The claim on a day's order
 allows "after" to tie with that day's other visits, and SQL breaks the tie. No claim covers what a
 void or a replacement does to a kitchen's grade, its re-inspections or the lists.
+
+## 2027-01-07: second review after voids and replacements
+I read the spec, the code and the claims, ran the built server on Postgres, and looked where the last
+review didn't. I tried:
+- A real midnight in America/New_York, with reports, voids, appeals, publishing and withdrawing
+  running through it on two copies. Each rule turned at midnight. A new version and a withdrawal that
+  a lock held past midnight were both refused once that day had a report.
+- Loading 12,000 visits of 50 items and 629 voids through the API, from 12 callers, while the
+  server's database connections were cut every three seconds. Retried under their keys, none was lost
+  or saved twice, and the repeat failures matched my own count. Paging the voids meanwhile missed none.
+- A backup and a restore of that county. The kitchens, the due list and both reports were the same,
+  and the database still refused to change a finding or delete a void.
+- One key used by two people and at two kitchens, and retries after a void, a withdrawal and a new
+  token. Also odd text in notes, and repeated or mistyped JSON fields.
+- Eight counties of other shapes, with 10 to 5,000 kitchens, up to 300 items, and owners of up to
+  1,000 kitchens. No list took two seconds, except as the next paragraph says.
+
+With 10 kitchens of 3,000 visits each, 90% of them poor, `GET /reinspections-due` got 504 after 30
+seconds for an owner whose own kitchen had no visits. I don't count that as a bug, since no county
+visits so often. With 120 visits a kitchen, it took about 0.2 seconds at most.
+
+### Bugs
+I found none.
+
+### For the owner to decide
+The last review's three still stand. Each of these was tried too, and can hurt. The program does as
+NOTES.md says in the first four, and the notes don't mention the fifth.
+1. **A replacement's `same_day` is ignored without warning, which can hide a breach.** Ida files
+   `raw-meat` for February 1. Jon files his clean visit of that morning as "after" by mistake, and
+   voids it. He replaces it with `"same_day": "before"`, and gets 201, but it still counts after hers.
+   The kitchen shows an A, with no re-inspection due. Without `replaces`, the same report leaves a C.
+   The alternative is to obey a replacement's `same_day`, or to refuse one that it won't obey.
+2. **A colleague's late paperwork can keep a breach out of the record.** Ida files `raw-meat` for
+   February 1. Jon makes a clean visit on the 5th, and hasn't filed it when Ida reports `raw-meat` for
+   the 10th, so she gets 409 `same_inspector`. Once Jon files, the kitchen shows an A, until Ida thinks
+   to send hers again. The alternative is to save a poor report always, without counting it as the
+   re-inspection.
+3. **A replacement undoes a won appeal.** Ida fails `raw-meat` and `floor`, and Olga has `raw-meat`
+   overturned, which gives a B. Sue voids the report, and Ida replaces it with only `floor` corrected.
+   The kitchen shows a C, for the very finding that was overturned, and Olga has to appeal again. The
+   alternative is to carry a decision over to a replacement with the same date.
+4. **One trial report shuts out the county's history, even once it's void.** With a version from
+   January 1, Ida files the county's first report and voids it. An earlier version then gets 409
+   `starts_too_soon`, and an earlier visit 409 `no_checklist`, for good. The alternative is to allow a
+   version for days before the first one, since no saved visit can be on those.
+5. **A restore brings a revoked token back.** The admin revokes Kim's token after a backup is made,
+   and it gets 401. Once that backup is restored, the token files a report, and gets 201. README.md
+   says nothing of backups. The alternative is to say there that tokens have to be revoked again, or
+   to end them all after a restore.
+
+### What the claims permit
+The claim on a day's order holds in 1, since a replacement with the same date never reaches that
+function. The claim that a decision never lowers a grade holds in 3, since it covers just one report.
