@@ -3,8 +3,8 @@ import keys
 import tasks
 import server/scenarios
 import ./county {
-  County, new_kitchen, new_person, post_appeal, post_decision, refusal, report_json, result_of,
-  skip_days, test_keys,
+  County, new_kitchen, new_person, post_appeal, post_decision, post_void, refusal, report_json,
+  result_of, skip_days, test_keys,
 }
 import ./kitchen {
   due, grade, history, items, repeats, replacement, report, saved_id, shown, void, with_kitchen,
@@ -171,5 +171,57 @@ test "a replacement keeps its place among other kitchens' visits too" {
     expect repeats(here) == ["raw-meat Jon Ida", "raw-meat Ida Jon"]
     next = here.sue.client.get("/reports/repeat-critical-failures?limit=1").text_at("next")
     expect repeats(here, "?after={next}") == ["raw-meat Ida Jon"]
+  })
+}
+
+// ## Its same_day
+
+test "a replacement can't say that it came before a breach, and then count as its re-inspection" {
+  with_kitchen(here => {
+    breach = saved_id(report(here, here.ida, "02-01", ["raw-meat"]))
+    slip = saved_id(report(here, here.jon, "02-01", [], "after"))
+    expect post_void(here.jon, slip).status() == 201
+
+    refused = replacement(here, here.jon, slip, "02-01", [], "before")
+    expect refusal(refused) == "409 same_day_conflict" and history(here) == [slip, breach]
+    expect refused.text_at("error")
+      .contains("Leave out same_day to keep that place, or leave out replaces to go elsewhere.")
+
+    if each("morning", "evening") == "morning" {
+      _ = saved_id(report(here, here.jon, "02-01", [], "before"))
+      expect grade(here) == "C" and due(here.sue) == [breach]
+    } else {
+      new = replacement(here, here.jon, slip, "02-01", [], "after")
+      expect new.int_at("reinspection_of") == breach and grade(here) == "A"
+    }
+  })
+}
+
+test "a replacement's same_day has to be true of the day's visits that aren't void" {
+  with_kitchen(here => {
+    _ = saved_id(report(here, here.ida, "03-01", ["raw-meat"]))
+    jons = saved_id(report(here, here.jon, "03-01", [], "after"))
+    kims = saved_id(report(here, new_person("Kim", "inspector"), "03-01", ["floor"], "after"))
+    void(here, jons)
+    for word in ["before", "after"] {
+      expect refusal(replacement(here, here.jon, jons, "03-01", [], word))
+        == "409 same_day_conflict"
+    }
+
+    expect refusal(replacement(here, here.ida, jons, "03-01", [], "before"))
+      == "409 not_replaceable"
+
+    void(here, kims)
+    expect refusal(replacement(here, here.jon, jons, "03-01", [], "before"))
+      == "409 same_day_conflict"
+    expect replacement(here, here.jon, jons, "03-01", [], "after").status() == 201
+  })
+}
+
+test "where a kitchen's only report is void, its replacement may say either" {
+  with_kitchen(here => {
+    only = saved_id(report(here, here.jon, "03-01", []))
+    void(here, only)
+    expect replacement(here, here.jon, only, "03-01", [], each("before", "after")).status() == 201
   })
 }
