@@ -2,6 +2,7 @@
 // A kitchen's visits are ordered by `(visited_on, place_in_day, turn)`. A report's turn is its id,
 // unless it replaces one with the same date. It then inherits that one's place and turn.
 import json { Json }
+import sql { Row }
 
 pub type SameDay = before | after
 pub SameDay is Json
@@ -10,9 +11,55 @@ pub SameDay is Json
 // turns, so a new one at 0 comes last.
 pub type Place = Int where it <= 0
 
+// A saved report.
+pub data Slot is Row { place_in_day: Place, turn: Int, is_void: Bool }
+
+// Where a new report goes. Unless it inherits a turn, its own is later than any that's saved.
+pub data Placing { place: Place, inherited_turn: Int? = none }
+
+pub type Refusal = same_day_needed
+
+// Whether a visit is on the other side of the new report from the one that `same_day` gives.
+spec fn belies(visit: Slot, same_day: SameDay?, placing: Placing) -> Bool {
+  is_ahead = if visit.place_in_day != placing.place {
+    visit.place_in_day < placing.place
+  } else if placing.inherited_turn is some(turn) {
+    if visit.turn == turn { return false }
+    visit.turn < turn
+  } else {
+    true
+  }
+
+  not visit.is_void and same_day == some(if is_ahead { SameDay.before } else { SameDay.after })
+}
+
+// `day` has the kitchen's reports for that day, and `replaced` is the one among them that the new
+// report replaces.
+pub fn place(day: [Slot], replaced: Slot?, same_day: SameDay?) -> Placing {
+  // The harm: a report is accepted, and counts in another order than its inspector gave.
+  claim if succeeds { not day.any(visit => belies(visit, same_day, result)) }
+
+  claim if replaced is none { succeeds == (same_day is not none or day.is_empty()) }
+  claim if replaced is some(void) {
+    kept = Placing { place: void.place_in_day, inherited_turn: void.turn }
+    if day.any(visit => belies(visit, same_day, kept)) {
+      fails
+    } else {
+      succeeds and result == kept
+    }
+  }
+
+  if replaced is some(void) {
+    return Placing { place: void.place_in_day, inherited_turn: void.turn }
+  }
+
+  taken = day.map(report => report.place_in_day)
+  Placing { place: place_among(taken, same_day) else fail Refusal.same_day_needed }
+}
+
 // `taken` has the places of the kitchen's visits on that day. Returns none if there are some, and
 // the report doesn't say where it goes.
-pub fn place_among(taken: [Place], same_day: SameDay?) -> Place? {
+fn place_among(taken: [Place], same_day: SameDay?) -> Place? {
   claim (result is none) == (same_day is none and not taken.is_empty())
   claim if taken.is_empty() { result is some(0) }
   claim if result is some(place) {

@@ -12,7 +12,7 @@ import ./access { Inspections, Inspector, Premises }
 import ./appeal_rules
 import ./calendar
 import ./checklists
-import ./day_order { Place, SameDay }
+import ./day_order { Place, Placing, SameDay, Slot }
 import ./findings { Finding, Mismatch }
 import ./inputs { ItemList }
 import ./results { Inspection, Summary }
@@ -76,27 +76,32 @@ fn record(
   Created(results.load(edit tx, inspector.user, inspection_id))
 }
 
-// Where a report goes in its day.
-data Placing { place: Place, inherited_turn: Int? = none }
-
 fn place_report(
   edit tx: Tx,
   inspector: Inspector,
   kitchen: Id<Premises>,
   report: Report,
 ) -> Placing {
+  var inherited: Slot? = none
   if report.replaces is some(id) {
     replaced = find_replaceable(edit tx, inspector, kitchen, id)
-
-    // That visit was already accepted, whatever has been filed or voided around it since.
     if replaced.visited_on == report.visited_on {
-      return Placing { place: replaced.place_in_day, inherited_turn: replaced.turn }
+      inherited = Slot { place_in_day: replaced.place_in_day, turn: replaced.turn, is_void: true }
     }
   }
 
-  place = place_in_day(edit tx, inspector, kitchen, report)
-  check_may_visit(edit tx, inspector, kitchen, report.visited_on, place)
-  Placing { place }
+  day = tx.all<Slot>("""
+    select place_in_day, turn, is_void from {results.summaries(inspector.user)} visit
+    where premises_id = {kitchen} and visited_on = {report.visited_on}
+    """)
+  placing = day_order.place(day, inherited, report.same_day) catch e { fail order_error(e) }
+
+  // An inherited place was already accepted, whatever has been filed or voided around it since.
+  if inherited is none {
+    check_may_visit(edit tx, inspector, kitchen, report.visited_on, placing.place)
+  }
+
+  placing
 }
 
 fn find_replaceable(edit tx: Tx, inspector: Inspector, kitchen: Id<Premises>, id: Int) -> Summary {
@@ -111,15 +116,13 @@ fn find_replaceable(edit tx: Tx, inspector: Inspector, kitchen: Id<Premises>, id
     )
 }
 
-fn place_in_day(edit tx: Tx, inspector: Inspector, kitchen: Id<Premises>, report: Report) -> Place {
-  taken = tx.all<Place>("""
-    select place_in_day from {access.inspections(inspector.user)}
-    where premises_id = {kitchen} and visited_on = {report.visited_on}
-    """)
-  day_order.place_among(taken, report.same_day) else fail error.conflict(
-    "That kitchen already has a visit on that day, so set same_day to before or after.",
-    code: "same_day_visit",
-  )
+fn order_error(refusal: day_order.Refusal) -> error.Error {
+  match refusal {
+    :same_day_needed => error.conflict(
+      "That kitchen already has a visit on that day, so set same_day to before or after.",
+      code: "same_day_visit",
+    )
+  }
 }
 
 // An inspector can't follow their own poor result, unless someone else's visit is between. The

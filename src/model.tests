@@ -134,6 +134,15 @@ fn follows_own_poor_result(visits: [Visit], new: Visit) -> Bool {
   false
 }
 
+// Whether the day's other visits are all on the side of `new` that its `same_day` gives.
+fn is_where_it_says(visits: [Visit], new: Visit, same_day: Str?) -> Bool {
+  day = history(visits, new.kitchen).filter(visit => visit.day == new.day)
+  match same_day else return true {
+    "before" => day.first()?.id == some(new.id)
+    else => day.last()?.id == some(new.id)
+  }
+}
+
 fn kitchen_grade(visits: [Visit], kitchen: Int) -> Text? {
   all = history(visits, kitchen)
   counted = all.filter(visit => is_due(visits, visit)) + all.last_items(1)
@@ -243,17 +252,18 @@ fn report_visit(
   failed = visit.failed.map(item => item[..])
   reply = here.inspect(by, date_of(visit.day), failed, order, same_day, visit.replaces)
 
-  at = if same_day is some("before") { 0 } else { visits.size }
+  inherited = visits.find_where(other => some(other.id) == visit.replaces and other.day == day)
+  at = inherited.map(place => place + 1)
+    else if same_day is some("before") { 0 } else { visits.size }
+  counted = not_void(visits[..at] + [visit] + visits[at..])
   shares_day = visits.any(other => other.kitchen == visit.kitchen and other.day == visit.day)
   if replaced is some(earlier) and not may_replace(visits, visit, earlier) {
     expect refusal(reply) == "409 not_replaceable"
-  } else if visits.find_where(other => some(other.id) == visit.replaces and other.day == day)
-      is some(place) {
-    expect reply.status() == 201
-    visits.insert(place + 1, Visit { ..visit, id: reply.int_at("id") })
-  } else if shares_day and same_day is none {
+  } else if not is_where_it_says(counted, visit, same_day) {
+    expect refusal(reply) == "409 same_day_conflict"
+  } else if inherited is none and shares_day and same_day is none {
     expect refusal(reply) == "409 same_day_visit"
-  } else if follows_own_poor_result(not_void(visits[..at] + [visit] + visits[at..]), visit) {
+  } else if inherited is none and follows_own_poor_result(counted, visit) {
     expect refusal(reply) == "409 same_inspector"
   } else {
     expect reply.status() == 201
