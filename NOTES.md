@@ -27,6 +27,8 @@
     kitchen its grade, settles a poor result, or makes or hides a repeat failure.
 11. No inspector voids another's report, or one that was filed on an earlier day.
 12. Supervisors see every void in their list, with who made it and why.
+13. No breach is hidden by an ignored `same_day`. A report is saved in the order that it gives, or is
+    refused.
 
 ## Other rules
 - There's one checklist for the whole county, in versions.
@@ -67,7 +69,8 @@
   it gets `report_void` even if it's also late or a second one. A decision gets that only if an
   appeal was pending, and otherwise 404 or `already_decided`, as for any report.
 - A void report may be replaced once, by its own inspector at the same kitchen. With the same date,
-  the replacement takes its place in every order, and is never refused for the visits around it.
+  the replacement takes its place in every order, and the visits around it only refuse it if its
+  `same_day` isn't true of that place. Void reports don't count for that.
   With another date it's placed or refused as any report is, even if that was the date of a report
   further back in a chain of replacements. Its version, its grade and its appeal are its own.
 - If a void races with a report, an appeal, a decision or another void, the outcome is as if one

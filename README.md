@@ -116,15 +116,20 @@ id. Any other id gets 409 `not_replaceable`. The two then name each other in `re
 two visits, and never gets `same_day_visit` or `same_inspector`. With another date, it's placed or
 refused as any report is.
 
+A replacement with the same date gets 409 `same_day_conflict` if it says "before" when one of that
+day's visits is before that place, or "after" when one is after it. Void reports don't count. Leave
+out `same_day` to keep the place, or `replaces` to go elsewhere.
+
 ## What's proved, and what isn't
 **Proved,** of the functions that make these decisions:
 - Given a version and the failed items, the score is the points of the other items, and the grade is
   the best whose threshold that reaches. A critical breach holds it to the cap, and never leaves an A.
 - A report fits a checklist exactly when it answers each item once and nothing else. The items that
   count as breaches are exactly those that it failed.
-- A report needs `same_day` exactly when its kitchen already has a visit that day. With "before" it
-  goes ahead of all of them. That "after" puts it last, and where a replacement with the same date
-  goes, aren't proved.
+- An accepted report that says "before" has none of that day's visits ahead of it, and one that says
+  "after" has none behind it, not counting void ones. A replacement with the same date takes the void
+  report's place, and `same_day` refuses it exactly when it would break that rule. Any other report
+  needs `same_day` exactly when its kitchen already has a report for that day.
 - The last day to appeal is 14 days after the day of filing. An appeal passes its check exactly when
   it's in time and contests only breaches. Refusing a second appeal, another owner's, or one of a void
   report isn't proved.

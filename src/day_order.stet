@@ -14,10 +14,14 @@ pub type Place = Int where it <= 0
 // A saved report.
 pub data Slot is Row { place_in_day: Place, turn: Int, is_void: Bool }
 
+fn Slot.is_before(self, other: Slot) -> Bool {
+  (@place_in_day, @turn) < (other.place_in_day, other.turn)
+}
+
 // Where a new report goes. Unless it inherits a turn, its own is later than any that's saved.
 pub data Placing { place: Place, inherited_turn: Int? = none }
 
-pub type Refusal = same_day_needed
+pub type Refusal = same_day_needed | same_day_conflict
 
 // Whether a visit is on the other side of the new report from the one that `same_day` gives.
 spec fn belies(visit: Slot, same_day: SameDay?, placing: Placing) -> Bool {
@@ -50,6 +54,14 @@ pub fn place(day: [Slot], replaced: Slot?, same_day: SameDay?) -> Placing {
   }
 
   if replaced is some(void) {
+    visits = day.filter(report => not report.is_void)
+    has_conflict = match same_day {
+      some(:before) => visits.any(visit => visit.is_before(void))
+      some(:after) => visits.any(visit => void.is_before(visit))
+      none => false
+    }
+
+    if has_conflict { fail Refusal.same_day_conflict }
     return Placing { place: void.place_in_day, inherited_turn: void.turn }
   }
 

@@ -122,6 +122,10 @@ fn order_error(refusal: day_order.Refusal) -> error.Error {
       "That kitchen already has a visit on that day, so set same_day to before or after.",
       code: "same_day_visit",
     )
+    :same_day_conflict => error.conflict(
+      "That same_day doesn't fit the void report's place in its day. Leave out same_day to keep that place, or leave out replaces to go elsewhere.",
+      code: "same_day_conflict",
+    )
   }
 }
 

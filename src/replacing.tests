@@ -115,8 +115,7 @@ test "a replacement with the same date takes the void report's place, even betwe
     void(here, jons)
     expect shown(here, kims).int_at("reinspection_of") == idas
 
-    same_day: Str? = each(none, some("before"), some("after"))
-    new = saved_id(replacement(here, here.jon, jons, "03-01", ["raw-meat"], same_day))
+    new = saved_id(replacement(here, here.jon, jons, "03-01", ["raw-meat"]))
     expect shown(here, new).int_at("replaces") == jons
     expect shown(here, jons).int_at("replaced_by") == new
     expect history(here) == [kims, new, jons, idas]
@@ -125,7 +124,11 @@ test "a replacement with the same date takes the void report's place, even betwe
     expect repeats(here) == ["raw-meat Ida Jon"] and grade(here) == "B"
 
     void(here, new)
-    newest = saved_id(replacement(here, here.jon, new, "03-01", [], same_day))
+    for word in ["before", "after"] {
+      expect refusal(replacement(here, here.jon, new, "03-01", [], word)) == "409 same_day_conflict"
+    }
+
+    newest = saved_id(replacement(here, here.jon, new, "03-01", []))
     expect history(here) == [kims, newest, new, jons, idas]
   })
 }
@@ -150,7 +153,10 @@ test "replacing the morning's report doesn't settle the afternoon's breach" {
     morning = saved_id(report(here, here.jon, "03-01", ["floor"]))
     breach = saved_id(report(here, here.ida, "03-01", ["raw-meat"], "after"))
     void(here, morning)
-    new = replacement(here, here.jon, morning, "03-01", [], "after")
+    expect refusal(replacement(here, here.jon, morning, "03-01", [], "after"))
+      == "409 same_day_conflict"
+
+    new = replacement(here, here.jon, morning, "03-01", [], each(none, some("before")))
     expect new.json_at("reinspection_of") == "null"
     expect due(here.sue) == [breach] and grade(here) == "C"
     expect refusal(report(here, here.ida, "03-02", [])) == "409 same_inspector"
