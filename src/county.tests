@@ -112,12 +112,14 @@ pub fn report_json(
   items: [Str] = usual_items,
   same_day: Str? = none,
   replaces: Int? = none,
+  record_anyway: Str? = none,  // any JSON
 ) -> Text {
   answers =
     items.map(item => json.object().text("item", item).put("passed", not failed.has(item)).finish())
   order = same_day.map(word => "\"same_day\":\"{word}\",") else ""
   link = replaces.map(id => "\"replaces\":{id},") else ""
-  "\{\"visited_on\":\"{visited_on}\",{order}{link}\"findings\":[{answers.join(",")}]}"
+  anyway = record_anyway.map(value => "\"record_anyway\":{value},") else ""
+  "\{\"visited_on\":\"{visited_on}\",{order}{link}{anyway}\"findings\":[{answers.join(",")}]}"
 }
 
 pub fn County.inspect(
@@ -128,10 +130,11 @@ pub fn County.inspect(
   items: [Str] = usual_items,
   same_day: Str? = none,
   replaces: Int? = none,
+  record_anyway: Str? = none,
 ) -> Reply {
   by.client.post(
     "/premises/{@kitchen}/inspections",
-    report_json(visited_on, failed, items, same_day, replaces),
+    report_json(visited_on, failed, items, same_day, replaces, record_anyway),
   )
 }
 

@@ -3,8 +3,8 @@ import keys
 import tasks
 import server/scenarios { Reply }
 import ./county {
-  County, Person, new_person, report_json, post_appeal, post_decision, refusal, result_of,
-  test_keys,
+  County, Person, new_person, post_void, report_json, post_appeal, post_decision, refusal,
+  result_of, test_keys,
 }
 import ./kitchen { due, grade, history, items, repeats, report, saved_id, shown, with_kitchen }
 
@@ -57,6 +57,60 @@ test "a due result counts toward the kitchen's grade as it stands after an appea
 
     expect report(here, here.jon, "02-05", []).int_at("reinspection_of") == breach
     expect due(here.sue).is_empty() and grade(here) == "B"
+  })
+}
+
+// ## A poor report that's recorded anyway
+
+// `value` is any JSON.
+fn idas_anyway(here: County, day: Str, failed: [Str], value: Str = "true") -> Reply {
+  here.inspect(here.ida, "2026-{day}", failed, items, record_anyway: value)
+}
+
+test "a second breach can be recorded while a colleague's visit in between is unfiled" {
+  with_kitchen(here => {
+    first = saved_id(report(here, here.ida, "02-01", ["raw-meat"]))
+    refused = report(here, here.ida, "02-10", ["raw-meat"])
+    expect refusal(refused) == "409 same_inspector"
+
+    recorded = idas_anyway(here, "02-10", ["raw-meat"])
+    second = saved_id(recorded)
+    expect refused.text_at("error").contains("record_anyway")
+    expect recorded.json_at("reinspection_of") == "null"
+    expect due(here.sue) == [first, second] and grade(here) == "C"
+    expect repeats(here) == ["raw-meat Ida Ida"]
+
+    expect report(here, here.jon, "02-05", []).int_at("reinspection_of") == first
+    expect due(here.sue) == [second] and repeats(here).is_empty() and grade(here) == "C"
+  })
+}
+
+test "record_anyway lets in only a poor report, and changes nothing else" {
+  with_kitchen(here => {
+    _ = saved_id(report(here, here.ida, "02-01", ["raw-meat"]))
+    fair: List<List<Str>> = [[], ["floor"]]
+    for failed in fair {
+      for refused in [report(here, here.ida, "02-10", failed), idas_anyway(here, "02-10", failed)] {
+        expect refusal(refused) == "409 same_inspector" and not refused.contains("record_anyway")
+      }
+    }
+
+    for value in ["false", "null"] {
+      expect refusal(idas_anyway(here, "02-10", ["rest"], value)) == "409 same_inspector"
+    }
+
+    for value in [`"yes"`, `"true"`, `""`, "1", "0", "[true]", `{}`] {
+      expect idas_anyway(here, "02-10", ["rest"], value).status() == 400
+    }
+
+    recorded = idas_anyway(here, "02-10", ["rest"])
+    id = saved_id(recorded)
+    expect result_of(recorded) == "20 F" and grade(here) == "F"
+    expect refusal(idas_anyway(here, "02-10", ["rest"])) == "409 same_day_visit"
+    expect refusal(post_void(here.ida, id)) == "409 poor_result"
+
+    expect report(here, new_person("Kim", "inspector"), "02-15", []).int_at("reinspection_of") == id
+    expect due(here.sue).is_empty() and grade(here) == "A"
   })
 }
 
