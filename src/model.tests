@@ -57,6 +57,7 @@ data Visit {
   is_void: Bool = false,
   is_filed_today: Bool = true,
   replaces: Int? = none,
+  is_barred: Bool = false,  // When it was sent, it followed its inspector's poor result.
 }
 
 // The rules below know nothing of void reports, and are given just the others.
@@ -250,21 +251,24 @@ fn report_visit(
   same_day: Str? =
     [none, some("before"), some("before"), some("after"), some("after")][rng.below(5)]
   failed = visit.failed.map(item => item[..])
-  reply = here.inspect(by, date_of(visit.day), failed, order, same_day, visit.replaces)
+  anyway: Str? = [none, some("false"), some("true"), some("true")][rng.below(4)]
+  reply = here.inspect(by, date_of(visit.day), failed, order, same_day, visit.replaces, anyway)
 
   inherited = visits.find_where(other => some(other.id) == visit.replaces and other.day == day)
   at = inherited.map(place => place + 1)
     else if same_day is some("before") { 0 } else { visits.size }
   counted = not_void(visits[..at] + [visit] + visits[at..])
   shares_day = visits.any(other => other.kitchen == visit.kitchen and other.day == visit.day)
+  visit.is_barred = inherited is none and follows_own_poor_result(counted, visit)
   if replaced is some(earlier) and not may_replace(visits, visit, earlier) {
     expect refusal(reply) == "409 not_replaceable"
   } else if not is_where_it_says(counted, visit, same_day) {
     expect refusal(reply) == "409 same_day_conflict"
   } else if inherited is none and shares_day and same_day is none {
     expect refusal(reply) == "409 same_day_visit"
-  } else if inherited is none and follows_own_poor_result(counted, visit) {
+  } else if visit.is_barred and not (visit.was_poor() and anyway is some("true")) {
     expect refusal(reply) == "409 same_inspector"
+    expect reply.contains("record_anyway") == visit.was_poor()
   } else {
     expect reply.status() == 201
     visits.insert(at, Visit { ..visit, id: reply.int_at("id") })
@@ -351,7 +355,8 @@ fn in_order(rows: [Repeat]) -> List<Repeat> {
 }
 
 // `revisions` follow the county's first version. It sends at least 40 reports, and goes on until it
-// has compared a history that `is_wanted`. Then it voids and replaces some of them.
+// has compared a history that `is_wanted` and has a report that was recorded anyway. Then it voids
+// and replaces some of them.
 fn compare_with_model(edit rng: random.Rng, revisions: [Version], is_wanted: fn([Visit]) -> Bool) {
   here = new_county()
   kitchens = [copy here, County { ..here, kitchen: new_kitchen(here.sue, "Next door", here.olga) }]
@@ -374,7 +379,7 @@ fn compare_with_model(edit rng: random.Rng, revisions: [Version], is_wanted: fn(
 
     if step % 20 != 0 { continue }
     expect_agreement(here, visits)
-    if step >= 40 and is_wanted(visits) {
+    if step >= 40 and visits.any(visit => visit.is_barred) and is_wanted(visits) {
       // The run is only worth having if it met both a refusal and a repeat.
       expect visits.size < step and not repeats(visits).is_empty()
       return compare_after_voids(edit rng, here, inspectors, versions, edit visits)
