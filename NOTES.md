@@ -22,7 +22,8 @@
 7. The report of repeat failures has every kitchen that failed the same critical item on two visits
    in a row, with both inspectors, and no others. Void reports aren't counted as visits.
 8. Once the admin is told that a token is revoked or replaced, nothing more is saved with it.
-9. A poor report is never refused because of who made a later visit.
+9. A poor report is never refused because of who made a later visit, and never has to stay out of
+   the record because of who made any other.
 10. A void report stays readable exactly as submitted, with who voided it and why. It never gives a
     kitchen its grade, settles a poor result, or makes or hides a repeat failure.
 11. No inspector voids another's report, or one that was filed on an earlier day.
@@ -54,7 +55,8 @@
 - A poor result's re-inspection is the first later visit by another inspector. One visit may settle
   several, and its `reinspection_of` names the latest.
 - A report is refused if it would come after its own inspector's poor result, with nobody else's
-  visit between. After one visit by another, the inspector may return, even if that was poor too.
+  visit between, unless it's poor too and says `record_anyway`. After one visit by another, the
+  inspector may return, even if that was poor too.
 - A kitchen shows the worst grade among its latest visit and its results that await re-inspection,
   each as it stands after any appeal.
 - A supervisor may void any report, at any time. An inspector may void their own until the end of the

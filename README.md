@@ -92,6 +92,10 @@ A poor result's re-inspection is the first later visit by another inspector. A r
 `same_inspector` if it would come after its own inspector's poor result, with nobody else's visit
 between.
 
+A poor report that says `"record_anyway": true` never gets `same_inspector`. It's then a visit like
+any other, so it settles none of its inspector's own results. The field changes nothing else, and
+nothing for a report that isn't poor. False or null is the same as leaving it out.
+
 ## Voiding and replacing a report
 A void report stays readable, and stays in its kitchen's history. It shows `is_void`, and when it's
 read alone, a `void` with the `reason`, `voided_by` and `voided_at`. The kitchen's grade,
@@ -152,7 +156,7 @@ that sign-in finds the right account, and that each route asks for the right kin
 - Its score, grade and critical breach are the ones that its findings and that version give. No
   version's cap is an A, so there's never an A beside a critical breach that stands.
 - No new visit comes after its own inspector's poor result, with nobody else's visit between. Void
-  reports don't count here, and a replacement with the same date is exempt.
+  reports don't count here, and a poor report or a replacement with the same date is exempt.
 - A void report gains no appeal or decision. Only a void report is replaced, at most once, by its own
   inspector at the same kitchen. With the same date, the replacement has its place.
 - An appeal is in the name of the kitchen's owner, and contests only items that the visit failed.
@@ -184,6 +188,8 @@ tests send each a write that breaks it, and compare the rules on results with th
   void in their list, with who made it and why.
 - That only another inspector's visit settles a poor result, that the kitchen shows no better grade
   until then, and that a later visit never shuts a report out.
+- That a poor report may follow its own inspector's poor result with `record_anyway`, and not
+  without it.
 - That a report finds its day's visits, even when several arrive at once, and that each answer puts
   them in order.
 - That a void report gives no kitchen its grade, is never due, settles no poor result, and neither

@@ -565,5 +565,27 @@ pub Migrations is db.Schema {
             and is_poor)
         """,
     ),
+
+    // This is `same_inspector` again, for reports that aren't poor. A poor one can be recorded
+    // anyway, and whether its inspector asked for that is left to the route.
+    db_rules.on_insert(
+      "same_inspector_unless_poor",
+      "inspection",
+      """
+        new.is_poor or new.inherited_turn is not null or false is distinct from (
+          select previous.inspector_id <> new.inspector_id from inspection previous
+          where previous.premises_id = new.premises_id
+            and (previous.visited_on, previous.place_in_day,
+                coalesce(previous.inherited_turn, previous.id))
+              < (new.visited_on, new.place_in_day, new.id)
+            and (previous.is_poor or previous.inspector_id <> new.inspector_id)
+            and not exists (select 1 from voiding where voiding.inspection_id = previous.id)
+          order by previous.visited_on desc, previous.place_in_day desc,
+            coalesce(previous.inherited_turn, previous.id) desc
+          limit 1)
+        """,
+      message: "You gave the last poor result, so another inspector has to re-inspect.",
+    ),
+    db_rules.drop("same_inspector_unless_void"),
   ]
 }

@@ -226,6 +226,22 @@ fn subsets(codes: [Code]) -> List<List<Code>> {
   all
 }
 
+test "the database lets a visit follow its inspector's poor result exactly when it's poor too" {
+  with_server(() => {
+    (here, rubric) = (new_county(), close_rubric(:b))
+    first = visit_under(here, rubric)
+    expect here.inspect(here.ida, "2027-02-01", ["pests"]).status() == 201
+    for failed in subsets(rubric.items.map(item => item.code)) {
+      visit = Visit { ..first, failed, outcome: rubric.assess(failed) }
+      if visit.outcome.is_poor() {
+        expect_accepted(visit.insert())
+      } else {
+        expect_refused("another inspector", visit.insert())
+      }
+    }
+  })
+}
+
 // Each differs from the right outcome in one field.
 fn near_misses(right: Outcome) -> List<Outcome> {
   Grade.all.filter(grade => grade != right.grade).map(grade => Outcome { ..right, grade }) + [

@@ -53,6 +53,9 @@ pub data Rubric { items: List<Item>, thresholds: Thresholds, critical_cap: Cap }
 
 pub data Outcome is Json, Row { score: Int, grade: Grade, has_critical_breach: Bool }
 
+// The database's column `is_poor` says the same of a saved report.
+pub fn Outcome.is_poor(self) -> Bool { @has_critical_breach or @grade is :c | :f }
+
 pub fn Rubric.assess(self, breaches: [Code]) -> Outcome {
   claim result.score == @items.sum(item => if breaches.has(item.code) { 0 } else { item.points })
   claim result.has_critical_breach

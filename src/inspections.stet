@@ -26,6 +26,7 @@ data Report is Json {
   visited_on: Date,
   same_day: SameDay? = none,
   replaces: Int? = none,
+  record_anyway: Bool? = none,
   findings: ItemList<Finding>,
 }
 
@@ -54,7 +55,8 @@ fn record(
   outcome = checklist.rubric().assess(findings.breaches(report.findings))
   appeal_by = appeal_rules.last_day_to_appeal(today)
 
-  Placing { place, inherited_turn } = place_report(edit tx, inspector, id, report)
+  Placing { place, inherited_turn } =
+    place_report(edit tx, inspector, id, report, outcome.is_poor())
   inspection_id = row.required(tx.execute_one<Id<Inspections>>("""
     insert into {access.inspections_to_record(inspector)}
       (premises_id, inspector_id, visited_on, place_in_day, appeal_by, checklist_id,
@@ -81,6 +83,7 @@ fn place_report(
   inspector: Inspector,
   kitchen: Id<Premises>,
   report: Report,
+  is_poor: Bool,
 ) -> Placing {
   var inherited: Slot? = none
   if report.replaces is some(id) {
@@ -97,8 +100,10 @@ fn place_report(
   placing = day_order.place(day, inherited, report.same_day) catch e { fail order_error(e) }
 
   // An inherited place was already accepted, whatever has been filed or voided around it since.
-  if inherited is none {
-    check_may_visit(edit tx, inspector, kitchen, report.visited_on, placing.place)
+  is_exempt = inherited is not none or (is_poor and report.record_anyway is some(true))
+  if not is_exempt
+      and follows_own_poor_result(edit tx, inspector, kitchen, report.visited_on, placing.place) {
+    fail same_inspector_error(is_poor)
   }
 
   placing
@@ -129,15 +134,15 @@ fn order_error(refusal: day_order.Refusal) -> error.Error {
   }
 }
 
-// An inspector can't follow their own poor result, unless someone else's visit is between. The
-// database has this rule too, but its refusal has no code.
-fn check_may_visit(
+// Whether a visit there would come after its inspector's poor result, with nobody else's between.
+// The database also refuses one that isn't poor itself, but its refusal has no code.
+fn follows_own_poor_result(
   edit tx: Tx,
   inspector: Inspector,
   kitchen: Id<Premises>,
   day: Date,
   place: Place,
-) {
+) -> Bool {
   me = inspector.user
   preceded_by = tx.one<Int>("""
     select inspector_id from {access.counted_visits(me)}
@@ -145,12 +150,18 @@ fn check_may_visit(
       and (is_poor or inspector_id <> {me.id})
     order by visited_on desc, place_in_day desc, turn desc limit 1
     """)
-  if preceded_by == some(me.id) {
-    fail error.conflict(
-      "You gave the last poor result, so another inspector has to re-inspect.",
-      code: "same_inspector",
-    )
+  preceded_by == some(me.id)
+}
+
+fn same_inspector_error(is_poor: Bool) -> error.Error {
+  rule: error.Sentence = "You gave the last poor result, so another inspector has to re-inspect."
+  reason: error.Sentence = if is_poor {
+    "{rule} To record this poor result too, set record_anyway to true."
+  } else {
+    rule
   }
+
+  error.conflict(reason, code: "same_inspector")
 }
 
 fn mismatch_error(mismatch: Mismatch) -> error.Error {

@@ -230,6 +230,8 @@ fn random_visit(
     if rng.below(if item.points > 50 { 8 } else { 2 }) == 0 { failed.push(item.code) }
   }
 
+  // Under some versions almost any failure is poor, and a run needs reports that aren't.
+  if rng.below(8) == 0 { failed.clear() }
   Visit { id: 0, kitchen, inspector, day, version, failed }
 }
 
