@@ -81,6 +81,10 @@ pub fn new_kitchen(by: Person, name: Str, owner: Person) -> Int {
   post_premises(by, name, owner.id).int_at("id")
 }
 
+pub fn post_owner(by: Person, kitchen: Int, owner_id: Int) -> Reply {
+  by.client.post("/premises/{kitchen}/owner", json.object().int("owner_id", owner_id).finish())
+}
+
 // ## Inspections
 
 // Sue supervises Ida and Jon, Olga owns the kitchen, and a checklist has been in force all year.
