@@ -18,7 +18,8 @@
 4. What the inspector submitted stays readable exactly as it was, whatever an appeal decides.
 5. Only a supervisor's decision on my own timely appeal changes a report's grade, and never for the
    worse. It overturns only failed items that I contested.
-6. No other owner sees or appeals my results, and nobody acts outside their role.
+6. Only a kitchen's owner, as now registered, sees or appeals its results. No other owner does, and
+   nobody acts outside their role.
 7. The report of repeat failures has every kitchen that failed the same critical item on two visits
    in a row, with both inspectors, and no others. Void reports aren't counted as visits.
 8. Once the admin is told that a token is revoked or replaced, nothing more is saved with it.
@@ -77,7 +78,10 @@
   further back in a chain of replacements. Its version, its grade and its appeal are its own.
 - If a void races with a report, an appeal, a decision or another void, the outcome is as if one
   came first.
-- A kitchen can't change hands. Register it again for the new owner, who starts with no history.
+- A kitchen that's sold is registered again for the new owner, who starts with no history.
+- A correction of a kitchen's owner gets the first of 404, `unknown_owner` and `already_appealed` that
+  applies, even if it names the present owner. The earlier owner isn't recorded. If it races with an
+  appeal, the outcome is as if one came first.
 - Any inspector may visit any kitchen. Nobody is assigned, and a re-inspection has no deadline.
 - An owner may appeal until the end of the 14th day after the report was filed, which each inspection
   shows as `appeal_by`. Any supervisor may decide, with no deadline, and the grade stands until then.

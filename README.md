@@ -65,6 +65,7 @@ api "$OLGA" /inspections/1
 | `GET /checklists`, `/checklists/:id` | all | Lists the versions, or shows one with its items |
 | `GET /checklists/in-force?on=` | all | Shows the version for a day, or for today |
 | `POST /premises` | supervisor | Registers a kitchen |
+| `POST /premises/:id/owner` | supervisor | Corrects a kitchen's `owner_id`, until one of its reports is appealed |
 | `GET /premises`, `/premises/:id` | all | Shows kitchens, with the worst grade among their latest visit and their results that await re-inspection |
 | `POST /premises/:id/inspections` | inspector | Reports a visit, or replaces a void report |
 | `GET /premises/:id/inspections` | all | Lists a kitchen's visits, latest first |
@@ -81,6 +82,14 @@ api "$OLGA" /inspections/1
 A list has up to 100 `items`, or `limit`. If it has a `next`, pass that as `after` for more. A
 refusal has an `error`, and often a `code` and the `field` or item at fault. To retry a write safely,
 send it with an `Idempotency-Key` header.
+
+## Correcting a kitchen's owner
+`POST /premises/:id/owner` is for mistakes, such as a mistyped `owner_id`. A kitchen that's sold is
+still registered again, so that its buyer starts with no history.
+
+The kitchen and all its results are then the named owner's alone. Grades, re-inspections and appeal
+deadlines don't change. An id that isn't an owner's gets 400 `unknown_owner`. Once any of the
+kitchen's reports has been appealed, even a void one, it gets 409 `already_appealed`.
 
 ## The order of visits
 A report may be filed late, and takes its place by `visited_on`. If the kitchen already has a visit
@@ -166,8 +175,8 @@ that sign-in finds the right account, and that each route asks for the right kin
   appeal is filed by then. The database doesn't know `TIME_ZONE`, so it takes the server's word for
   the day, as long as it's that day somewhere on earth, give or take an hour.
 - Each version and decision names a supervisor, each visit an inspector, and each kitchen an owner.
-  Each void names a supervisor, or the report's own inspector. Roles and owners never change. The
-  database can't tell whether that person sent the request.
+  Each void names a supervisor, or the report's own inspector. The database can't tell whether that
+  person sent the request. Roles never change, and nor does a kitchen's owner once it has an appeal.
 - An inspector voids no poor result and no appealed report. Nor do they void one whose day of filing
   has been over everywhere on earth for an hour.
 - Inspections, findings, appeals, decisions and voids are never changed or deleted, and a version is
@@ -180,6 +189,8 @@ tests send each a write that breaks it, and compare the rules on results with th
 - Who may see and do what. Another owner gets the same replies whether or not a kitchen had a visit,
   an appeal, a decision or a void. But ids count up, so the gaps between an owner's own show roughly
   how many kitchens and visits the county has.
+- That a corrected kitchen's results are its new owner's alone, and are otherwise the same, and that
+  a correction which races with an appeal ends as if one came first.
 - That the second check of a token works, so that nothing is saved with one after it's revoked or
   replaced.
 - That days turn at the county's midnight, and that once a report is saved, no version can be added

@@ -252,11 +252,7 @@ pub fn items_to_publish(_: Supervisor) -> Writable<ChecklistItems, Everyone> {
 // ## Premises
 
 pub type Premises {}
-
-Premises is tables.Shared {
-  name = "premises"
-  fixed = ["owner_id"]
-}
+Premises is tables.Shared { name = "premises" }
 
 pub Premises is row_ids.Table {
   Key = Int
@@ -273,7 +269,7 @@ fn premises_of(user: User) -> Writable<Premises, Everyone> {
 }
 
 pub fn premises(user: User) -> Rows<Premises> { premises_of(user).read_only() }
-pub fn premises_to_register(_: Supervisor) -> Writable<Premises, Everyone> { Premises.rows() }
+pub fn premises_to_manage(_: Supervisor) -> Writable<Premises, Everyone> { Premises.rows() }
 
 // Fails with 404 if there's no such kitchen, or it's another owner's.
 pub fn check_sees_premises(edit tx: Tx, user: User, id: Id<Premises>) {

@@ -26,6 +26,7 @@ const roles_by_route: List<(Str, Str)> = [
   ("GET /checklists/in-force", everyone),
   ("DELETE /checklists/:id", "supervisor"),
   ("POST /premises", "supervisor"),
+  ("POST /premises/:id/owner", "supervisor"),
   ("GET /premises", everyone),
   ("GET /premises/:id", everyone),
   ("POST /premises/:id/inspections", "inspector"),
@@ -80,7 +81,7 @@ fn set_up_kitchen(name: Str, has_replacement: Bool) -> Customer {
   var ids = List<Int>()
   for at, inspector in [here.ida, here.jon, here.ida] {
     // With "before", a report is accepted again when the tests repeat it.
-    body = report_json("2027-02-0{at + 1}", ["pests"], same_day: "before")
+    body = report_json("2027-02-0{at + 1}", ["pests"], same_day: "before", record_anyway: "true")
       .replace(`"passed":false`, "\"passed\":false,\"note\":\"Mice at {name}\"")
     ids.push(inspector.client.post("/premises/{here.kitchen}/inspections", body).int_at("id"))
   }
@@ -96,6 +97,9 @@ fn set_up_kitchen(name: Str, has_replacement: Bool) -> Customer {
       _ = here.inspect(here.ida, "2027-01-15", [], replaces: mistaken)
     }
   }
+
+  annex = new_kitchen(here.sue, "{name}'s annex", here.olga)
+  _ = county.post_owner(here.sue, annex, here.olga.id)
 
   draft = post_checklist(here.sue, "{2100 + here.olga.id}-01-01").int_at("id")
   _ = here.sue.client.delete("/checklists/{draft}")
@@ -119,6 +123,7 @@ fn set_up_kitchen(name: Str, has_replacement: Bool) -> Customer {
     never_changes: [
       ([here.olga.client], "select * from decision"),
       ([here.olga.client], "select * from voiding"),
+      ([here.olga.client], "select * from premises"),
     ],
   }
 }

@@ -587,5 +587,22 @@ pub Migrations is db.Schema {
       message: "You gave the last poor result, so another inspector has to re-inspect.",
     ),
     db_rules.drop("same_inspector_unless_void"),
+
+    // A kitchen's owner can be corrected until its first appeal, so every appeal stays its owner's.
+    db_rules.on_update(
+      "appealed_premises_keep_their_owner",
+      "premises",
+      """
+        new.owner_id = old.owner_id or not exists (
+          select 1 from inspection join appeal on appeal.inspection_id = inspection.id
+          where inspection.premises_id = new.id)
+        """,
+    ),
+    db_rules.on_update(
+      "still_owned_by_an_owner",
+      "premises",
+      "(select role from account where id = new.owner_id) = 'owner'",
+    ),
+    db_rules.drop("premises_keep_their_owner"),
   ]
 }

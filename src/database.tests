@@ -309,18 +309,29 @@ fn olgas_plea(here: County) -> Plea {
   Plea { inspection, by: here.olga.id, items: ["pests"] }
 }
 
-test "the database saves an appeal only from the kitchen's owner, who never changes" {
+fn new_owner(kitchen: Int, owner: Int) -> sql.Statement {
+  "update premises set owner_id = {owner} where id = {kitchen}"
+}
+
+test "the database saves an appeal only from the kitchen's owner, who then never changes" {
   with_server(() => {
     here = new_county()
     omar = new_person("Omar", "owner")
-    _ = new_kitchen(here.sue, "Omar's", omar)
+    his = new_kitchen(here.sue, "Omar's", omar)
     plea = olgas_plea(here)
     for other in [omar.id, here.sue.id, here.ida.id] {
       expect_refused("appeal_is_the_owners", Plea { ..plea, by: other }.insert())
     }
 
-    expect_refused("premises_keep_their_owner", "update premises set owner_id = {omar.id}")
+    expect_accepted(new_owner(here.kitchen, omar.id))
+    expect_refused("appeal_is_the_owners", plea.insert())
+    expect_accepted(new_owner(here.kitchen, here.olga.id))
     expect_accepted(plea.insert())
+
+    expect_refused("appealed_premises_keep_their_owner", new_owner(here.kitchen, omar.id))
+    expect_accepted(voiding(plea.inspection, here.sue.id))
+    expect_refused("appealed_premises_keep_their_owner", new_owner(here.kitchen, omar.id))
+    expect_accepted(new_owner(his, here.olga.id))
   })
 }
 
@@ -587,7 +598,9 @@ test "the database saves each record only in the name of someone whose job it is
       expect_refused("inspected_by_an_inspector", Visit { ..visit, inspector }.insert())
     }
 
+    next_door = new_kitchen(here.sue, "Next door", here.olga)
     for owner in [admin, sue, jon] {
+      expect_refused("still_owned_by_an_owner", new_owner(next_door, owner))
       expect_refused(
         "owned_by_an_owner",
         "insert into premises (name, address, owner_id) values ('Annex', '2 Main St', {owner})",
@@ -604,6 +617,20 @@ test "the database saves each record only in the name of someone whose job it is
 
 // The first release had this many migrations, and its appeals have no `filed_on`.
 const first_release = 27
+
+// Starts the server on a database that has some of the migrations, and some rows. Running the rest
+// takes more simulated time than `start` waits for.
+fn after_upgrade(step_count: Int, inserts: [Sql], scene: fn()) {
+  steps = Migrations.steps[..step_count]
+  test_db.run(main.main, steps, autostart: false, settings: ["PORT=8090"], inserts: inserts, () => {
+    _ = scenarios.start_command("")
+    expect scenarios.becomes_true(
+      1m,
+      () => scenarios.anonymous().get("/healthz").end is :status(200),
+    )
+    scene()
+  })
+}
 
 const old_rows: [Sql] = [
   """
@@ -630,7 +657,7 @@ const old_rows: [Sql] = [
 ]
 
 test "an appeal from the first release, whose last day is long past, can still be decided" {
-  test_db.run(main.main, Migrations.steps[..first_release], inserts: old_rows, () => {
+  after_upgrade(first_release, old_rows, () => {
     sue = county.Person { id: 2, client: county.with_token("Sue", "sue") }
     expect county.result_of(county.post_decision(sue, 1, ["pests"])) == "3 A"
     expect test_db.rows("select filed_on from appeal") == [[none]]
@@ -650,8 +677,7 @@ const old_same_day_visit: [Sql] = [
 ]
 
 test "one day's visits from the first release keep their order, and new ones go around them" {
-  inserts = old_rows + old_same_day_visit
-  test_db.run(main.main, Migrations.steps[..first_release], inserts: inserts, () => {
+  after_upgrade(first_release, old_rows + old_same_day_visit, () => {
     jon = county.Person { id: 5, client: county.with_token("Jon", "jon") }
     for word in ["before", "after"] {
       report = county.report_json("2026-06-01", [], ["pests"], word)
@@ -664,8 +690,7 @@ test "one day's visits from the first release keep their order, and new ones go 
 }
 
 test "a report from the first release can be voided and replaced" {
-  inserts = old_rows + old_same_day_visit
-  test_db.run(main.main, Migrations.steps[..first_release], inserts: inserts, () => {
+  after_upgrade(first_release, old_rows + old_same_day_visit, () => {
     sue = county.Person { id: 2, client: county.with_token("Sue", "sue") }
     expect county.post_void(sue, 2).status() == 201
     expect sue.client.get("/premises/1").text_at("grade") == "F"

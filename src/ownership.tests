@@ -8,7 +8,7 @@ import ./county {
   County, Person, listed_ids, new_kitchen, new_person, post_appeal, post_decision, post_owner,
   post_void, refusal, test_keys,
 }
-import ./kitchen { due, report, saved_id, with_kitchen }
+import ./kitchen { due, items, saved_id, with_kitchen }
 
 with scenarios
 with Keys, keys.KeyChecks = test_keys()
@@ -55,14 +55,10 @@ test "only a kitchen's owner, as now registered, sees or appeals its results" {
     var moved = 0, refused = 0
     for day in 10..28 {
       id = owner_of.keys()[rng.below(owner_of.size)]
-      failed = ["raw-meat", "floor"][rng.below(2)..]
-      by = if reports.count(filed => filed.kitchen == id) % 2 == 0 { here.ida } else { here.jon }
-      reply = report(County { ..here, kitchen: id }, by, "02-{day}", failed)
-      if reply.status() == 201 {
-        reports.push(Filed { id: saved_id(reply), kitchen: id })
-      } else {
-        expect refusal(reply) == "409 same_inspector"
-      }
+      (there, by) = (County { ..here, kitchen: id }, [here.ida, here.jon][rng.below(2)])
+      reply =
+        there.inspect(by, "2026-02-{day}", ["raw-meat", "floor"], items, record_anyway: "true")
+      reports.push(Filed { id: saved_id(reply), kitchen: id })
 
       (owner, before) = (owners[rng.below(3)], results_of(here.sue, id))
       corrected = post_owner(here.sue, id, owner.id)

@@ -1,4 +1,4 @@
-// Supervisors register the county's kitchens.
+// Supervisors register the county's kitchens, and correct a mistaken owner.
 import error
 import json { Json }
 import sql { Row }
@@ -14,6 +14,7 @@ import ./results
 
 pub fn add_routes(edit router: http.Router<access.Login>) {
   router.change("POST /premises", register)
+  router.change("POST /premises/:id/owner", correct_owner)
   router.read("GET /premises", list_premises)
   router.read("GET /premises/:id", show_premises)
 }
@@ -39,14 +40,42 @@ fn kitchens(user: User) -> sql.Rows<Kitchen> {
 data NewKitchen is Json { name: Name, address: Name, owner_id: Int }
 
 fn register(supervisor: Supervisor, edit tx: Tx, new: NewKitchen) -> Created<Kitchen> {
-  if tx.one<Int>("select id from {access.owners(supervisor)} where id = {new.owner_id}") is none {
-    fail error.bad_request("No owner has that id.", code: "unknown_owner")
-  }
-
+  check_is_owner(edit tx, supervisor, new.owner_id)
   Created(row.required(tx.execute_one<Kitchen>("""
-    insert into {access.premises_to_register(supervisor)} (name, address, owner_id)
+    insert into {access.premises_to_manage(supervisor)} (name, address, owner_id)
     values ({new.name}, {new.address}, {new.owner_id}) returning *, null as grade
     """)))
+}
+
+fn check_is_owner(edit tx: Tx, supervisor: Supervisor, id: Int) {
+  if tx.one<Int>("select id from {access.owners(supervisor)} where id = {id}") is none {
+    fail error.bad_request("No owner has that id.", code: "unknown_owner")
+  }
+}
+
+data NewOwner is Json { owner_id: Int }
+
+// The kitchen's results go with it, since access.stet finds them by its owner.
+fn correct_owner(supervisor: Supervisor, edit tx: Tx, id: Id<Premises>, new: NewOwner) -> Kitchen {
+  me = supervisor.user
+  kitchen = error.found(tx.find<Kitchen>(kitchens(me), id))
+  check_is_owner(edit tx, supervisor, new.owner_id)
+  appealed = tx.one<Int>("""
+    select id from {access.inspections(me)}
+    join {access.appeals(me)} on appeal.inspection_id = inspection.id
+    where premises_id = {id} limit 1
+    """)
+  if appealed is not none {
+    fail error.conflict(
+      "One of that kitchen's reports has been appealed.",
+      code: "already_appealed",
+    )
+  }
+
+  tx.must_change(
+    "update {access.premises_to_manage(supervisor)} set owner_id = {new.owner_id} where id = {id}"
+  )
+  Kitchen { ..kitchen, owner_id: new.owner_id }
 }
 
 fn list_premises(viewer: Viewer, paging: Paging) -> Page<Kitchen> {

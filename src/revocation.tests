@@ -23,6 +23,8 @@ fn valid_write(here: County, method: Str, pattern: Str) -> Write {
       (here.sue, post_checklist(here.sue, "2027-06-01").int_at("id"), "\{}")
     "POST /premises" =>
       (here.sue, 0, "\{\"name\":\"Annex\",\"address\":\"2 Main St\",\"owner_id\":{here.olga.id}}")
+    "POST /premises/:id/owner" =>
+      (here.sue, here.kitchen, "\{\"owner_id\":{county.new_person("Omar", "owner").id}}")
     "POST /premises/:id/inspections" => (here.ida, here.kitchen, report_json("2027-03-01", []))
     "POST /inspections/:id/appeal" =>
       (here.olga, failed_visit, `{"items":["pests"],"reason":"Unfair"}`)
