@@ -53,6 +53,7 @@ data Visit {
   version: Version,
   failed: List<Text>,
   overturned: List<Text> = [],
+  carried_over: List<Text> = [],
   is_appealed: Bool = false,
   is_void: Bool = false,
   is_filed_today: Bool = true,
@@ -73,6 +74,13 @@ fn may_replace(visits: [Visit], new: Visit, replaced: Visit) -> Bool {
     and (new.inspector, new.kitchen) == (replaced.inspector, replaced.kitchen)
 }
 
+// What was overturned on the reports that it replaces, as far back as they have its date.
+fn overturned_before(visits: [Visit], visit: Visit) -> List<Text> {
+  replaced = visits.first_where(other => some(other.id) == visit.replaces) else return []
+  if replaced.day != visit.day { return [] }
+  replaced.overturned + overturned_before(visits, replaced)
+}
+
 // Returns none if that inspector may void it. The last of these is rule 3's.
 fn Visit.void_refusal(self, inspector: Int) -> Str? {
   if inspector != @inspector { return "403 not_your_report" }
@@ -82,7 +90,9 @@ fn Visit.void_refusal(self, inspector: Int) -> Str? {
   if @was_poor() { "409 poor_result" } else { none }
 }
 
-fn Visit.standing(self) -> List<Text> { @failed.filter(item => not @overturned.has(item)) }
+fn Visit.standing(self) -> List<Text> {
+  @failed.filter(item => not @overturned.has(item) and not @carried_over.has(item))
+}
 
 fn Visit.result(self) -> Text {
   (score, letter) = @version.graded(@standing())
@@ -247,6 +257,8 @@ fn report_visit(
   if replaced is some(earlier) and rng.below(3) > 0 { day = earlier.day }
   var visit = random_visit(edit rng, here.kitchen, by.id, day, versions)
   visit.replaces = replaced?.id
+  won = overturned_before(visits, visit)
+  visit.carried_over = visit.failed.filter(item => won.has(item))
   var order = visit.version.items.map(item => item.code[..])
   rng.shuffle(edit order)
 
@@ -321,7 +333,10 @@ fn expect_agreement(here: County, reports: [Visit]) {
     expect result_of(shown) == visit.result()
     is_breached = visit.standing().any(item => visit.version.is_critical(item))
     expect shown.json_at("has_critical_breach") == "{is_breached}"
-    expect shown.text_at("original_grade") == visit.version.graded(visit.failed).1
+    expect (shown.int_at("original_score"), shown.text_at("original_grade"))
+      == visit.version.graded(visit.failed)
+    expect json.decode<List<Text>>(shown.json_at("carried_over")).sorted()
+      == visit.carried_over.sorted()
 
     settled = history(visits, visit.kitchen)
       .last_where(poor => reinspection_id(visits, poor) == some(visit.id))
@@ -459,5 +474,49 @@ test "they still agree when each day's version adds, drops, moves and reweights 
     var rng = random.new(each(1, 2, 3, 4, 5, 6)), revisions = List<Version>()
     for day in 2..=6 { revisions.push(random_version(edit rng, day)) }
     compare_with_model(edit rng, revisions, has_repeat_across_days)
+  })
+}
+
+// Whether it keeps an item that the report which it replaces didn't even fail.
+fn carries_past_a_gap(visits: [Visit], visit: Visit) -> Bool {
+  replaced = visits.first_where(other => some(other.id) == visit.replaces) else return false
+  visit.carried_over.any(item => not replaced.failed.has(item))
+}
+
+test "they still agree when a few reports are appealed, voided and replaced again and again" {
+  set_time_limit(5m)
+  with_server(() => {
+    var rng = random.new(each(1, 2, 3)), visits = List<Visit>()
+    here = new_county()
+    inspectors = [here.ida, here.jon, new_person("Kim", "inspector")]
+    versions = [json.decode<Version>(checklist_json("2027-01-01")), second_version()]
+    expect here.sue.client.post("/checklists", json.encode(versions[1])).status() == 201
+    skip_days(6)
+
+    // Each inspector has one chain of reports, and only its last is ever appealed or replaced.
+    for step in 1..=200 {
+      by = inspectors[rng.below(3)]
+      last = visits.find_where(visit => {
+        visit.inspector == by.id and replacement_id(visits, visit) is none
+      })
+
+      if last is some(at) {
+        appeal_visit(edit rng, here, edit visits[at])
+        void_visit(here, edit visits[at])
+      }
+
+      replaced = last.map(at => copy visits[at])
+      report_visit(edit rng, here, by, versions, edit visits, replaced)
+
+      if step % 20 != 0 { continue }
+      expect_agreement(here, visits)
+      if step >= 60
+          and visits.any(visit => carries_past_a_gap(visits, visit))
+          and visits.any(visit => visit.is_appealed and not visit.carried_over.is_empty()) {
+        return
+      }
+    }
+
+    panic("the run never met the history that it was for")
   })
 }
