@@ -11,13 +11,13 @@
 ## What must always hold
 1. My kitchen is graded by the checklist that was in force on the day of the visit, whatever is
    published or withdrawn later, and that version never changes. A visit's score and grade follow
-   from the findings, and from nothing else.
+   from the findings that haven't been overturned, and from nothing else.
 2. While a critical breach stands, a kitchen's grade is no better than that checklist's cap.
 3. A poor result stays due until a supervisor voids it, or another inspector makes a later visit
    whose report isn't void. Until then the kitchen shows no better grade than that result now has.
 4. What the inspector submitted stays readable exactly as it was, whatever an appeal decides.
 5. Only a supervisor's decision on my own timely appeal changes a report's grade, and never for the
-   worse. It overturns only failed items that I contested.
+   worse. It overturns only failed items that I contested, on that report or one that it replaces.
 6. Only a kitchen's owner, as now registered, sees or appeals its results. No other owner does, and
    nobody acts outside their role.
 7. The report of repeat failures has every kitchen that failed the same critical item on two visits
@@ -31,6 +31,8 @@
 12. Supervisors see every void in their list, with who made it and why.
 13. No breach is hidden by an ignored `same_day`. A report is saved in the order that it gives, or is
     refused.
+14. A finding that I've had overturned never counts against me again in a replacement with the same
+    date. That leaves out replacements that were saved before overturned items carried over.
 
 ## Other rules
 - There's one checklist for the whole county, in versions.
@@ -39,7 +41,7 @@
 - An item is passed or failed whole. There's no "not applicable".
 - Items of different versions are the same item if they have the same code, whatever their title or
   points. For a repeat failure, the item has to have been critical at both visits.
-- A breach that was overturned on appeal doesn't count as a repeat failure.
+- A breach that was overturned on appeal, or carried over, doesn't count as a repeat failure.
 - No two versions start on one day. Until the county's first report is saved, a version may start on
   any day, and any may be withdrawn. From then on, a new one starts tomorrow at the earliest, and
   only one whose first day hasn't come may be withdrawn. If the first report races with such a
@@ -75,7 +77,11 @@
   the replacement takes its place in every order, and the visits around it only refuse it if its
   `same_day` isn't true of that place. Void reports don't count for that.
   With another date it's placed or refused as any report is, even if that was the date of a report
-  further back in a chain of replacements. Its version, its grade and its appeal are its own.
+  further back in a chain of replacements. Its version and its appeal are its own.
+- `carried_over` is in the order of the findings. An owner may contest those items as any failed ones,
+  and they stay overturned whatever is decided.
+- An older replacement that kept nothing doesn't break a chain, so its own replacement keeps what was
+  overturned before it. A change of date does break one, even if a later replacement changes it back.
 - If a void races with a report, an appeal, a decision or another void, the outcome is as if one
   came first.
 - A kitchen that's sold is registered again for the new owner, who starts with no history.

@@ -20,9 +20,9 @@ Postgres 14 or later, and creates its own tables. Several copies can share a dat
 The admin is trusted with tokens. Whoever has `ADMIN_TOKEN` can issue a token for any account, and
 so could act as that person.
 
-When you upgrade from a build in which inspectors can't void a report, stop its copies first. They
-would leave those voids out of the supervisors' list, and a build that can't void at all would count
-void reports. Neither will start on the upgraded database.
+When you upgrade from a build whose replacements don't keep what was overturned, stop its copies
+first. They would count those items again. Older builds would also leave an inspector's void out of
+the supervisors' list, or count void reports. None of them will start on the upgraded database.
 
 ## From a checklist to an appeal
 This is for an empty database, where the admin is account 1.
@@ -133,6 +133,13 @@ A replacement with the same date gets 409 `same_day_conflict` if it says "before
 day's visits is before that place, or "after" when one is after it. Void reports don't count. Leave
 out `same_day` to keep the place, or `replaces` to go elsewhere.
 
+A replacement with the same date keeps what was overturned on the report that it replaces, and on any
+earlier one in an unbroken chain with that date. If it fails such an item, that counts as overturned
+for its score, cap and grade, and for repeat failures. When it's read alone, it lists those items in
+`carried_over`, which is otherwise empty. Its findings, its original score and grade, and whether
+it's poor are as submitted. It may be appealed as usual, and no decision brings those items back.
+Nothing carries over to another date, and replacements that an older build saved keep their grades.
+
 ## What's proved, and what isn't
 **Proved,** of the functions that make these decisions:
 - Given a version and the failed items, the score is the points of the other items, and the grade is
@@ -146,8 +153,11 @@ out `same_day` to keep the place, or `replaces` to go elsewhere.
 - The last day to appeal is 14 days after the day of filing. An appeal passes its check exactly when
   it's in time and contests only breaches. Refusing a second appeal, another owner's, or one of a void
   report isn't proved.
-- A decision can overturn only contested items, and grades the visit as if those had passed. It never
-  lowers the score or the grade, and keeps the cap while any critical breach stands.
+- A decision can overturn only contested items, and grades the visit as if those and any carried
+  over had passed. It never lowers the score or the grade, and keeps the cap while any critical
+  breach stands.
+- Given what was overturned before, a replacement carries over exactly those of its failed items, and
+  is graded as if they had passed. Finding what was overturned before isn't proved.
 - An inspector's void passes its check exactly when the report is theirs, isn't void, wasn't filed on
   an earlier day, hasn't been appealed and isn't poor. Otherwise the refusal is for the first of
   those that fails. That the route makes this check for an inspector is only tested.
@@ -169,8 +179,8 @@ that sign-in finds the right account, and that each route asks for the right kin
 - A void report gains no appeal or decision. Only a void report is replaced, at most once, by its own
   inspector at the same kitchen. With the same date, the replacement has its place.
 - An appeal is in the name of the kitchen's owner, and contests only items that the visit failed.
-- A decision overturns only contested items. Its result is the visit's with those passed, and is
-  never worse.
+- A decision overturns only contested items. Its result is the visit's with those and any carried
+  over passed, and is never worse.
 - A visit isn't dated after its report, the last day to appeal is 14 days after the report, and an
   appeal is filed by then. The database doesn't know `TIME_ZONE`, so it takes the server's word for
   the day, as long as it's that day somewhere on earth, give or take an hour.

@@ -1,4 +1,4 @@
-// When an owner may appeal, and what a decision does to the grade.
+// When an owner may appeal, and what a decision does to the grade of a report or its replacement.
 import time { Date }
 import ./grading { Code, Outcome, Rubric }
 
@@ -24,25 +24,32 @@ pub fn check_appeal(contested: [Code], breaches: [Code], today: Date, last_day: 
 
 pub data NotContested { item: Code }
 
-// Grades the visit again by its own rubric, as if the overturned items had passed. So a supervisor
-// decides findings and never picks a grade.
-pub fn decide(rubric: Rubric, breaches: [Code], contested: [Code], overturned: [Code]) -> Outcome {
+// Grades the visit again by its own rubric, as if the overturned items had passed, along with those
+// that were carried over. So a supervisor decides findings and never picks a grade.
+pub fn decide(
+  rubric: Rubric,
+  breaches: [Code],
+  carried_over: [Code],
+  contested: [Code],
+  overturned: [Code],
+) -> Outcome {
+  spec standing = breaches.filter(code => not carried_over.has(code))
   claim succeeds == every code in overturned { contested.has(code) }
   claim if succeeds {
-    result == rubric.assess(breaches.filter(code => not overturned.has(code)))
+    result == rubric.assess(standing.filter(code => not overturned.has(code)))
   }
 
   // The harms: an owner is punished for appealing, a rejected appeal changes something, or an
   // appeal about one item lifts the cap that another has earned.
-  claim if rubric.assess(breaches) returns original {
+  claim if rubric.assess(standing) returns before {
     if succeeds {
-      result.score >= original.score and result.grade.merit >= original.grade.merit
+      result.score >= before.score and result.grade.merit >= before.grade.merit
     }
   }
 
-  claim if succeeds and overturned.is_empty() { result == rubric.assess(breaches) }
+  claim if succeeds and overturned.is_empty() { result == rubric.assess(standing) }
   claim every item in rubric.items {
-    if succeeds and item.is_critical and breaches.has(item.code) and not overturned.has(item.code) {
+    if succeeds and item.is_critical and standing.has(item.code) and not overturned.has(item.code) {
       result.grade.merit <= rubric.critical_cap.merit
     }
   }
@@ -51,5 +58,39 @@ pub fn decide(rubric: Rubric, breaches: [Code], contested: [Code], overturned: [
     if not contested.has(item) { fail NotContested { item } }
   }
 
-  rubric.assess(breaches.filter(code => not overturned.has(code)))
+  rubric.assess(without(without(breaches, carried_over), overturned))
+}
+
+fn without(breaches: [Code], overturned: [Code]) -> List<Code> {
+  breaches.filter(code => not overturned.has(code))
+}
+
+// A report's breaches that were overturned before it was filed, and its result with those passed.
+pub data CarryOver { items: List<Code>, outcome: Outcome }
+
+// `overturned` has what the owner won on the visit's earlier reports.
+pub fn carry_over(rubric: Rubric, breaches: [Code], overturned: [Code]) -> CarryOver {
+  claim every code: Code {
+    result.items.has(code) == (breaches.has(code) and overturned.has(code))
+  }
+
+  claim result.outcome == rubric.assess(breaches.filter(code => not overturned.has(code)))
+
+  // The harms: an item that the owner won costs them points or caps their grade again, or their
+  // win lifts the cap that another item has earned.
+  claim result.outcome.score
+    == rubric.items.sum(item => if overturned.has(item.code) or not breaches.has(item.code) {
+      item.points
+    } else {
+      0
+    })
+
+  claim result.outcome.has_critical_breach == any item in rubric.items {
+    item.is_critical and breaches.has(item.code) and not overturned.has(item.code)
+  }
+
+  CarryOver {
+    items: breaches.filter(code => overturned.has(code)),
+    outcome: rubric.assess(without(breaches, overturned)),
+  }
 }

@@ -24,7 +24,11 @@ test "the cap lifts only when every critical breach is overturned" {
   }
 
   both: List<Code> = ["raw-meat", "pests"]
-  expect decide(rubric, both, both, ["pests"]).grade == :c
-  expect decide(rubric, both, both, both).grade == :a
-  expect decide(rubric, both, ["pests"], both) fails NotContested { item: "raw-meat" }
+  expect decide(rubric, both, [], both, ["pests"]).grade == :c
+  expect decide(rubric, both, [], both, both).grade == :a
+  expect decide(rubric, both, [], ["pests"], both) fails NotContested { item: "raw-meat" }
+
+  expect carry_over(rubric, both, ["pests", "walls"]).items == ["pests"]
+  expect carry_over(rubric, both, ["pests"]).outcome.grade == :c
+  expect decide(rubric, both, ["pests"], both, ["raw-meat"]).grade == :a
 }

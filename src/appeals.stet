@@ -72,7 +72,10 @@ fn decide_appeal(
   inputs.check_distinct(new.overturned)
   rubric = checklists.load(edit tx, inspection.summary.value.checklist_id).rubric()
   breaches = findings.breaches(inspection.findings)
-  outcome = appeal_rules.decide(rubric, breaches, appeal.items, new.overturned) catch e {
+  carried_over = inspection.carried_over
+  outcome = appeal_rules.decide(
+    rubric, breaches, carried_over, appeal.items, new.overturned,
+  ) catch e {
     fail inputs.wrong_item(e.item, "isn't part of the appeal", code: "not_contested")
   }
 

@@ -604,5 +604,39 @@ pub Migrations is db.Schema {
       "(select role from account where id = new.owner_id) = 'owner'",
     ),
     db_rules.drop("premises_keep_their_owner"),
+
+    // A report's failed items that were overturned on a report whose turn it inherits, and its
+    // result with those passed. An older build's reports keep none, and have no such result. That
+    // build would count the items again, so it mustn't start.
+    db.step(
+      "add_carried_over",
+      """
+        alter table inspection
+          add carried_over text[] not null default array[]::text[],
+          add carried_score bigint,
+          add carried_grade grade,
+          add carried_has_critical_breach boolean
+        """,
+    ).block_rollback(),
+
+    // This is `decision_fits_findings` again, with those items passed too.
+    db_rules.on_insert(
+      "decision_fits_standing_findings",
+      "decision",
+      """
+        (new.score, new.has_critical_breach) = (
+          select
+            coalesce(sum(listed.points) filter (where (finding.passed
+              or finding.item = any(new.overturned || inspection.carried_over))), 0),
+            count(*) filter (where listed.is_critical and not finding.passed
+              and finding.item <> all(new.overturned || inspection.carried_over)) > 0
+          from inspection
+          join finding on finding.inspection_id = inspection.id
+          join checklist_item listed
+            on listed.checklist_id = finding.checklist_id and listed.code = finding.item
+          where inspection.id = new.inspection_id and finding.inspection_id = new.inspection_id)
+        """,
+    ),
+    db_rules.drop("decision_fits_findings"),
   ]
 }

@@ -444,7 +444,7 @@ test "the database saves a decision with the proved result, and with no other" {
       inspection = at + 1
       expect county.post_appeal(here.olga, inspection, failed.map(code => code)).status() == 201
 
-      right = appeal_rules.decide(rubric, failed, failed, overturned)
+      right = appeal_rules.decide(rubric, failed, [], failed, overturned)
       ruling = Ruling { inspection, by: here.sue.id, overturned, outcome: right }
       for outcome in near_misses(right) {
         expect_refused("decision_", Ruling { ..ruling, outcome }.insert())
@@ -699,5 +699,48 @@ test "a report from the first release can be voided and replaced" {
     new = county.with_token("Jon", "jon").post("/premises/1/inspections", report)
     expect new.int_at("reinspection_of") == 1
     expect county.listed_ids(sue, "/premises/1/inspections") == [3, 2, 1]
+  })
+}
+
+// The last release whose replacements kept nothing had this many migrations.
+const before_carry_over = 79
+
+// Olga had the pests overturned on Ida's report, and its replacement failed them again.
+const undone_appeal: [Sql] = [
+  "update account set token_hash = sha256(lower(name)::bytea) where id > 1",
+  """
+    with added as (
+      insert into inspection
+        (premises_id, inspector_id, visited_on, appeal_by, checklist_id,
+          score, grade, has_critical_breach)
+      values (1, 3, '2026-06-01', '2027-03-15', 1, 0, 'F', true))
+    insert into finding values (1, 1, 'pests', 0, false)
+    """,
+  "insert into appeal values (1, array['pests'], 'Unfair', 4)",
+  "insert into decision values (1, array['pests'], 'Agreed', 3, 'A', false, 2)",
+  "insert into voiding (inspection_id, reason, voided_by) values (1, 'Mistaken', 2)",
+  """
+    with added as (
+      insert into inspection
+        (premises_id, inspector_id, visited_on, appeal_by, checklist_id,
+          score, grade, has_critical_breach, replaces, inherited_turn)
+      values (1, 3, '2026-06-01', '2027-03-15', 1, 0, 'F', true, 1, 1))
+    insert into finding values (2, 1, 'pests', 0, false)
+    """,
+]
+
+test "a replacement that's already saved keeps its grade, and the next one keeps the earlier win" {
+  after_upgrade(before_carry_over, old_rows[..3] + undone_appeal, () => {
+    sue = county.Person { id: 2, client: county.with_token("Sue", "sue") }
+    olga = county.Person { id: 4, client: county.with_token("Olga", "olga") }
+    saved = olga.client.get("/inspections/2")
+    expect county.result_of(saved) == "0 F" and saved.json_at("carried_over") == "[]"
+    expect county.post_appeal(olga, 2, ["pests"]).status() == 201
+    expect county.result_of(county.post_decision(sue, 2, [])) == "0 F"
+
+    expect county.post_void(sue, 2).status() == 201
+    report = county.report_json("2026-06-01", ["pests"], ["pests"], replaces: 2)
+    new = county.with_token("Ida", "ida").post("/premises/1/inspections", report)
+    expect county.result_of(new) == "3 A" and new.json_at("carried_over") == `["pests"]`
   })
 }

@@ -14,6 +14,7 @@ import ./calendar
 import ./checklists
 import ./day_order { Place, Placing, SameDay, Slot }
 import ./findings { Finding, Mismatch }
+import ./grading { Code }
 import ./inputs { ItemList }
 import ./results { Inspection, Summary }
 
@@ -52,18 +53,23 @@ fn record(
   checklist = checklists.in_force(edit tx, report.visited_on)
     else fail error.conflict("No checklist was in force on that day.", code: "no_checklist")
   findings.check_complete(report.findings, checklist.items) catch e { fail mismatch_error(e) }
-  outcome = checklist.rubric().assess(findings.breaches(report.findings))
+  (rubric, breaches) = (checklist.rubric(), findings.breaches(report.findings))
+  outcome = rubric.assess(breaches)
   appeal_by = appeal_rules.last_day_to_appeal(today)
 
   Placing { place, inherited_turn } =
     place_report(edit tx, inspector, id, report, outcome.is_poor())
+  overturned = overturned_before(edit tx, inspector, id, inherited_turn)
+  carried = appeal_rules.carry_over(rubric, breaches, overturned)
   inspection_id = row.required(tx.execute_one<Id<Inspections>>("""
     insert into {access.inspections_to_record(inspector)}
       (premises_id, inspector_id, visited_on, place_in_day, appeal_by, checklist_id,
-        score, grade, has_critical_breach, replaces, inherited_turn)
+        score, grade, has_critical_breach, replaces, inherited_turn,
+        carried_over, carried_score, carried_grade, carried_has_critical_breach)
     values ({id}, {inspector.user.id}, {report.visited_on}, {place}, {appeal_by}, {checklist.id()},
       {outcome.score}, {outcome.grade}, {outcome.has_critical_breach},
-      {report.replaces}, {inherited_turn})
+      {report.replaces}, {inherited_turn}, {carried.items}::text[],
+      {carried.outcome.score}, {carried.outcome.grade}, {carried.outcome.has_critical_breach})
     returning id
     """))
 
@@ -162,6 +168,22 @@ fn same_inspector_error(is_poor: Bool) -> error.Error {
   }
 
   error.conflict(reason, code: "same_inspector")
+}
+
+// The reports that share a turn are an unbroken chain of replacements with one date. This reads all
+// of their decisions, since a report in between may have passed an item or kept none.
+fn overturned_before(
+  edit tx: Tx,
+  inspector: Inspector,
+  kitchen: Id<Premises>,
+  inherited_turn: Int?,
+) -> List<Code> {
+  turn = inherited_turn else return []
+  tx.all<Code>("""
+    select distinct unnest(overturned) from {access.inspections(inspector.user)}
+    join {access.decisions(inspector.user)} on decision.inspection_id = inspection.id
+    where premises_id = {kitchen} and coalesce(inherited_turn, id) = {turn}
+    """)
 }
 
 fn mismatch_error(mismatch: Mismatch) -> error.Error {

@@ -87,7 +87,8 @@ fn repeats(supervisor: Supervisor) -> sql.Rows<Repeat> {
 
 data Breach is Row { inspection_id: Int, item: Code, title: Text }
 
-// The failed items that were critical in their own visit's version, and haven't been overturned.
+// The failed items that were critical in their own visit's version, and haven't been overturned on
+// that report or carried over to it.
 fn critical_breaches(user: User) -> sql.Rows<Breach> {
   """
     select finding.inspection_id, finding.item, listed.title
@@ -97,5 +98,8 @@ fn critical_breaches(user: User) -> sql.Rows<Breach> {
     where not finding.passed and listed.is_critical and not exists (
       select 1 from {access.decisions(user)}
       where decision.inspection_id = finding.inspection_id and finding.item = any(overturned))
+      and not exists (
+        select 1 from {access.inspections(user)}
+        where inspection.id = finding.inspection_id and finding.item = any(carried_over))
     """
 }

@@ -101,7 +101,7 @@ test "a replacement inherits no appeal or decision, and has its own 14 days" {
     void(here, second)
     expect result_of(shown(here, second)) == "100 A"
     third = replacement(here, here.ida, second, "02-01", ["raw-meat"])
-    expect result_of(third) == "95 C" and not third.body.contains(`"decision":`)
+    expect result_of(third) == "100 A" and not third.body.contains(`"decision":`)
   })
 }
 

@@ -31,10 +31,11 @@ pub data Summary is Row {
   appeal_by: Date,
   checklist_id: Id<Checklists>,
 
-  // As they stand, after any decision on an appeal.
+  // As they stand, after what was carried over and any decision on an appeal.
   score: Int,
   grade: Grade,
   has_critical_breach: Bool,
+  carried_over: List<Code> = [],
 
   // As the inspector's findings gave them.
   original_score: Int,
@@ -54,6 +55,7 @@ pub Summary is Json {
   skip place_in_day
   skip turn
   skip is_poor
+  skip carried_over
 }
 
 pub Summary is row_ids.Searchable
@@ -65,9 +67,10 @@ pub fn summaries(user: User) -> sql.Rows<Summary> {
   """
     select id, premises_id, inspector_id, visited_on, place_in_day, turn,
       recorded_at, appeal_by, checklist_id,
-      coalesce(decision.score, visit.score) as score,
-      coalesce(decision.grade, visit.grade) as grade,
-      coalesce(decision.has_critical_breach, visit.has_critical_breach) as has_critical_breach,
+      coalesce(decision.score, carried_score, visit.score) as score,
+      coalesce(decision.grade, carried_grade, visit.grade) as grade,
+      coalesce(decision.has_critical_breach, carried_has_critical_breach, visit.has_critical_breach)
+        as has_critical_breach, carried_over,
       visit.score as original_score, visit.grade as original_grade, is_poor,
       voiding.inspection_id is not null as is_void, replaces,
       (select newer.id from {reports} newer where newer.replaces = visit.id) as replaced_by,
@@ -115,6 +118,7 @@ pub data Voiding is Json, Row { reason: Text, voided_by: Int, voided_at: Moment 
 pub data Inspection is Json {
   summary: format.Flat<Summary>,
   findings: List<Finding>,
+  carried_over: List<Code>,  // Its failed items that were overturned on a report that it replaces.
   appeal: Appeal?,
   decision: Decision?,
   void: Voiding?,
@@ -123,6 +127,7 @@ pub data Inspection is Json {
 // An inspection's parts are never deleted without it.
 pub Inspection is row_ids.Searchable {
   skip findings
+  skip carried_over
   skip decision
   skip void
 }
@@ -154,5 +159,6 @@ pub fn load(edit tx: Tx, user: User, id: Id<Inspections>) -> Inspection {
   appeal = tx.one<Appeal>("select * from {access.appeals(user)} where inspection_id = {id}")
   decision = tx.one<Decision>("select * from {access.decisions(user)} where inspection_id = {id}")
   void = tx.one<Voiding>("select * from {access.voidings(user)} where inspection_id = {id}")
-  Inspection { summary: format.Flat(summary), findings, appeal, decision, void }
+  carried_over = summary.carried_over
+  Inspection { summary: format.Flat(summary), findings, carried_over, appeal, decision, void }
 }
