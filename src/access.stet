@@ -13,6 +13,7 @@ import server/row_ids { Id }
 import server/tables
 import server/verbs { Caller, NoDatabase }
 import ./day_order { Place }
+import ./grading { Code }
 
 // ## Signing in
 
@@ -362,6 +363,7 @@ pub data CountedVisit is Row {
   turn: Int,
   is_poor: Bool,
   has_critical_breach: Bool,
+  carried_over: List<Code>,
 }
 
 // The reports that aren't void. Whatever compares one visit with another goes by these.

@@ -77,6 +77,7 @@ fn repeats(supervisor: Supervisor) -> sql.Rows<Repeat> {
       select item, title from {breaches} breach
       where breach.inspection_id = later.id and breach.item = any(array(
         select before.item from {breaches} before where before.inspection_id = earlier.id))
+        and breach.item <> all(earlier.carried_over || later.carried_over)
       offset 0) again
     join {access.premises(supervisor.user)} on premises.id = later.premises_id
     join {inspectors} earlier_by on earlier_by.id = earlier.inspector_id
@@ -87,8 +88,8 @@ fn repeats(supervisor: Supervisor) -> sql.Rows<Repeat> {
 
 data Breach is Row { inspection_id: Int, item: Code, title: Text }
 
-// The failed items that were critical in their own visit's version, and haven't been overturned on
-// that report or carried over to it.
+// The failed items that were critical in their own visit's version, and haven't been overturned by
+// a decision on that report.
 fn critical_breaches(user: User) -> sql.Rows<Breach> {
   """
     select finding.inspection_id, finding.item, listed.title
@@ -98,8 +99,5 @@ fn critical_breaches(user: User) -> sql.Rows<Breach> {
     where not finding.passed and listed.is_critical and not exists (
       select 1 from {access.decisions(user)}
       where decision.inspection_id = finding.inspection_id and finding.item = any(overturned))
-      and not exists (
-        select 1 from {access.inspections(user)}
-        where inspection.id = finding.inspection_id and finding.item = any(carried_over))
     """
 }
