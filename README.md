@@ -172,8 +172,10 @@ that sign-in finds the right account, and that each route asks for the right kin
 **Checked by the database** at run time, whichever route or copy writes:
 - An inspection names the version in force on its day, and no later version can take that day over.
   A version that has graded a visit can't be withdrawn.
-- Its score, grade and critical breach are the ones that its findings and that version give. No
-  version's cap is an A, so there's never an A beside a critical breach that stands.
+- Its original score, grade and critical breach are the ones that its findings and that version give.
+  No version's cap is an A, so there's never an A beside a critical breach that stands.
+- A new report carries over exactly those of its failed items that were overturned in its chain of
+  replacements with one date, and its result is the one with those passed.
 - No new visit comes after its own inspector's poor result, with nobody else's visit between. Void
   reports don't count here, and a poor report or a replacement with the same date is exempt.
 - A void report gains no appeal or decision. Only a void report is replaced, at most once, by its own

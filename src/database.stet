@@ -638,5 +638,47 @@ pub Migrations is db.Schema {
         """,
     ),
     db_rules.drop("decision_fits_findings"),
+
+    // This is `inspection_fits_findings` again, and repeats `appeal_rules.carry_over` too, so that
+    // no more rules read `finding`. A report with no carried result has its original one.
+    db_rules.on_insert(
+      "inspection_fits_findings_and_wins",
+      "inspection",
+      """
+        (new.score, new.has_critical_breach, new.carried_over, coalesce(new.carried_score, new.score),
+          coalesce(new.carried_has_critical_breach, new.has_critical_breach)) = (
+          select coalesce(sum(listed.points) filter (where finding.passed), 0),
+            count(*) filter (where listed.is_critical and not finding.passed) > 0,
+            coalesce(array_agg(finding.item order by finding.position) filter (
+              where not finding.passed and finding.item = any(array(
+                select unnest(decision.overturned)
+                from inspection earlier join decision on decision.inspection_id = earlier.id
+                where earlier.premises_id = new.premises_id
+                  and coalesce(earlier.inherited_turn, earlier.id) = new.inherited_turn))),
+              array[]::text[]),
+            coalesce(sum(listed.points) filter (
+              where (finding.passed or finding.item = any(new.carried_over))), 0),
+            count(*) filter (where listed.is_critical
+              and not finding.passed and finding.item <> all(new.carried_over)) > 0
+          from finding join checklist_item listed
+            on listed.checklist_id = finding.checklist_id and listed.code = finding.item
+          where finding.inspection_id = new.id)
+        """,
+    ),
+    db_rules.drop("inspection_fits_findings"),
+    db_rules.on_insert(
+      "carried_grade_fits_score",
+      "inspection",
+      """
+        coalesce(new.carried_grade, new.grade) = (
+          select greatest(
+            case when coalesce(new.carried_score, new.score) >= least_for_a then 'A'
+              when coalesce(new.carried_score, new.score) >= least_for_b then 'B'
+              when coalesce(new.carried_score, new.score) >= least_for_c then 'C' else 'F' end,
+            case when coalesce(new.carried_has_critical_breach, new.has_critical_breach)
+              then critical_cap else 'A' end)
+          from checklist where id = new.checklist_id)
+        """,
+    ),
   ]
 }

@@ -155,6 +155,8 @@ data Visit {
   appeal_by: Text = "2027-03-15",
   failed: List<Code> = [],
   outcome: Outcome = Outcome { score: 100, grade: :a, has_critical_breach: false },
+  carried_over: List<Code> = [],
+  carried: Outcome? = none,
 }
 
 fn clean_visit(here: County) -> Visit { Visit { kitchen: here.kitchen, inspector: here.ida.id } }
@@ -164,11 +166,13 @@ fn Visit.insert(self) -> sql.Statement {
     with added as (
       insert into inspection
         (premises_id, inspector_id, visited_on, place_in_day, appeal_by, checklist_id,
-          score, grade, has_critical_breach, replaces, inherited_turn)
+          score, grade, has_critical_breach, replaces, inherited_turn,
+          carried_over, carried_score, carried_grade, carried_has_critical_breach)
       values ({@kitchen}, {@inspector}, {@visited_on}::text::date, {@place_in_day},
         {@appeal_by}::text::date, {@checklist},
         {@outcome.score}, {@outcome.grade}, {@outcome.has_critical_breach},
-        {@replaces}, {@inherited_turn})
+        {@replaces}, {@inherited_turn}, {@carried_over}::text[],
+        {@carried?.score}, {@carried?.grade}, {@carried?.has_critical_breach})
       returning id)
     insert into finding (inspection_id, checklist_id, item, position, passed)
     select added.id, checklist_id, code, position, code <> all({@failed})
@@ -579,6 +583,76 @@ test "the database goes by a replacement's turn, and not by when it was saved" {
     expect_accepted(voiding(jons, here.sue.id))
     expect here.inspect(here.jon, "2027-02-01", [], replaces: jons).status() == 201
     expect_refused("another inspector", clean_visit(here).insert())
+  })
+}
+
+// ## What's carried over
+
+// Returns a replacement that fails every item. Some were overturned two reports back, and the one
+// between was clean.
+fn replacement_after_win(here: County, rubric: Rubric, won: [Code]) -> Visit {
+  (first, failed) = (visit_under(here, rubric), rubric.items.map(item => item.code))
+  visit = Visit { ..first, failed, outcome: rubric.assess(failed) }
+  expect_accepted(visit.insert())
+  expect county.post_appeal(here.olga, 1, failed.map(code => code)).status() == 201
+  expect county.post_decision(here.sue, 1, won.map(code => code)).status() == 201
+  expect_accepted(voiding(1, here.sue.id))
+  expect_accepted(
+    Visit { ..first, replaces: 1, inherited_turn: 1, outcome: rubric.assess([]) }.insert()
+  )
+  expect_accepted(voiding(2, here.sue.id))
+  carried = appeal_rules.carry_over(rubric, failed, won)
+  Visit {
+    ..visit,
+    replaces: 2,
+    inherited_turn: 1,
+    carried_over: carried.items,
+    carried: carried.outcome,
+  }
+}
+
+test "the database saves a replacement with just what was overturned, and the proved result" {
+  set_time_limit(2m)
+  with_server(() => {
+    (here, rubric) = (new_county(), close_rubric(:c))
+    won: List<Code> =
+      each(["floors"], ["pests"], ["floors", "raw-meat", "walls"], ["floors", "walls"])
+    visit = replacement_after_win(here, rubric, won)
+    for items in subsets(visit.failed) {
+      if items == won { continue }
+      carried = appeal_rules.carry_over(rubric, visit.failed, items).outcome
+      expect_refused("_and_wins", Visit { ..visit, carried_over: items, carried }.insert())
+    }
+
+    for carried in near_misses(appeal_rules.carry_over(rubric, visit.failed, won).outcome) {
+      expect_refused("_fits_", Visit { ..visit, carried }.insert())
+    }
+
+    // These are what an older build sends, and a report that isn't in the chain.
+    expect_refused("_and_wins", Visit { ..visit, carried_over: [], carried: none }.insert())
+    expect_refused("_and_wins", Visit { ..visit, replaces: none, inherited_turn: none }.insert())
+    expect_accepted(visit.insert())
+  })
+}
+
+test "the database refuses a decision that brings back an item that was carried over" {
+  with_server(() => {
+    (here, rubric) = (new_county(), close_rubric(:c))
+    visit = replacement_after_win(here, rubric, ["floors"])
+    expect_accepted(visit.insert())
+    expect county.post_appeal(here.olga, 3, ["floors", "pests"]).status() == 201
+
+    overturned: List<Code> = each([], ["pests"])
+    ruling = Ruling {
+      inspection: 3,
+      by: here.sue.id,
+      overturned,
+      outcome: appeal_rules.decide(rubric, visit.failed, ["floors"], overturned, overturned),
+    }
+
+    outcome = appeal_rules.decide(rubric, visit.failed, [], overturned, overturned)
+    expect_refused("decision_fits_standing_findings", Ruling { ..ruling, outcome }.insert())
+    expect_accepted(ruling.insert())
   })
 }
 
