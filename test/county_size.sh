@@ -1,7 +1,7 @@
 #!/bin/bash
 # Fills the database with ten years of a large county's visits, asks for each list, and saves a
-# visit, an appeal, a decision, a void, a replacement and its inspector's void. A query or a rule
-# that's planned badly runs past the server's time limit, and fails the script.
+# visit, an appeal, a decision, a void, two replacements, an inspector's void and a corrected owner.
+# A query or a rule that's planned badly runs past the server's time limit, and fails the script.
 set -e
 command -v psql > /dev/null || { echo "psql isn't installed" > "$SKIP_FILE"; exit 0; }
 
@@ -96,3 +96,11 @@ grep -q '"replaces":100001' reply.json
 send kim /inspections/100002/void '{"reason":"Wrong kitchen"}'
 ask sue "/reports/voided-inspections?limit=1"
 grep -q '"voided_by_name":"Kim"' reply.json
+
+send kim /premises/3000/inspections '{"visited_on":"2025-12-31","replaces":100002,"same_day":"after",
+  "findings":[{"item":"item-1","passed":false}'"$passes]}"
+grep -q '"carried_over":\["item-1"\]' reply.json
+
+# None of kitchen 77's reports has been appealed.
+send sue /premises/77/owner '{"owner_id":5}'
+ask olga /premises/77/inspections

@@ -1,7 +1,7 @@
 #!/usr/bin/env python3
 """Sends the largest checklist, report, appeal, decision, void and replacement through two copies of
-the server that share a database. Races the copies for a re-inspection, for a place in one day, and
-to void and replace a report."""
+the server that share a database. Races the copies for a re-inspection, for a place in one day, to
+void and replace a report, and to appeal as a kitchen's owner is corrected."""
 import json
 import os
 import subprocess
@@ -94,6 +94,16 @@ def check():
     shown = call(olga, inspection)
     assert shown["findings"] == findings and shown["void"]["reason"] == PROSE
     assert shown["replaced_by"] == replacement["id"]
+    assert (replacement["grade"], replacement["carried_over"]) == ("A", CODES)
+
+    inspection = f"/inspections/{replacement['id']}"
+    call(olga, f"{inspection}/appeal", {"items": CODES, "reason": PROSE})
+    shown = call(sue, f"{inspection}/appeal/decision", {"overturned": [], "reason": PROSE})
+    assert (shown["grade"], shown["original_grade"]) == ("A", "F")
+
+    third = {"visited_on": "2020-02-03", "findings": findings}
+    call(jon, visits, third, [409])
+    assert call(jon, visits, {**third, "record_anyway": True})["reinspection_of"] is None
 
     passes = [{**finding, "passed": True} for finding in findings]
     slip = call(ida, new_kitchen(), {"visited_on": "2020-02-03", "findings": passes})
@@ -127,6 +137,17 @@ def check():
             assert list(pool.map(send, range(12))).count(201) == saved
         ids = [visit["id"] for visit in call(olga, visits)["items"]]
         assert len(ids) == saved and ids == sorted(ids, reverse=same_day == "after")
+
+    omar_id, _ = new_person("owner")
+    for n in range(20):
+        visits = new_kitchen()
+        id = call(ida, visits, {"visited_on": "2020-05-01", "findings": brief})["id"]
+        owner, appeal = visits.replace("inspections", "owner"), {"items": CODES, "reason": PROSE}
+        with ThreadPoolExecutor(2) as pool:
+            appealed = pool.submit(call, olga, f"/inspections/{id}/appeal", appeal, [201, 404])
+            time.sleep(n / 2000)
+            corrected = pool.submit(call, sue, owner, {"owner_id": omar_id}, [200, 409], copy=1)
+        assert (appealed.result(), corrected.result()) in [(201, 409), (404, 200)]
 
     def race(tokens, path, body):
         def send(n):
