@@ -22,7 +22,8 @@
    nobody acts outside their role.
 7. The report of repeat failures has every kitchen that failed the same critical item on two visits
    in a row, with both inspectors, and no others. Void reports aren't counted as visits.
-8. Once the admin is told that a token is revoked or replaced, nothing more is saved with it.
+8. Once the admin is told that a token is revoked or replaced, nothing more is saved with it. Only
+   restoring an earlier backup brings it back.
 9. A poor report is never refused because of who made a later visit, and never has to stay out of
    the record because of who made any other.
 10. A void report stays readable exactly as submitted, with who voided it and why. It never gives a

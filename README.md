@@ -24,6 +24,19 @@ When you upgrade from a build whose replacements don't keep what was overturned,
 first. They would count those items again. Older builds would also leave an inspector's void out of
 the supervisors' list, or count void reports. None of them will start on the upgraded database.
 
+## After restoring a backup
+**A restore brings back every token that was revoked or replaced since the backup was made,** and such
+a token can file reports again. Tokens that were issued since then stop working. So the admin has to:
+1. Start the server where nobody else can reach it.
+2. Revoke each of those tokens again with `DELETE /accounts/:id/token`, or replace it with `POST` if
+   its holder should still have one. The restored database doesn't say which they are, so without a
+   record of your own, do this for every account in `GET /accounts` but the admin's.
+3. Add again any account that was made since, which may get another id, and hand out the new tokens.
+
+A supervisor should also repeat any later correction of a kitchen's owner, or its mistaken owner will
+see its results again. Only then let others in. `ADMIN_TOKEN` is a setting, so a restore doesn't
+change it.
+
 ## From a checklist to an appeal
 This is for an empty database, where the admin is account 1.
 
