@@ -1,12 +1,7 @@
 # Notes
 
 ## Open questions about the spec
-- **Should an inspector be able to void their own poor result?** The ticket that lets them take back
-  a slip makes no exception for one, but doesn't lift rule 3 either. They could void a critical
-  breach and file an A, with no supervisor and no second inspector. So rule 3 stands, and they get
-  409 `poor_result`, even for an honest wrong tick. That includes a result that has been
-  re-inspected, since it has to be due again if that visit is voided. To allow it, reword rule 3,
-  and drop that refusal and the database's rule `inspector_voids_no_poor_result`.
+None.
 
 ## What must always hold
 1. My kitchen is graded by the checklist that was in force on the day of the visit, whatever is
@@ -28,7 +23,8 @@
    the record because of who made any other.
 10. A void report stays readable exactly as submitted, with who voided it and why. It never gives a
     kitchen its grade, settles a poor result, or makes or hides a repeat failure.
-11. No inspector voids another's report, or one that was filed on an earlier day.
+11. No inspector voids another's report, or one that was filed on an earlier day. An inspector never
+    voids their own poor result, even after its re-inspection.
 12. Supervisors see every void in their list, with who made it and why.
 13. No breach is hidden by an ignored `same_day`. A report is saved in the order that it gives, or is
     refused.

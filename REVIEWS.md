@@ -68,6 +68,8 @@ I read the spec, the code and the claims, and ran the built server on Postgres. 
 I found none.
 
 ### For the owner to decide
+*Since decided: 2 is mended, and the rest stand. NOTES.md has today's rules.*
+
 The program does as NOTES.md says in each of these. Each was tried, and can hurt.
 1. **An inspector can't take back the slips that hurt a kitchen most.** Ida ticks `raw-meat` by
    mistake, or files a breach against the wrong kitchen. Her void a moment later gets 409
@@ -116,6 +118,8 @@ visits so often. With 120 visits a kitchen, it took about 0.2 seconds at most.
 I found none.
 
 ### For the owner to decide
+*Since decided: 1 to 3 are mended, 4 stands, and README.md warns of 5. NOTES.md has today's rules.*
+
 The last review's three still stand. Each of these was tried too, and can hurt. The program does as
 NOTES.md says in the first four, and the notes don't mention the fifth.
 1. **A replacement's `same_day` is ignored without warning, which can hide a breach.** Ida files
