@@ -179,8 +179,9 @@ Nothing carries over to another date, and replacements that an older build saved
 
 The proofs stop at those functions. They take the version, the saved reports and today's date as
 they're given, and say nothing of SQL. The database checks what's saved as far as the next list says,
-and the rest is only tested. That includes the county's exact day, the order that `same_day` gives,
-that sign-in finds the right account, and that each route asks for the right kind of caller.
+and the rest is only tested. That includes the county's exact day, that answers use the order that
+`same_day` gave, that sign-in finds the right account, and that each route asks for the right kind of
+caller.
 
 **Checked by the database** at run time, whichever route or copy writes:
 - An inspection names the version in force on its day, and no later version can take that day over.
@@ -236,6 +237,6 @@ tests send each a write that breaks it, and compare the rules on results with th
 - The report of repeat failures, the lists, and retries after crashes.
 
 Grades, re-inspections, the order of visits and the report are compared with a plain model on random
-histories, with voids and replacements, under versions that add, drop, move and reweight items.
-Scripts run the largest requests, races between two copies, and the lists and writes over 100,000
-visits.
+histories, with voids, chains of appealed replacements and reports that are recorded anyway, under
+versions that add, drop, move and reweight items. Scripts run the largest requests, races between two
+copies, and the lists and writes over 100,000 visits.
