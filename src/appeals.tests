@@ -5,6 +5,7 @@ import ./county {
   checklist_json, new_county, new_person, post_appeal, post_decision, refusal, result_of, skip_days,
   test_keys, with_server,
 }
+import ./kitchen { report, saved_id, with_kitchen }
 
 with scenarios
 with Keys, keys.KeyChecks = test_keys()
@@ -115,6 +116,18 @@ test "only a supervisor decides, only on what was contested, and only once" {
     expect result_of(post_decision(here.sue, id, [])) == "82 C"
     expect refusal(post_decision(here.sue, id, ["pests"])) == "409 already_decided"
     expect count_appeals(here, "pending") == 0 and count_appeals(here, "decided") == 1
+  })
+}
+
+test "a decision that lists an item twice is refused, and leaves the appeal pending" {
+  with_kitchen(here => {
+    id = saved_id(report(here, here.ida, "02-01", ["raw-meat", "floor"]))
+    expect result_of(post_appeal(here.olga, id, ["raw-meat", "floor"])) == "80 C"
+
+    twice = post_decision(here.sue, id, ["floor", "floor"])
+    expect refusal(twice) == "400 repeated_item" and twice.text_at("field") == "floor"
+    expect county.appealed_ids(here.sue, "pending") == [id]
+    expect result_of(post_decision(here.sue, id, ["floor"])) == "95 C"
   })
 }
 

@@ -5,6 +5,7 @@ import ./county {
   checklist_json, county_without_checklist, new_county, new_person, post_checklist, refusal,
   test_keys, with_server, with_settings,
 }
+import ./kitchen
 
 with scenarios
 with Keys, keys.KeyChecks = test_keys()
@@ -141,6 +142,20 @@ test "a county enters and mends its past versions until its first report" {
     for id in [june, oldest] {
       expect refusal(here.sue.client.delete("/checklists/{id}")) == "409 already_started"
     }
+  })
+}
+
+test "versions are listed with the latest to start first, and a withdrawn one is gone" {
+  kitchen.with_kitchen(here => {
+    january = here.olga.client.get("/checklists/in-force").int_at("id")
+    june = post_checklist(here.sue, "2026-06-01").int_at("id")
+    march = post_checklist(here.sue, "2026-03-01").int_at("id")
+    expect county.listed_ids(here.olga, "/checklists") == [june, march, january]
+
+    expect here.sue.client.delete("/checklists/{march}").status() == 204
+    expect here.olga.client.get("/checklists/{march}").status() == 404
+    expect here.sue.client.delete("/checklists/{march}").status() == 404
+    expect county.listed_ids(here.olga, "/checklists") == [june, january]
   })
 }
 

@@ -12,8 +12,8 @@ import ./main
 const admin_token: Str = "the admin's token for tests"
 
 // The test database accepts any client, so its password is empty.
-pub fn test_keys() -> FakeKeys {
-  FakeKeys.with_keys([("DATABASE_URL", "".bytes), ("ADMIN_TOKEN", admin_token.bytes)])
+pub fn test_keys(token: Str = admin_token) -> FakeKeys {
+  FakeKeys.with_keys([("DATABASE_URL", "".bytes), ("ADMIN_TOKEN", token.bytes)])
 }
 
 pub fn with_server(scene: fn()) { with_settings([], scene) }
@@ -214,18 +214,28 @@ pub fn result_of(reply: Reply) -> Text { "{reply.int_at("score")} {reply.text_at
 // Returns a refusal's status and code, as in "409 day_taken".
 pub fn refusal(reply: Reply) -> Text { "{reply.status()} {reply.text_at("code")}" }
 
-data Listed is json.Json { id: Int }
-data Listing is json.Json { items: List<Listed>, next: Text? = none }
+data Listing is json.Json { items: List<json.RawJson>, next: Text? = none }
 
-// Returns the ids in a list, which have to be the same in pages of one.
-pub fn listed_ids(viewer: Person, path: Str) -> List<Int> {
-  var paged = List<Listed>(), after = ""
+// Returns a list's items, which have to be the same in pages of one. `path` may have a query.
+pub fn listed(viewer: Person, path: Str) -> List<Text> {
+  one_by_one = "{path}{if path.has('?') { "&" } else { "?" }}limit=1"
+  var paged = List<Text>(), after = ""
   loop {
-    page = json.decode<Listing>(viewer.client.get("{path}?limit=1&after={after}").body)
-    paged += page.items
+    page = json.decode<Listing>(viewer.client.get("{one_by_one}&after={after}").body)
+    paged += page.items.map(item => item.json())
     after = page.next else break
   }
 
-  expect json.decode<Listing>(viewer.client.get(path).body).items == paged
-  paged.map(item => item.id)
+  expect json.decode<Listing>(viewer.client.get(path).body).items.map(item => item.json()) == paged
+  paged
+}
+
+pub fn listed_ids(viewer: Person, path: Str, field: Str = "id") -> List<Int> {
+  listed(viewer, path).map(item => json.parse(item).at(field).int())
+}
+
+// Returns the report of each appeal that has this status, or of every appeal.
+pub fn appealed_ids(viewer: Person, status: Str? = none) -> List<Int> {
+  query = status.map(word => "?status={word}") else ""
+  listed_ids(viewer, "/appeals{query}", "inspection_id")
 }

@@ -6,6 +6,7 @@ import ./county {
   Person, checklist_json, new_county, new_person, refusal, report_json, result_of, skip_days,
   test_keys, with_server,
 }
+import ./kitchen
 
 with scenarios
 with Keys, keys.KeyChecks = test_keys()
@@ -70,6 +71,24 @@ test "a report needs an inspector, a kitchen, a day with a checklist, and that c
       expect refusal(here.ida.client.post("/premises/{here.kitchen}/inspections", body))
         == "400 {code}"
     }
+  })
+}
+
+test "a report can't choose its grade, its version, its inspector or what's carried over" {
+  kitchen.with_kitchen(here => {
+    valid = report_json("2026-02-01", ["raw-meat"], kitchen.items)
+    for extra in [
+      `"grade":"A"`,
+      `"checklist_id":1`,
+      "\"inspector_id\":{here.jon.id}",
+      `"carried_over":["raw-meat"]`,
+    ] {
+      body = valid.replace(`"findings"`, extra + `,"findings"`)
+      expect here.ida.client.post("/premises/{here.kitchen}/inspections", body).status() == 400
+    }
+
+    expect kitchen.history(here).is_empty()
+    expect here.ida.client.post("/premises/{here.kitchen}/inspections", valid).status() == 201
   })
 }
 

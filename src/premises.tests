@@ -95,6 +95,20 @@ test "only a supervisor corrects a kitchen's owner, only to an owner, and only u
   })
 }
 
+test "a correction that's retried under its key gets its first reply, and undoes no later one" {
+  with_omars_kitchen((here, omar) => {
+    sue = county.with_key(here.sue)
+    first = post_owner(sue, here.kitchen, here.olga.id)
+    expect first.status() == 200 and first.int_at("owner_id") == here.olga.id
+    expect post_owner(here.sue, here.kitchen, omar.id).status() == 200
+
+    retry = post_owner(sue, here.kitchen, here.olga.id)
+    expect retry.status() == 200 and retry.body == first.body
+    expect omar.client.get("/premises/{here.kitchen}").status() == 200
+    expect here.olga.client.get("/premises/{here.kitchen}").status() == 404
+  })
+}
+
 test "if an owner appeals just as their kitchen is corrected, only one of those is saved" {
   set_time_limit(5m)
   with_omars_kitchen((here, omar) => {

@@ -180,6 +180,27 @@ test "a replacement keeps its place among other kitchens' visits too" {
   })
 }
 
+test "a replacement keeps its place among other kitchens' visits when it went before another" {
+  with_kitchen(here => {
+    next_door = County { ..here, kitchen: new_kitchen(here.sue, "Next door", here.olga) }
+    for there in [copy here, copy next_door] {
+      _ = saved_id(report(there, here.jon, "02-01", ["raw-meat"]))
+    }
+
+    x = saved_id(report(here, here.ida, "03-01", ["raw-meat"]))
+    y = saved_id(report(next_door, here.ida, "03-01", ["raw-meat"]))
+    z = saved_id(report(next_door, here.ida, "03-01", ["raw-meat"], "before"))
+    path = "/reports/repeat-critical-failures"
+    expect due(here.sue) == [z, x, y]
+    expect county.listed_ids(here.sue, path, "later_inspection_id") == [y, x, z]
+
+    void(here, z)
+    new = saved_id(replacement(next_door, here.ida, z, "03-01", ["raw-meat"]))
+    expect due(here.sue) == [new, x, y]
+    expect county.listed_ids(here.sue, path, "later_inspection_id") == [y, x, new]
+  })
+}
+
 // ## Its same_day
 
 test "a replacement can't say that it came before a breach, and then count as its re-inspection" {

@@ -2,8 +2,8 @@ import keys
 import tasks
 import server/scenarios { Reply }
 import ./county {
-  County, Person, admin, new_person, post_appeal, post_decision, post_void, refusal, result_of,
-  skip_days, test_keys, with_key,
+  County, Person, admin, appealed_ids, new_person, post_appeal, post_decision, post_void, refusal,
+  result_of, skip_days, test_keys, with_key,
 }
 import ./kitchen { due, grade, history, repeats, report, saved_id, shown, void, with_kitchen }
 
@@ -144,6 +144,36 @@ test "a void report can't be appealed, and stays hidden from other owners" {
     omar = new_person("Omar", "owner")
     expect omar.client.get("/inspections/{id}").status() == 404
     expect post_appeal(omar, id, ["floor"]).status() == 404
+  })
+}
+
+test "appeals are listed in the order that they were filed, each under one status" {
+  with_kitchen(here => {
+    [first, second, third, fourth] = [1, 2, 3, 4].map(
+      day => saved_id(report(here, here.ida, "02-0{day}", ["floor"]))
+    ) else panic("there are four")
+
+    for id in [fourth, second, third, first] { _ = saved_id(post_appeal(here.olga, id, ["floor"])) }
+    _ = saved_id(post_decision(here.sue, second, []))
+    for id in [second, third] { void(here, id) }
+
+    expect appealed_ids(here.olga) == [fourth, second, third, first]
+    expect appealed_ids(here.olga, "pending") == [fourth, first]
+    expect appealed_ids(here.olga, "decided") == [second]
+    expect appealed_ids(here.olga, "moot") == [third]
+    expect here.olga.client.get("/appeals?status=void").status() == 400
+  })
+}
+
+test "a late appeal of a void report is refused for the void" {
+  with_kitchen(here => {
+    first = saved_id(report(here, here.ida, "02-01", ["floor"]))
+    second = saved_id(report(here, here.ida, "02-02", ["floor"]))
+    void(here, first)
+
+    skip_days(15)
+    expect refusal(post_appeal(here.olga, first, ["floor"])) == "409 report_void"
+    expect refusal(post_appeal(here.olga, second, ["floor"])) == "409 too_late"
   })
 }
 
