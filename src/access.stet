@@ -5,15 +5,12 @@ import error
 import json { Json }
 import keys
 import sql { Everyone, Row, Rows, Writable }
-import time { Date }
 import server/auth
 import server/db { Tx }
 import server/http { SignedIn }
 import server/row_ids { Id }
 import server/tables
 import server/verbs { Caller, NoDatabase }
-import ./day_order { Place }
-import ./grading { Code }
 
 // ## Signing in
 
@@ -349,27 +346,13 @@ pub fn voidings(user: User) -> Rows<Voidings> {
     .where("exists (select 1 from {inspections(user)} where inspection.id = voiding.inspection_id)")
 }
 
+pub data VoidId is Row { inspection_id: Int }
+
+// The ids of every owner's void reports, to join to reports that the caller already sees. Asking
+// again whose each one is would make the lists several times slower. package.stet keeps this to
+// visits.stet.
+pub fn void_ids() -> Rows<VoidId> { "select inspection_id from {Voidings.rows()}" }
+
 pub fn voidings_to_make(voider: Voider) -> Writable<Voidings, Everyone> {
   Voidings.rows().restrict_to("voided_by = {voider.user.id}")
-}
-
-// day_order.stet explains the place and the turn.
-pub data CountedVisit is Row {
-  id: Int,
-  premises_id: Int,
-  inspector_id: Int,
-  visited_on: Date,
-  place_in_day: Place,
-  turn: Int,
-  is_poor: Bool,
-  has_critical_breach: Bool,
-  carried_over: List<Code>,
-}
-
-// The reports that aren't void. Whatever compares one visit with another goes by these.
-pub fn counted_visits(user: User) -> Rows<CountedVisit> {
-  """
-    select *, coalesce(inherited_turn, id) as turn from {inspections(user)}
-    where not exists (select 1 from {Voidings.rows()} where voiding.inspection_id = inspection.id)
-    """
 }

@@ -16,7 +16,8 @@ import ./day_order { Place, Placing, SameDay, Slot }
 import ./findings { Finding, Mismatch }
 import ./grading { Code }
 import ./inputs { ItemList }
-import ./results { Inspection, Summary }
+import ./results { Inspection }
+import ./visits
 
 pub fn add_routes(edit router: http.Router<access.Login>) {
   router.with(inputs.large_body, group => group.change("POST /premises/:id/inspections", record))
@@ -100,7 +101,7 @@ fn place_report(
   }
 
   day = tx.all<Slot>("""
-    select place_in_day, turn, is_void from {results.summaries(inspector.user)} visit
+    select place_in_day, turn, is_void from {visits.reports(inspector.user)} report
     where premises_id = {kitchen} and visited_on = {report.visited_on}
     """)
   placing = day_order.place(day, inherited, report.same_day) catch e { fail order_error(e) }
@@ -115,8 +116,13 @@ fn place_report(
   placing
 }
 
-fn find_replaceable(edit tx: Tx, inspector: Inspector, kitchen: Id<Premises>, id: Int) -> Summary {
-  tx.one<Summary>("""
+fn find_replaceable(
+  edit tx: Tx,
+  inspector: Inspector,
+  kitchen: Id<Premises>,
+  id: Int,
+) -> results.Summary {
+  tx.one<results.Summary>("""
     select * from {results.summaries(inspector.user)} report
     where id = {id} and premises_id = {kitchen} and inspector_id = {inspector.user.id}
       and is_void and replaced_by is null
@@ -151,10 +157,9 @@ fn follows_own_poor_result(
 ) -> Bool {
   me = inspector.user
   preceded_by = tx.one<Int>("""
-    select inspector_id from {access.counted_visits(me)}
-    where premises_id = {kitchen} and (visited_on, place_in_day) <= ({day}, {place})
-      and (is_poor or inspector_id <> {me.id})
-    order by visited_on desc, place_in_day desc, turn desc limit 1
+    select inspector_id from {visits.ahead_of(me, kitchen, day, place)} visit
+    where (is_poor or inspector_id <> {me.id})
+    order by {visits.latest_first} limit 1
     """)
   preceded_by == some(me.id)
 }
@@ -180,9 +185,9 @@ fn overturned_before(
 ) -> List<Code> {
   turn = inherited_turn else return []
   tx.all<Code>("""
-    select distinct unnest(overturned) from {access.inspections(inspector.user)}
-    join {access.decisions(inspector.user)} on decision.inspection_id = inspection.id
-    where premises_id = {kitchen} and coalesce(inherited_turn, id) = {turn}
+    select distinct unnest(overturned) from {visits.reports(inspector.user)} report
+    join {access.decisions(inspector.user)} on decision.inspection_id = report.id
+    where premises_id = {kitchen} and turn = {turn}
     """)
 }
 

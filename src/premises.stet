@@ -11,6 +11,7 @@ import ./access { Premises, Supervisor, User, Viewer }
 import ./grading { Grade }
 import ./inputs { Name, Paging }
 import ./results
+import ./visits
 
 pub fn add_routes(edit router: http.Router<access.Login>) {
   router.change("POST /premises", register)
@@ -29,8 +30,8 @@ fn kitchens(user: User) -> sql.Rows<Kitchen> {
   """
     select id, name, address, owner_id, greatest(
       (select grade from {results.summaries(user)} visit
-        where visit.premises_id = kitchen.id and not is_void
-        order by visited_on desc, place_in_day desc, visit.turn desc limit 1),
+        where visit.premises_id = kitchen.id and {visits.counts}
+        order by {visits.latest_first} limit 1),
       (select max(grade) from {results.summaries(user)} visit
         where visit.premises_id = kitchen.id and needs_reinspection)) as grade
     from {access.premises(user)} kitchen

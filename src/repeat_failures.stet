@@ -9,6 +9,7 @@ import ./access { Supervisor, User }
 import ./day_order { Place }
 import ./grading { Code }
 import ./inputs { Paging }
+import ./visits
 
 pub fn add_routes(edit router: http.Router<access.Login>) {
   router.read("GET /reports/repeat-critical-failures", list_repeats)
@@ -45,18 +46,14 @@ fn list_repeats(supervisor: Supervisor, filter: Filter, paging: Paging) -> Page<
   if filter.premises_id is some(id) { rows = rows.where("premises_id = {id}") }
   if filter.item is some(item) { rows = rows.where("item = {item}") }
   if filter.since is some(day) { rows = rows.where("later_visited_on >= {day}") }
-  db.page<Repeat>(
-    rows,
-    "later_visited_on desc, later_place_in_day desc, later_turn desc, item desc",
-    paging.page(),
-  )
+  db.page<Repeat>(rows, visits.repeats_order<Repeat>(), paging.page())
 }
 
 // The earlier visit is found among all that count, so a clean one in between ends the run.
 // `offset 0` has Postgres look up the breaches of each pair of visits. Without it, it may pair up
 // all of the county's breaches by item first, which takes minutes.
 fn repeats(supervisor: Supervisor) -> sql.Rows<Repeat> {
-  (visits, breaches) = (access.counted_visits(supervisor.user), critical_breaches(supervisor.user))
+  (counted, breaches) = (visits.counted(supervisor.user), critical_breaches(supervisor.user))
   inspectors = access.inspectors(supervisor)
   """
     select premises.id as premises_id, premises.name as premises_name, again.item, again.title,
@@ -65,14 +62,10 @@ fn repeats(supervisor: Supervisor) -> sql.Rows<Repeat> {
       later.id as later_inspection_id, later.visited_on as later_visited_on,
       later.place_in_day as later_place_in_day, later.turn as later_turn,
       later.inspector_id as later_inspector_id, later_by.name as later_inspector_name
-    from {visits} later
+    from {counted} later
     cross join lateral (
-      select * from {visits} previous
-      where previous.premises_id = later.premises_id
-        and (previous.visited_on, previous.place_in_day, previous.turn)
-          < (later.visited_on, later.place_in_day, later.turn)
-      order by previous.visited_on desc, previous.place_in_day desc, previous.turn desc
-      limit 1) earlier
+      select * from {counted} earlier where {visits.are_in_order}
+      order by {visits.latest_first} limit 1) earlier
     cross join lateral (
       select item, title from {breaches} breach
       where breach.inspection_id = later.id and breach.item = any(array(

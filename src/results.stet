@@ -13,6 +13,7 @@ import ./day_order { Place }
 import ./findings { Finding }
 import ./grading { Code, Grade, Outcome }
 import ./inputs { Paging }
+import ./visits
 
 pub fn add_routes(edit router: http.Router<access.Login>) {
   router.query("GET /inspections/:id", show_inspection)
@@ -63,38 +64,32 @@ pub Summary is row_ids.Searchable
 // A poor result's re-inspection is the first later visit by another inspector. A visit that settles
 // any result settles the last poor one before it, so `reinspection_of` only has to try that one.
 pub fn summaries(user: User) -> sql.Rows<Summary> {
-  (reports, visits) = (access.inspections(user), access.counted_visits(user))
+  (reports, counted) = (visits.reports(user), visits.counted(user))
   """
     select id, premises_id, inspector_id, visited_on, place_in_day, turn,
       recorded_at, appeal_by, checklist_id,
-      coalesce(decision.score, carried_score, visit.score) as score,
-      coalesce(decision.grade, carried_grade, visit.grade) as grade,
-      coalesce(decision.has_critical_breach, carried_has_critical_breach, visit.has_critical_breach)
+      coalesce(decision.score, carried_score, later.score) as score,
+      coalesce(decision.grade, carried_grade, later.grade) as grade,
+      coalesce(decision.has_critical_breach, carried_has_critical_breach, later.has_critical_breach)
         as has_critical_breach, carried_over,
-      visit.score as original_score, visit.grade as original_grade, is_poor,
-      voiding.inspection_id is not null as is_void, replaces,
-      (select newer.id from {reports} newer where newer.replaces = visit.id) as replaced_by,
-      is_poor and voiding.inspection_id is null and not exists (
-        select 1 from {visits} later
-        where later.premises_id = visit.premises_id and later.inspector_id <> visit.inspector_id
-          and (later.visited_on, later.place_in_day, later.turn)
-            > (visit.visited_on, visit.place_in_day, visit.turn)) as needs_reinspection,
-      (select poor.id from (
-          select * from {visits} previous
-          where previous.premises_id = visit.premises_id and previous.is_poor
-            and (previous.visited_on, previous.place_in_day, previous.turn)
-              < (visit.visited_on, visit.place_in_day, visit.turn)
-          order by previous.visited_on desc, previous.place_in_day desc, previous.turn desc
-          limit 1) poor
-        where visit.id = (
-          select later.id from {visits} later
-          where later.premises_id = poor.premises_id and later.inspector_id <> poor.inspector_id
-            and (later.visited_on, later.place_in_day, later.turn)
-              > (poor.visited_on, poor.place_in_day, poor.turn)
-          order by later.visited_on, later.place_in_day, later.turn limit 1)) as reinspection_of
-    from (select *, coalesce(inherited_turn, id) as turn from {reports}) visit
-    left join {access.decisions(user)} on decision.inspection_id = visit.id
-    left join {access.voidings(user)} on voiding.inspection_id = visit.id
+      later.score as original_score, later.grade as original_grade, is_poor, is_void, replaces,
+      (select newer.id from {access.inspections(user)} newer where newer.replaces = later.id)
+        as replaced_by,
+      needs_reinspection,
+      (select id from (
+          select * from {counted} earlier where {visits.are_in_order} and is_poor
+          order by {visits.latest_first} limit 1) earlier
+        where later.id = (
+          select id from {counted} later
+          where {visits.are_in_order} and later.inspector_id <> earlier.inspector_id
+          order by {visits.earliest_first} limit 1)) as reinspection_of
+    from (
+      select *, is_poor and {visits.counts} and not exists (
+        select 1 from {counted} later
+        where {visits.are_in_order} and later.inspector_id <> earlier.inspector_id)
+        as needs_reinspection
+      from {reports} earlier) later
+    left join {access.decisions(user)} on decision.inspection_id = later.id
     """
 }
 
@@ -136,18 +131,18 @@ fn show_inspection(viewer: Viewer, edit tx: Tx, id: Id<Inspections>) -> Inspecti
   load(edit tx, viewer.user, id)
 }
 
-// The latest visit comes first, and a replacement is just ahead of the report whose turn it has.
+// The latest visit comes first.
 fn list_history(viewer: Viewer, edit tx: Tx, id: Id<Premises>, paging: Paging) -> Page<Summary> {
   access.check_sees_premises(edit tx, viewer.user, id)
-  visits = summaries(viewer.user).where("premises_id = {id}")
-  tx.page<Summary>(visits, "visited_on desc, place_in_day desc, turn desc, id desc", paging.page())
+  history = summaries(viewer.user).where("premises_id = {id}")
+  tx.page<Summary>(history, visits.history_order<Summary>(), paging.page())
 }
 
 // Lists the poor results that await a re-inspection, oldest first. An inspector isn't shown their
 // own, which they may not follow up.
 fn list_due(viewer: Viewer, paging: Paging) -> Page<Summary> {
   due = summaries(viewer.user).where("needs_reinspection and inspector_id <> {viewer.user.id}")
-  db.page<Summary>(due, "visited_on, place_in_day, turn", paging.page())
+  db.page<Summary>(due, visits.due_order<Summary>(), paging.page())
 }
 
 // Fails with 404 if it's another owner's.
