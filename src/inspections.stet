@@ -16,8 +16,10 @@ import ./day_order { Place, Placing, SameDay, Slot }
 import ./findings { Finding, Mismatch }
 import ./grading { Code }
 import ./inputs { ItemList }
+import ./reinspections
+import ./replacements
 import ./results { Inspection }
-import ./visits
+import ./visits { Visit }
 
 pub fn add_routes(edit router: http.Router<access.Login>) {
   router.with(inputs.large_body, group => group.change("POST /premises/:id/inspections", record))
@@ -94,14 +96,18 @@ fn place_report(
 ) -> Placing {
   var inherited: Slot? = none
   if report.replaces is some(id) {
-    replaced = find_replaceable(edit tx, inspector, kitchen, id)
+    replaced = replacements.find_replaceable(edit tx, inspector.user, kitchen, id)
+      else fail error.conflict(
+        "You can only replace a void report of your own at that kitchen, and only once.",
+        code: "not_replaceable",
+      )
     if replaced.visited_on == report.visited_on {
       inherited = Slot { place_in_day: replaced.place_in_day, turn: replaced.turn, is_void: true }
     }
   }
 
   day = tx.all<Slot>("""
-    select place_in_day, turn, is_void from {visits.reports(inspector.user)} report
+    select place_in_day, turn, is_void from {visits.reports<Visit>(inspector.user)} report
     where premises_id = {kitchen} and visited_on = {report.visited_on}
     """)
   placing = day_order.place(day, inherited, report.same_day) catch e { fail order_error(e) }
@@ -109,28 +115,17 @@ fn place_report(
   // An inherited place was already accepted, whatever has been filed or voided around it since.
   is_exempt = inherited is not none or (is_poor and report.record_anyway is some(true))
   if not is_exempt
-      and follows_own_poor_result(edit tx, inspector, kitchen, report.visited_on, placing.place) {
+      and reinspections.follows_own_poor_result(
+        edit tx,
+        inspector.user,
+        kitchen,
+        report.visited_on,
+        placing.place,
+      ) {
     fail same_inspector_error(is_poor)
   }
 
   placing
-}
-
-fn find_replaceable(
-  edit tx: Tx,
-  inspector: Inspector,
-  kitchen: Id<Premises>,
-  id: Int,
-) -> results.Summary {
-  tx.one<results.Summary>("""
-    select * from {results.summaries(inspector.user)} report
-    where id = {id} and premises_id = {kitchen} and inspector_id = {inspector.user.id}
-      and is_void and replaced_by is null
-    """)
-    else fail error.conflict(
-      "You can only replace a void report of your own at that kitchen, and only once.",
-      code: "not_replaceable",
-    )
 }
 
 fn order_error(refusal: day_order.Refusal) -> error.Error {
@@ -144,24 +139,6 @@ fn order_error(refusal: day_order.Refusal) -> error.Error {
       code: "same_day_conflict",
     )
   }
-}
-
-// Whether a visit there would come after its inspector's poor result, with nobody else's between.
-// The database also refuses one that isn't poor itself, but its refusal has no code.
-fn follows_own_poor_result(
-  edit tx: Tx,
-  inspector: Inspector,
-  kitchen: Id<Premises>,
-  day: Date,
-  place: Place,
-) -> Bool {
-  me = inspector.user
-  preceded_by = tx.one<Int>("""
-    select inspector_id from {visits.ahead_of(me, kitchen, day, place)} visit
-    where (is_poor or inspector_id <> {me.id})
-    order by {visits.latest_first} limit 1
-    """)
-  preceded_by == some(me.id)
 }
 
 fn same_inspector_error(is_poor: Bool) -> error.Error {
@@ -185,7 +162,7 @@ fn overturned_before(
 ) -> List<Code> {
   turn = inherited_turn else return []
   tx.all<Code>("""
-    select distinct unnest(overturned) from {visits.reports(inspector.user)} report
+    select distinct unnest(overturned) from {visits.reports<Visit>(inspector.user)} report
     join {access.decisions(inspector.user)} on decision.inspection_id = report.id
     where premises_id = {kitchen} and turn = {turn}
     """)

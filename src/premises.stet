@@ -10,7 +10,8 @@ import server/verbs { Verbs }
 import ./access { Premises, Supervisor, User, Viewer }
 import ./grading { Grade }
 import ./inputs { Name, Paging }
-import ./results
+import ./reinspections
+import ./standing
 import ./visits
 
 pub fn add_routes(edit router: http.Router<access.Login>) {
@@ -29,11 +30,11 @@ Kitchen is Json { writes_null = true }
 fn kitchens(user: User) -> sql.Rows<Kitchen> {
   """
     select id, name, address, owner_id, greatest(
-      (select grade from {results.summaries(user)} visit
+      (select grade from {standing.reports(user)} visit
         where visit.premises_id = kitchen.id and {visits.counts}
         order by {visits.latest_first} limit 1),
-      (select max(grade) from {results.summaries(user)} visit
-        where visit.premises_id = kitchen.id and needs_reinspection)) as grade
+      (select max(grade) from {reinspections.due(user)} visit
+        where visit.premises_id = kitchen.id)) as grade
     from {access.premises(user)} kitchen
     """
 }

@@ -9,7 +9,7 @@ import ./access { Supervisor, User }
 import ./day_order { Place }
 import ./grading { Code }
 import ./inputs { Paging }
-import ./visits
+import ./visits { Visit }
 
 pub fn add_routes(edit router: http.Router<access.Login>) {
   router.read("GET /reports/repeat-critical-failures", list_repeats)
@@ -49,11 +49,14 @@ fn list_repeats(supervisor: Supervisor, filter: Filter, paging: Paging) -> Page<
   db.page<Repeat>(rows, visits.repeats_order<Repeat>(), paging.page())
 }
 
+data Inspected is Row { visit: Visit, has_critical_breach: Bool, carried_over: List<Code> }
+
 // The earlier visit is found among all that count, so a clean one in between ends the run.
 // `offset 0` has Postgres look up the breaches of each pair of visits. Without it, it may pair up
 // all of the county's breaches by item first, which takes minutes.
 fn repeats(supervisor: Supervisor) -> sql.Rows<Repeat> {
-  (counted, breaches) = (visits.counted(supervisor.user), critical_breaches(supervisor.user))
+  counted = visits.reports<Inspected>(supervisor.user).where("{visits.counts}")
+  breaches = critical_breaches(supervisor.user)
   inspectors = access.inspectors(supervisor)
   """
     select premises.id as premises_id, premises.name as premises_name, again.item, again.title,

@@ -11,8 +11,9 @@ import server/verbs { Verbs }
 import ./access { Checklists, Inspections, Premises, User, Viewer }
 import ./day_order { Place }
 import ./findings { Finding }
-import ./grading { Code, Grade, Outcome }
+import ./grading { Code, Grade }
 import ./inputs { Paging }
+import ./reinspections
 import ./visits
 
 pub fn add_routes(edit router: http.Router<access.Login>) {
@@ -61,38 +62,6 @@ pub Summary is Json {
 
 pub Summary is row_ids.Searchable
 
-// A poor result's re-inspection is the first later visit by another inspector. A visit that settles
-// any result settles the last poor one before it, so `reinspection_of` only has to try that one.
-pub fn summaries(user: User) -> sql.Rows<Summary> {
-  (reports, counted) = (visits.reports(user), visits.counted(user))
-  """
-    select id, premises_id, inspector_id, visited_on, place_in_day, turn,
-      recorded_at, appeal_by, checklist_id,
-      coalesce(decision.score, carried_score, later.score) as score,
-      coalesce(decision.grade, carried_grade, later.grade) as grade,
-      coalesce(decision.has_critical_breach, carried_has_critical_breach, later.has_critical_breach)
-        as has_critical_breach, carried_over,
-      later.score as original_score, later.grade as original_grade, is_poor, is_void, replaces,
-      (select newer.id from {access.inspections(user)} newer where newer.replaces = later.id)
-        as replaced_by,
-      needs_reinspection,
-      (select id from (
-          select * from {counted} earlier where {visits.are_in_order} and is_poor
-          order by {visits.latest_first} limit 1) earlier
-        where later.id = (
-          select id from {counted} later
-          where {visits.are_in_order} and later.inspector_id <> earlier.inspector_id
-          order by {visits.earliest_first} limit 1)) as reinspection_of
-    from (
-      select *, is_poor and {visits.counts} and not exists (
-        select 1 from {counted} later
-        where {visits.are_in_order} and later.inspector_id <> earlier.inspector_id)
-        as needs_reinspection
-      from {reports} earlier) later
-    left join {access.decisions(user)} on decision.inspection_id = later.id
-    """
-}
-
 pub data Appeal is Json, Row {
   inspection_id: Id<Inspections>,
   items: List<Code>,
@@ -134,26 +103,32 @@ fn show_inspection(viewer: Viewer, edit tx: Tx, id: Id<Inspections>) -> Inspecti
 // The latest visit comes first.
 fn list_history(viewer: Viewer, edit tx: Tx, id: Id<Premises>, paging: Paging) -> Page<Summary> {
   access.check_sees_premises(edit tx, viewer.user, id)
-  history = summaries(viewer.user).where("premises_id = {id}")
+  history = reinspections.with_both_ends(viewer.user).where("premises_id = {id}")
   tx.page<Summary>(history, visits.history_order<Summary>(), paging.page())
 }
 
 // Lists the poor results that await a re-inspection, oldest first. An inspector isn't shown their
 // own, which they may not follow up.
 fn list_due(viewer: Viewer, paging: Paging) -> Page<Summary> {
-  due = summaries(viewer.user).where("needs_reinspection and inspector_id <> {viewer.user.id}")
+  due = reinspections.with_both_ends(viewer.user)
+    .where("needs_reinspection and inspector_id <> {viewer.user.id}")
   db.page<Summary>(due, visits.due_order<Summary>(), paging.page())
 }
 
 // Fails with 404 if it's another owner's.
 pub fn load(edit tx: Tx, user: User, id: Id<Inspections>) -> Inspection {
-  summary = error.found(tx.find<Summary>(summaries(user), id))
+  summary = error.found(tx.find<Summary>(reinspections.with_both_ends(user), id))
   findings = tx.all<Finding>(
     "select * from {access.findings(user)} where inspection_id = {id} order by position"
   )
   appeal = tx.one<Appeal>("select * from {access.appeals(user)} where inspection_id = {id}")
   decision = tx.one<Decision>("select * from {access.decisions(user)} where inspection_id = {id}")
-  void = tx.one<Voiding>("select * from {access.voidings(user)} where inspection_id = {id}")
+  void = if summary.is_void {
+    tx.one<Voiding>("select * from {access.voidings(user)} where inspection_id = {id}")
+  } else {
+    none
+  }
+
   carried_over = summary.carried_over
   Inspection { summary: format.Flat(summary), findings, carried_over, appeal, decision, void }
 }

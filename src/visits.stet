@@ -2,14 +2,13 @@
 import sql { Order, Row, Rows, Sql }
 import time { Date }
 import server/row_ids { Id }
-import ./access { Checklists, Inspections, Premises, User }
+import ./access { Inspections, Premises, User }
 import ./day_order { Place }
-import ./grading { Code, Grade, Outcome }
 
 // ## Which count
 
-// A report as it was saved, and whether it has been voided since.
-pub data Report is Row {
+// What it takes to compare a report with the others.
+pub data Visit is Row {
   id: Id<Inspections>,
   premises_id: Int,
   inspector_id: Int,
@@ -17,34 +16,24 @@ pub data Report is Row {
   place_in_day: Place,
   turn: Int,
   is_void: Bool,
-  replaces: Int?,
-  recorded_at: Moment,
-  appeal_by: Date,
-  checklist_id: Id<Checklists>,
-  submitted: Outcome,
   is_poor: Bool,
-
-  // What `appeal_rules.carry_over` gave. An older build's reports have no such result.
-  carried_over: List<Code>,
-  carried_score: Int?,
-  carried_grade: Grade?,
-  carried_has_critical_breach: Bool?,
 }
 
-pub fn reports(user: User) -> Rows<Report> {
+// Every report, void or not. R is a `Visit`, or a record that has one and more of the table's
+// columns.
+pub fn reports<R: Row + record of Row>(user: User) -> Rows<R> {
   """
-    select inspection.*, coalesce(inherited_turn, id) as turn,
-      voiding.inspection_id is not null as is_void
+    select *, coalesce(inherited_turn, id) as turn, voiding.inspection_id is not null as is_void
     from {access.inspections(user)}
     left join {access.void_ids()} voiding on voiding.inspection_id = inspection.id
     """
 }
 
-// Whether a `Report` counts as a visit.
+// Whether a report counts as a visit.
 pub const counts: Sql = "not is_void"
 
 // Whatever compares one visit with another goes by these.
-pub fn counted(user: User) -> Rows<Report> { reports(user).where("{counts}") }
+pub fn counted(user: User) -> Rows<Visit> { reports<Visit>(user).where("{counts}") }
 
 // ## Their order
 // Visits go by their day, then their place in it, and then their turn. day_order.stet explains the
@@ -61,7 +50,7 @@ pub const are_in_order: Sql = """
   """
 
 // The visits that would be ahead of a new report there, whose turn would be the last.
-pub fn ahead_of(user: User, kitchen: Id<Premises>, day: Date, place: Place) -> Rows<Report> {
+pub fn ahead_of(user: User, kitchen: Id<Premises>, day: Date, place: Place) -> Rows<Visit> {
   counted(user).where("premises_id = {kitchen} and (visited_on, place_in_day) <= ({day}, {place})")
 }
 

@@ -12,6 +12,7 @@ import ./access { Inspections, Supervisor, Voider }
 import ./calendar
 import ./grading { Grade }
 import ./inputs { Paging, Prose }
+import ./replacements
 import ./results { Inspection }
 import ./void_rules { Refusal }
 
@@ -98,15 +99,16 @@ Voided is Json {
 
 // The latest to be voided comes first.
 fn list_voided(supervisor: Supervisor, paging: Paging) -> Page<Voided> {
-  reports = access.inspections(supervisor.user)
+  me = supervisor.user
   rows: sql.Rows<Voided> = """
     select inspection_id, premises_id, premises.name as premises_name, visited_on,
       inspector.name as inspector_name, report.grade as original_grade,
       reason, voider.name as voided_by_name, voided_at, position,
-      (select newer.id from {reports} newer where newer.replaces = report.id) as replaced_by
-    from {access.voidings(supervisor.user)}
-    join {reports} report on report.id = voiding.inspection_id
-    join {access.premises(supervisor.user)} on premises.id = report.premises_id
+      (select replaced_by from {replacements.links(me)} link where replaced_id = report.id)
+        as replaced_by
+    from {access.voidings(me)}
+    join {access.inspections(me)} report on report.id = voiding.inspection_id
+    join {access.premises(me)} on premises.id = report.premises_id
     join {access.inspectors(supervisor)} inspector on inspector.id = report.inspector_id
     join {access.voiders(supervisor)} voider on voider.id = voiding.voided_by
     """
