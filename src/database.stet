@@ -1,13 +1,18 @@
-// The tables. Every statement in the program is checked against them when the tests run.
+// The tables, and the migrations in the order that they run. Every statement in the program is
+// checked against them when the tests run.
+//
+// To see what holds of a table today, read database/rules.stet. The steps from `retired` add rules
+// that a later step drops.
 import server/db
 import server/db_rules
 import server/idempotency_sql
+import ./database/retired
+import ./database/rules
 
 pub type Migrations {}
 
 // At startup the server runs any of these that it hasn't run before. To change a table, add a step
-// at the end, and never edit one that has run. For a rule that spans rows, such as a total, add a
-// step from server/db_rules.
+// at the end, and never edit or move one that has run.
 pub Migrations is db.Schema {
   steps = [
     // Another app has another id, so neither starts on the other's database. Only change it if you
@@ -49,18 +54,10 @@ pub Migrations is db.Schema {
           primary key (checklist_id, code))
         """,
     ),
-    db_rules.on_update("checklist_is_final", "checklist", "false"),
-    db_rules.on_update("checklist_item_is_final", "checklist_item", "false"),
-    db_rules.on_delete(
-      "item_stays_with_its_checklist",
-      "checklist_item",
-      "not exists (select 1 from checklist where id = old.checklist_id)",
-    ),
-    db_rules.always(
-      "checklist_gains_no_items",
-      "checklist",
-      "item_count = (select count(*) from checklist_item where checklist_id = checklist.id)",
-    ),
+    rules.checklist_is_final,
+    rules.checklist_item_is_final,
+    rules.item_stays_with_its_checklist,
+    rules.checklist_gains_no_items,
     db.step(
       "create_premises",
       """
@@ -102,40 +99,15 @@ pub Migrations is db.Schema {
         create index finding_by_item on finding (checklist_id, item)
         """,
     ),
+    rules.inspection_is_final,
+    rules.inspection_is_kept,
+    rules.finding_is_final,
+    rules.finding_is_kept,
+    rules.every_item_has_a_finding,
+    rules.graded_by_version_in_force,
+    rules.version_starts_after_every_visit,
 
-    // What was submitted never changes. No finding can be added either, since every item has one.
-    db_rules.on_update("inspection_is_final", "inspection", "false"),
-    db_rules.on_delete("inspection_is_kept", "inspection", "false"),
-    db_rules.on_update("finding_is_final", "finding", "false"),
-    db_rules.on_delete("finding_is_kept", "finding", "false"),
-    db_rules.on_insert(
-      "every_item_has_a_finding",
-      "inspection",
-      """
-        (select count(*) from finding where inspection_id = new.id)
-          = (select item_count from checklist where id = new.checklist_id)
-        """,
-    ),
-
-    // A visit's version is the one in force on its day, and stays so. The routes see to that by the
-    // clock, and these rules still hold if two servers disagree about which day it is.
-    db_rules.on_insert(
-      "graded_by_version_in_force",
-      "inspection",
-      """
-        new.checklist_id = (
-          select id from checklist where effective_from <= new.visited_on
-          order by effective_from desc limit 1)
-        """,
-    ),
-    db_rules.on_insert(
-      "version_starts_after_every_visit",
-      "checklist",
-      "not exists (select 1 from inspection where visited_on >= new.effective_from)",
-      message: "A visit has been recorded on or after that day.",
-    ),
-
-    // A poor result needs a re-inspection. `same_inspector`, below, replaces the two rules here.
+    // A poor result needs a re-inspection.
     db.step(
       "mark_poor_results",
       """
@@ -143,31 +115,8 @@ pub Migrations is db.Schema {
           generated always as (has_critical_breach or grade in ('C', 'F')) stored
         """,
     ),
-    db_rules.on_insert(
-      "reinspector_differs_from_previous",
-      "inspection",
-      """
-        true is distinct from (
-          select previous.is_poor and previous.inspector_id = new.inspector_id
-          from inspection previous
-          where previous.premises_id = new.premises_id
-            and (previous.visited_on, previous.id) < (new.visited_on, new.id)
-          order by previous.visited_on desc, previous.id desc limit 1)
-        """,
-      message: "You gave the last poor result, so another inspector has to re-inspect.",
-    ),
-    db_rules.on_insert(
-      "reinspector_differs_from_next",
-      "inspection",
-      """
-        not new.is_poor or new.inspector_id is distinct from (
-          select following.inspector_id from inspection following
-          where following.premises_id = new.premises_id
-            and (following.visited_on, following.id) > (new.visited_on, new.id)
-          order by following.visited_on, following.id limit 1)
-        """,
-      message: "You made the next visit too, which can't be the re-inspection of your poor result.",
-    ),
+    retired.reinspector_differs_from_previous,
+    retired.reinspector_differs_from_next,
     db.step(
       "create_appeal",
       """
@@ -180,8 +129,8 @@ pub Migrations is db.Schema {
         create index appeal_by_time on appeal (filed_at, inspection_id)
         """,
     ),
-    db_rules.on_update("appeal_is_final", "appeal", "false"),
-    db_rules.on_delete("appeal_is_kept", "appeal", "false"),
+    rules.appeal_is_final,
+    rules.appeal_is_kept,
     db.step(
       "create_decision",
       """
@@ -196,188 +145,35 @@ pub Migrations is db.Schema {
           decided_at timestamptz not null default now())
         """,
     ),
-    db_rules.on_update("decision_is_final", "decision", "false"),
-    db_rules.on_delete("decision_is_kept", "decision", "false"),
+    rules.decision_is_final,
+    rules.decision_is_kept,
     db.step(
       "index_breaches",
       "create index breach_by_inspection on finding (inspection_id) where not passed",
     ),
+    retired.inspection_fits_findings,
+    rules.inspection_grade_fits_score,
+    rules.check_rubrics,
+    rules.check_points,
+    rules.decision_does_no_harm,
+    rules.decision_overturns_only_contested,
+    retired.decision_fits_findings,
+    rules.decision_grade_fits_score,
+    rules.appeal_is_the_owners,
+    retired.premises_keep_their_owner,
+    rules.appeal_contests_only_breaches,
+    rules.appeal_by_is_14_days_on,
+    rules.visit_is_before_its_report,
 
-    // A saved result follows from its findings and its version. These rules repeat grading.stet on
-    // purpose, so that a slip in either place is refused. A worse grade is a later letter.
-    // Each rule that reads `finding` adds work for every finding that's saved, so keep those few.
-    db_rules.on_insert(
-      "inspection_fits_findings",
-      "inspection",
-      """
-        (new.score, new.has_critical_breach) = (
-          select coalesce(sum(listed.points) filter (where finding.passed), 0),
-            count(*) filter (where listed.is_critical and not finding.passed) > 0
-          from finding join checklist_item listed
-            on listed.checklist_id = finding.checklist_id and listed.code = finding.item
-          where finding.inspection_id = new.id)
-        """,
-    ),
-    db_rules.on_insert(
-      "inspection_grade_fits_score",
-      "inspection",
-      """
-        new.grade = (
-          select greatest(
-            case when new.score >= least_for_a then 'A' when new.score >= least_for_b then 'B'
-              when new.score >= least_for_c then 'C' else 'F' end,
-            case when new.has_critical_breach then critical_cap else 'A' end)
-          from checklist where id = new.checklist_id)
-        """,
-    ),
-
-    // Without these, a critical breach could still get an A, or a failure could raise a score.
-    db.step(
-      "check_rubrics",
-      """
-        alter table checklist
-          add constraint cap_is_below_a check (critical_cap <> 'A'),
-          add constraint thresholds_descend
-            check (least_for_a > least_for_b and least_for_b > least_for_c and least_for_c > 0)
-        """,
-    ),
-    db.step(
-      "check_points",
-      "alter table checklist_item add constraint points_are_not_negative check (points >= 0)",
-    ),
-
-    // A decision grades the visit again by its own version, as if the overturned items had passed.
-    db_rules.on_insert(
-      "decision_does_no_harm",
-      "decision",
-      """
-        exists (
-          select 1 from inspection
-          where id = new.inspection_id and new.score >= score and new.grade <= grade)
-        """,
-    ),
-    db_rules.on_insert(
-      "decision_overturns_only_contested",
-      "decision",
-      "new.overturned <@ (select items from appeal where inspection_id = new.inspection_id)",
-    ),
-    db_rules.on_insert(
-      "decision_fits_findings",
-      "decision",
-      """
-        (new.score, new.has_critical_breach) = (
-          select
-            coalesce(sum(listed.points) filter (
-              where (finding.passed or finding.item = any(new.overturned))), 0),
-            count(*) filter (where listed.is_critical
-              and not finding.passed and finding.item <> all(new.overturned)) > 0
-          from finding join checklist_item listed
-            on listed.checklist_id = finding.checklist_id and listed.code = finding.item
-          where finding.inspection_id = new.inspection_id)
-        """,
-    ),
-    db_rules.on_insert(
-      "decision_grade_fits_score",
-      "decision",
-      """
-        new.grade = (
-          select greatest(
-            case when new.score >= least_for_a then 'A' when new.score >= least_for_b then 'B'
-              when new.score >= least_for_c then 'C' else 'F' end,
-            case when new.has_critical_breach then critical_cap else 'A' end)
-          from checklist
-          where id = (select checklist_id from inspection where id = new.inspection_id))
-        """,
-    ),
-
-    // An appeal is from the kitchen's owner, and contests some of the failed items, each once.
-    db_rules.on_insert(
-      "appeal_is_the_owners",
-      "appeal",
-      """
-        new.filed_by = (
-          select owner_id from premises
-          where id = (select premises_id from inspection where id = new.inspection_id))
-        """,
-    ),
-    db_rules.on_update("premises_keep_their_owner", "premises", "new.owner_id = old.owner_id"),
-    db_rules.on_insert(
-      "appeal_contests_only_breaches",
-      "appeal",
-      """
-        cardinality(new.items) > 0 and cardinality(new.items) = (
-          select count(*) from finding
-          where inspection_id = new.inspection_id and not passed and item = any(new.items))
-        """,
-    ),
-
-    // The database doesn't know the county's zone, so it takes the writer's word for which day it
-    // is, as long as it's that day somewhere. Zones run from 12 hours behind UTC to 14 ahead, and
-    // one more hour each way allows for clocks that differ.
-    db_rules.on_insert(
-      "appeal_by_is_14_days_on",
-      "inspection",
-      """
-        new.appeal_by - 14 between (now() at time zone 'UTC' - interval '13 hours')::date
-          and (now() at time zone 'UTC' + interval '15 hours')::date
-        """,
-    ),
-    db_rules.on_insert(
-      "visit_is_before_its_report",
-      "inspection",
-      "new.visited_on <= new.appeal_by - 14",
-    ),
-
-    // This is the county's day. It's null in an older build's appeals, and `greatest` skips a null.
+    // This is the county's day. It's null in an older build's appeals.
     db.step("add_appeal_filed_on", "alter table appeal add filed_on date"),
-    db_rules.on_insert(
-      "appeal_is_in_time",
-      "appeal",
-      """
-        greatest(new.filed_on, (now() at time zone 'UTC' - interval '13 hours')::date)
-          <= (select appeal_by from inspection where id = new.inspection_id)
-        """,
-    ),
-
-    // Each record names someone whose job it is. The report of repeat failures relies on that too,
-    // since it would leave out a visit that wasn't an inspector's.
-    db_rules.on_update("role_is_final", "account", "new.role = old.role"),
-    db_rules.on_insert(
-      "published_by_a_supervisor",
-      "checklist",
-      "(select role from account where id = new.published_by) = 'supervisor'",
-    ),
-    db_rules.on_insert(
-      "owned_by_an_owner",
-      "premises",
-      "(select role from account where id = new.owner_id) = 'owner'",
-    ),
-    db_rules.on_insert(
-      "inspected_by_an_inspector",
-      "inspection",
-      "(select role from account where id = new.inspector_id) = 'inspector'",
-    ),
-    db_rules.on_insert(
-      "decided_by_a_supervisor",
-      "decision",
-      "(select role from account where id = new.decided_by) = 'supervisor'",
-    ),
-
-    // A new visit can't follow its inspector's last poor result, unless someone else's is between
-    // them. Later visits aren't looked at, so they never shut a late report out.
-    db_rules.on_insert(
-      "same_inspector",
-      "inspection",
-      """
-        false is distinct from (
-          select previous.inspector_id <> new.inspector_id from inspection previous
-          where previous.premises_id = new.premises_id
-            and (previous.visited_on, previous.id) < (new.visited_on, new.id)
-            and (previous.is_poor or previous.inspector_id <> new.inspector_id)
-          order by previous.visited_on desc, previous.id desc limit 1)
-        """,
-      message: "You gave the last poor result, so another inspector has to re-inspect.",
-    ),
+    rules.appeal_is_in_time,
+    rules.role_is_final,
+    rules.published_by_a_supervisor,
+    rules.owned_by_an_owner,
+    rules.inspected_by_an_inspector,
+    rules.decided_by_a_supervisor,
+    retired.same_inspector,
     db_rules.drop("reinspector_differs_from_previous"),
     db_rules.drop("reinspector_differs_from_next"),
 
@@ -399,22 +195,7 @@ pub Migrations is db.Schema {
     ),
     db.step("drop_index_by_premises", "drop index concurrently if exists inspection_by_premises"),
     db.step("drop_index_by_day", "drop index concurrently if exists inspection_by_day"),
-
-    // This is `same_inspector` again, in the new order.
-    db_rules.on_insert(
-      "same_inspector_in_day_order",
-      "inspection",
-      """
-        false is distinct from (
-          select previous.inspector_id <> new.inspector_id from inspection previous
-          where previous.premises_id = new.premises_id
-            and (previous.visited_on, previous.place_in_day, previous.id)
-              < (new.visited_on, new.place_in_day, new.id)
-            and (previous.is_poor or previous.inspector_id <> new.inspector_id)
-          order by previous.visited_on desc, previous.place_in_day desc, previous.id desc limit 1)
-        """,
-      message: "You gave the last poor result, so another inspector has to re-inspect.",
-    ),
+    retired.same_inspector_in_day_order,
     db_rules.drop("same_inspector"),
 
     // A report is void if it has a row here. An older build would count it, so that mustn't start.
@@ -430,62 +211,18 @@ pub Migrations is db.Schema {
           unique (voided_at, position))
         """,
     ).block_rollback(),
-    db_rules.on_update("voiding_is_final", "voiding", "false"),
-    db_rules.on_delete("voiding_is_kept", "voiding", "false"),
-    db_rules.on_insert(
-      "voided_by_a_supervisor",
-      "voiding",
-      "(select role from account where id = new.voided_by) = 'supervisor'",
-    ),
+    rules.voiding_is_final,
+    rules.voiding_is_kept,
+    retired.voided_by_a_supervisor,
+    rules.void_report_gains_no_appeal,
+    rules.void_report_gains_no_decision,
 
-    // A void report keeps the appeal and the decision that it has, and gains neither.
-    db_rules.on_insert(
-      "void_report_gains_no_appeal",
-      "appeal",
-      "not exists (select 1 from voiding where inspection_id = new.inspection_id)",
-    ),
-    db_rules.on_insert(
-      "void_report_gains_no_decision",
-      "decision",
-      "not exists (select 1 from voiding where inspection_id = new.inspection_id)",
-    ),
-
-    // A void report may be replaced once, by its own inspector at the same kitchen.
+    // A replacement names the void report. With the same date, it also inherits that one's turn.
     db.step("add_replaces", "alter table inspection add replaces bigint references inspection"),
-    db.step(
-      "index_replacements",
-      """
-        create unique index concurrently if not exists replaced_once
-          on inspection (replaces) where replaces is not null
-        """,
-    ),
-    db_rules.on_insert(
-      "replaces_own_void_report",
-      "inspection",
-      """
-        new.replaces is null or (
-          exists (select 1 from voiding where inspection_id = new.replaces) and exists (
-            select 1 from inspection replaced
-            where replaced.id = new.replaces and replaced.premises_id = new.premises_id
-              and replaced.inspector_id = new.inspector_id))
-        """,
-    ),
-
-    // A replacement with the same date takes the void report's place and turn (day_order.stet), and
-    // no other report inherits a turn.
+    rules.index_replacements,
+    rules.replaces_own_void_report,
     db.step("add_inherited_turn", "alter table inspection add inherited_turn bigint"),
-    db_rules.on_insert(
-      "replacement_keeps_its_place",
-      "inspection",
-      """
-        coalesce(
-          (select new.place_in_day = replaced.place_in_day
-              and new.inherited_turn is not distinct from coalesce(replaced.inherited_turn, replaced.id)
-            from inspection replaced
-            where replaced.id = new.replaces and replaced.visited_on = new.visited_on),
-          new.inherited_turn is null)
-        """,
-    ),
+    rules.replacement_keeps_its_place,
     db.step(
       "index_visits_by_turn",
       """
@@ -502,107 +239,20 @@ pub Migrations is db.Schema {
     ),
     db.step("drop_visit_by_premises", "drop index concurrently if exists visit_by_premises"),
     db.step("drop_visit_by_day", "drop index concurrently if exists visit_by_day"),
-
-    // This is `same_inspector` again, among the reports that aren't void. A report that inherits
-    // its turn is of a visit that was already accepted.
-    db_rules.on_insert(
-      "same_inspector_unless_void",
-      "inspection",
-      """
-        new.inherited_turn is not null or false is distinct from (
-          select previous.inspector_id <> new.inspector_id from inspection previous
-          where previous.premises_id = new.premises_id
-            and (previous.visited_on, previous.place_in_day,
-                coalesce(previous.inherited_turn, previous.id))
-              < (new.visited_on, new.place_in_day, new.id)
-            and (previous.is_poor or previous.inspector_id <> new.inspector_id)
-            and not exists (select 1 from voiding where voiding.inspection_id = previous.id)
-          order by previous.visited_on desc, previous.place_in_day desc,
-            coalesce(previous.inherited_turn, previous.id) desc
-          limit 1)
-        """,
-      message: "You gave the last poor result, so another inspector has to re-inspect.",
-    ),
+    retired.same_inspector_unless_void,
     db_rules.drop("same_inspector_in_day_order"),
 
-    // A report's own inspector may void it too. An older build would leave such a void out of the
-    // supervisors' list, so that mustn't start.
-    db_rules.on_insert(
-      "voided_by_supervisor_or_its_inspector",
-      "voiding",
-      """
-        (select role from account where id = new.voided_by) = 'supervisor'
-          or new.voided_by = (select inspector_id from inspection where id = new.inspection_id)
-        """,
-    ),
+    // An older build would leave an inspector's void out of the supervisors' list, so that mustn't
+    // start.
+    rules.voided_by_supervisor_or_its_inspector,
     db_rules.drop("voided_by_a_supervisor").block_rollback(),
-
-    // These repeat void_rules.stet. The database doesn't know the county's zone, so it only refuses
-    // a void once the day of filing is over everywhere.
-    db_rules.on_insert(
-      "inspector_voids_on_day_of_filing",
-      "voiding",
-      """
-        not exists (
-          select 1 from inspection where id = new.inspection_id and inspector_id = new.voided_by
-            and appeal_by - 14 < (now() at time zone 'UTC' - interval '13 hours')::date)
-        """,
-    ),
-    db_rules.on_insert(
-      "inspector_voids_no_appealed_report",
-      "voiding",
-      """
-        new.voided_by <> (select inspector_id from inspection where id = new.inspection_id)
-          or not exists (select 1 from appeal where inspection_id = new.inspection_id)
-        """,
-    ),
-    db_rules.on_insert(
-      "inspector_voids_no_poor_result",
-      "voiding",
-      """
-        not exists (
-          select 1 from inspection where id = new.inspection_id and inspector_id = new.voided_by
-            and is_poor)
-        """,
-    ),
-
-    // This is `same_inspector` again, for reports that aren't poor. A poor one can be recorded
-    // anyway, and whether its inspector asked for that is left to the route.
-    db_rules.on_insert(
-      "same_inspector_unless_poor",
-      "inspection",
-      """
-        new.is_poor or new.inherited_turn is not null or false is distinct from (
-          select previous.inspector_id <> new.inspector_id from inspection previous
-          where previous.premises_id = new.premises_id
-            and (previous.visited_on, previous.place_in_day,
-                coalesce(previous.inherited_turn, previous.id))
-              < (new.visited_on, new.place_in_day, new.id)
-            and (previous.is_poor or previous.inspector_id <> new.inspector_id)
-            and not exists (select 1 from voiding where voiding.inspection_id = previous.id)
-          order by previous.visited_on desc, previous.place_in_day desc,
-            coalesce(previous.inherited_turn, previous.id) desc
-          limit 1)
-        """,
-      message: "You gave the last poor result, so another inspector has to re-inspect.",
-    ),
+    rules.inspector_voids_on_day_of_filing,
+    rules.inspector_voids_no_appealed_report,
+    rules.inspector_voids_no_poor_result,
+    rules.same_inspector_unless_poor,
     db_rules.drop("same_inspector_unless_void"),
-
-    // A kitchen's owner can be corrected until its first appeal, so every appeal stays its owner's.
-    db_rules.on_update(
-      "appealed_premises_keep_their_owner",
-      "premises",
-      """
-        new.owner_id = old.owner_id or not exists (
-          select 1 from inspection join appeal on appeal.inspection_id = inspection.id
-          where inspection.premises_id = new.id)
-        """,
-    ),
-    db_rules.on_update(
-      "still_owned_by_an_owner",
-      "premises",
-      "(select role from account where id = new.owner_id) = 'owner'",
-    ),
+    rules.appealed_premises_keep_their_owner,
+    rules.still_owned_by_an_owner,
     db_rules.drop("premises_keep_their_owner"),
 
     // A report's failed items that were overturned on a report whose turn it inherits, and its
@@ -618,67 +268,10 @@ pub Migrations is db.Schema {
           add carried_has_critical_breach boolean
         """,
     ).block_rollback(),
-
-    // This is `decision_fits_findings` again, with those items passed too.
-    db_rules.on_insert(
-      "decision_fits_standing_findings",
-      "decision",
-      """
-        (new.score, new.has_critical_breach) = (
-          select
-            coalesce(sum(listed.points) filter (where (finding.passed
-              or finding.item = any(new.overturned || inspection.carried_over))), 0),
-            count(*) filter (where listed.is_critical and not finding.passed
-              and finding.item <> all(new.overturned || inspection.carried_over)) > 0
-          from inspection
-          join finding on finding.inspection_id = inspection.id
-          join checklist_item listed
-            on listed.checklist_id = finding.checklist_id and listed.code = finding.item
-          where inspection.id = new.inspection_id and finding.inspection_id = new.inspection_id)
-        """,
-    ),
+    rules.decision_fits_standing_findings,
     db_rules.drop("decision_fits_findings"),
-
-    // This is `inspection_fits_findings` again, and repeats `appeal_rules.carry_over` too, so that
-    // no more rules read `finding`. A report with no carried result has its original one.
-    db_rules.on_insert(
-      "inspection_fits_findings_and_wins",
-      "inspection",
-      """
-        (new.score, new.has_critical_breach, new.carried_over, coalesce(new.carried_score, new.score),
-          coalesce(new.carried_has_critical_breach, new.has_critical_breach)) = (
-          select coalesce(sum(listed.points) filter (where finding.passed), 0),
-            count(*) filter (where listed.is_critical and not finding.passed) > 0,
-            coalesce(array_agg(finding.item order by finding.position) filter (
-              where not finding.passed and finding.item = any(array(
-                select unnest(decision.overturned)
-                from inspection earlier join decision on decision.inspection_id = earlier.id
-                where earlier.premises_id = new.premises_id
-                  and coalesce(earlier.inherited_turn, earlier.id) = new.inherited_turn))),
-              array[]::text[]),
-            coalesce(sum(listed.points) filter (
-              where (finding.passed or finding.item = any(new.carried_over))), 0),
-            count(*) filter (where listed.is_critical
-              and not finding.passed and finding.item <> all(new.carried_over)) > 0
-          from finding join checklist_item listed
-            on listed.checklist_id = finding.checklist_id and listed.code = finding.item
-          where finding.inspection_id = new.id)
-        """,
-    ),
+    rules.inspection_fits_findings_and_wins,
     db_rules.drop("inspection_fits_findings"),
-    db_rules.on_insert(
-      "carried_grade_fits_score",
-      "inspection",
-      """
-        coalesce(new.carried_grade, new.grade) = (
-          select greatest(
-            case when coalesce(new.carried_score, new.score) >= least_for_a then 'A'
-              when coalesce(new.carried_score, new.score) >= least_for_b then 'B'
-              when coalesce(new.carried_score, new.score) >= least_for_c then 'C' else 'F' end,
-            case when coalesce(new.carried_has_critical_breach, new.has_critical_breach)
-              then critical_cap else 'A' end)
-          from checklist where id = new.checklist_id)
-        """,
-    ),
+    rules.carried_grade_fits_score,
   ]
 }
