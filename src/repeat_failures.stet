@@ -9,6 +9,7 @@ import ./access { Supervisor, User }
 import ./day_order { Place }
 import ./grading { Code }
 import ./inputs { Paging }
+import ./standing
 import ./visits { Visit }
 
 pub fn add_routes(edit router: http.Router<access.Login>) {
@@ -49,9 +50,11 @@ fn list_repeats(supervisor: Supervisor, filter: Filter, paging: Paging) -> Page<
   db.page<Repeat>(rows, visits.repeats_order<Repeat>(), paging.page())
 }
 
-data Inspected is Row { visit: Visit, has_critical_breach: Bool, carried_over: List<Code> }
+// This is the critical breach as submitted, which is enough to pass over most visits.
+data Inspected is Row { visit: Visit, has_critical_breach: Bool }
 
-// The earlier visit is found among all that count, so a clean one in between ends the run.
+// The earlier visit is found among all that count, so a clean one in between ends the run. An item
+// isn't a repeat if its owner has won it at either visit.
 // `offset 0` has Postgres look up the breaches of each pair of visits. Without it, it may pair up
 // all of the county's breaches by item first, which takes minutes.
 fn repeats(supervisor: Supervisor) -> sql.Rows<Repeat> {
@@ -73,7 +76,9 @@ fn repeats(supervisor: Supervisor) -> sql.Rows<Repeat> {
       select item, title from {breaches} breach
       where breach.inspection_id = later.id and breach.item = any(array(
         select before.item from {breaches} before where before.inspection_id = earlier.id))
-        and breach.item <> all(earlier.carried_over || later.carried_over)
+        and not exists (
+          select 1 from {standing.wins(supervisor.user)} won
+          where won.inspection_id in (earlier.id, later.id) and breach.item = any(won.items))
       offset 0) again
     join {access.premises(supervisor.user)} on premises.id = later.premises_id
     join {inspectors} earlier_by on earlier_by.id = earlier.inspector_id
@@ -84,16 +89,13 @@ fn repeats(supervisor: Supervisor) -> sql.Rows<Repeat> {
 
 data Breach is Row { inspection_id: Int, item: Code, title: Text }
 
-// The failed items that were critical in their own visit's version, and haven't been overturned by
-// a decision on that report.
+// The failed items that were critical in their own visit's version, as they were submitted.
 fn critical_breaches(user: User) -> sql.Rows<Breach> {
   """
     select finding.inspection_id, finding.item, listed.title
     from {access.findings(user)}
     join {access.checklist_items()} listed
       on listed.checklist_id = finding.checklist_id and listed.code = finding.item
-    where not finding.passed and listed.is_critical and not exists (
-      select 1 from {access.decisions(user)}
-      where decision.inspection_id = finding.inspection_id and finding.item = any(overturned))
+    where not finding.passed and listed.is_critical
     """
 }

@@ -37,7 +37,6 @@ pub data Summary is Row {
   score: Int,
   grade: Grade,
   has_critical_breach: Bool,
-  carried_over: List<Code> = [],
 
   // As the inspector's findings gave them.
   original_score: Int,
@@ -57,7 +56,6 @@ pub Summary is Json {
   skip place_in_day
   skip turn
   skip is_poor
-  skip carried_over
 }
 
 pub Summary is row_ids.Searchable
@@ -115,9 +113,13 @@ fn list_due(viewer: Viewer, paging: Paging) -> Page<Summary> {
   db.page<Summary>(due, visits.due_order<Summary>(), paging.page())
 }
 
+// A report that's read alone says what was carried over, and one in a list doesn't.
+data Found is Row { summary: Summary, carried_over: List<Code> }
+
 // Fails with 404 if it's another owner's.
 pub fn load(edit tx: Tx, user: User, id: Id<Inspections>) -> Inspection {
-  summary = error.found(tx.find<Summary>(reinspections.with_both_ends(user), id))
+  Found { summary, carried_over } =
+    error.found(tx.find<Found>(reinspections.with_both_ends(user), id))
   findings = tx.all<Finding>(
     "select * from {access.findings(user)} where inspection_id = {id} order by position"
   )
@@ -129,6 +131,5 @@ pub fn load(edit tx: Tx, user: User, id: Id<Inspections>) -> Inspection {
     none
   }
 
-  carried_over = summary.carried_over
   Inspection { summary: format.Flat(summary), findings, carried_over, appeal, decision, void }
 }

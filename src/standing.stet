@@ -51,3 +51,14 @@ pub fn reports(user: User) -> Rows<Standing> {
     left join {access.decisions(user)} on decision.inspection_id = report.id
     """
 }
+
+pub data Wins is Row { inspection_id: Int, items: List<Code> }
+
+// Each report's failed items that no longer stand, whether they were carried over to it or
+// overturned by its own decision.
+pub fn wins(user: User) -> Rows<Wins> {
+  """
+    select id as inspection_id, carried_over || overturned as items from {access.inspections(user)}
+    left join {access.decisions(user)} on decision.inspection_id = inspection.id
+    """
+}
