@@ -24,17 +24,18 @@ pub fn check_appeal(contested: [Code], breaches: [Code], today: Date, last_day: 
 
 pub data NotContested { item: Code }
 
+// What a supervisor has to decide on.
+pub data Case {
+  breaches: List<Code>,      // The items that the report failed.
+  carried_over: List<Code>,  // Those that were overturned before it was filed.
+  contested: List<Code>,     // Those that the appeal names.
+}
+
 // Grades the visit again by its own rubric, as if the overturned items had passed, along with those
 // that were carried over. So a supervisor decides findings and never picks a grade.
-pub fn decide(
-  rubric: Rubric,
-  breaches: [Code],
-  carried_over: [Code],
-  contested: [Code],
-  overturned: [Code],
-) -> Outcome {
-  spec standing = breaches.filter(code => not carried_over.has(code))
-  claim succeeds == every code in overturned { contested.has(code) }
+pub fn decide(rubric: Rubric, case: Case, overturned: [Code]) -> Outcome {
+  spec standing = case.breaches.filter(code => not case.carried_over.has(code))
+  claim succeeds == every code in overturned { case.contested.has(code) }
   claim if succeeds {
     result == rubric.assess(standing.filter(code => not overturned.has(code)))
   }
@@ -55,10 +56,10 @@ pub fn decide(
   }
 
   for item in overturned {
-    if not contested.has(item) { fail NotContested { item } }
+    if not case.contested.has(item) { fail NotContested { item } }
   }
 
-  rubric.assess(without(without(breaches, carried_over), overturned))
+  rubric.assess(without(without(case.breaches, case.carried_over), overturned))
 }
 
 fn without(breaches: [Code], overturned: [Code]) -> List<Code> {

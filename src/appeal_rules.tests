@@ -24,11 +24,14 @@ test "the cap lifts only when every critical breach is overturned" {
   }
 
   both: List<Code> = ["raw-meat", "pests"]
-  expect decide(rubric, both, [], both, ["pests"]).grade == :c
-  expect decide(rubric, both, [], both, both).grade == :a
-  expect decide(rubric, both, [], ["pests"], both) fails NotContested { item: "raw-meat" }
+  case = Case { breaches: both, carried_over: [], contested: both }
+  expect decide(rubric, case, ["pests"]).grade == :c
+  expect decide(rubric, case, both).grade == :a
+  expect decide(rubric, Case { ..case, contested: ["pests"] }, both) fails NotContested {
+    item: "raw-meat",
+  }
 
   expect carry_over(rubric, both, ["pests", "walls"]).items == ["pests"]
   expect carry_over(rubric, both, ["pests"]).outcome.grade == :c
-  expect decide(rubric, both, ["pests"], both, ["raw-meat"]).grade == :a
+  expect decide(rubric, Case { ..case, carried_over: ["pests"] }, ["raw-meat"]).grade == :a
 }

@@ -71,11 +71,13 @@ fn decide_appeal(
   voiding.check_not_void(inspection)
   inputs.check_distinct(new.overturned)
   rubric = checklists.load(edit tx, inspection.summary.value.checklist_id).rubric()
-  breaches = findings.breaches(inspection.findings)
-  carried_over = inspection.carried_over
-  outcome = appeal_rules.decide(
-    rubric, breaches, carried_over, appeal.items, new.overturned,
-  ) catch e {
+  case = appeal_rules.Case {
+    breaches: findings.breaches(inspection.findings),
+    carried_over: inspection.carried_over,
+    contested: appeal.items,
+  }
+
+  outcome = appeal_rules.decide(rubric, case, new.overturned) catch e {
     fail inputs.wrong_item(e.item, "isn't part of the appeal", code: "not_contested")
   }
 

@@ -5,7 +5,7 @@ import sql { Sql }
 import server/db { Db }
 import server/scenarios { day }
 import server/test_db
-import ./appeal_rules
+import ./appeal_rules { Case }
 import ./county {
   County, checklist_json, new_county, new_kitchen, new_person, skip_days, skip_time, test_keys,
   with_server,
@@ -448,7 +448,11 @@ test "the database saves a decision with the proved result, and with no other" {
       inspection = at + 1
       expect county.post_appeal(here.olga, inspection, failed.map(code => code)).status() == 201
 
-      right = appeal_rules.decide(rubric, failed, [], failed, overturned)
+      right = appeal_rules.decide(
+        rubric,
+        Case { breaches: failed, carried_over: [], contested: failed },
+        overturned,
+      )
       ruling = Ruling { inspection, by: here.sue.id, overturned, outcome: right }
       for outcome in near_misses(right) {
         expect_refused("decision_", Ruling { ..ruling, outcome }.insert())
@@ -643,14 +647,15 @@ test "the database refuses a decision that brings back an item that was carried 
     expect county.post_appeal(here.olga, 3, ["floors", "pests"]).status() == 201
 
     overturned: List<Code> = each([], ["pests"])
+    case = Case { breaches: visit.failed, carried_over: ["floors"], contested: overturned }
     ruling = Ruling {
       inspection: 3,
       by: here.sue.id,
       overturned,
-      outcome: appeal_rules.decide(rubric, visit.failed, ["floors"], overturned, overturned),
+      outcome: appeal_rules.decide(rubric, case, overturned),
     }
 
-    outcome = appeal_rules.decide(rubric, visit.failed, [], overturned, overturned)
+    outcome = appeal_rules.decide(rubric, Case { ..case, carried_over: [] }, overturned)
     expect_refused("decision_fits_standing_findings", Ruling { ..ruling, outcome }.insert())
     expect_accepted(ruling.insert())
   })
