@@ -1,6 +1,6 @@
 // A date can't settle the order of one day's visits, so a report has to say where it goes.
-// A kitchen's visits are ordered by `(visited_on, place_in_day, turn)`. A report's turn is its id,
-// unless it replaces one with the same date. It then inherits that one's place and turn.
+// Within a day, visits go by their place and then by their turn. A report's turn is its id, unless
+// it replaces one with the same date. It then inherits that one's place and turn.
 import json { Json }
 import sql { Row }
 

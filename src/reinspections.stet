@@ -1,10 +1,7 @@
 // A poor result's re-inspection is the first later visit by another inspector.
 import sql { Row, Rows, Sql }
-import time { Date }
 import server/db { Tx }
-import server/row_ids { Id }
-import ./access { Premises, User }
-import ./day_order { Place }
+import ./access { User }
 import ./standing { Standing }
 import ./visits { Visit }
 
@@ -54,18 +51,11 @@ pub fn with_both_ends(user: User) -> Rows<WithBothEnds> {
 
 // ## Who may visit
 
-// Whether a visit there would come after its inspector's poor result, with nobody else's between.
+// Whether a new visit would come after its inspector's poor result, with nobody else's between.
 // The database also refuses one that isn't poor itself, but its refusal has no code.
-pub fn follows_own_poor_result(
-  edit tx: Tx,
-  inspector: User,
-  kitchen: Id<Premises>,
-  day: Date,
-  place: Place,
-) -> Bool {
+pub fn follows_own_poor_result(edit tx: Tx, inspector: User, ahead: Rows<Visit>) -> Bool {
   preceded_by = tx.one<Int>("""
-    select inspector_id from {visits.ahead_of(inspector, kitchen, day, place)} visit
-    where (is_poor or inspector_id <> {inspector.id})
+    select inspector_id from {ahead} visit where (is_poor or inspector_id <> {inspector.id})
     order by {visits.latest_first} limit 1
     """)
   preceded_by == some(inspector.id)
