@@ -2,11 +2,12 @@
 // row beside the inspection, which stays as it was.
 import error
 import json { Json }
+import sql { Where }
 import server/db { Page, Tx }
 import server/http { Created }
 import server/row_ids { Id }
 import server/verbs { Verbs }
-import ./access { Inspections, Owner, Supervisor, Viewer }
+import ./access { Appeals, Inspections, Owner, Supervisor, User, Viewer }
 import ./appeal_rules
 import ./calendar
 import ./checklists
@@ -97,21 +98,22 @@ data Filter is http.Query { status: Status? = none }
 // The oldest comes first.
 fn list_appeals(viewer: Viewer, filter: Filter, paging: Paging) -> Page<Appeal> {
   var appeals = access.appeals(viewer.user)
-  if filter.status is some(status) {
-    appeals = appeals.where("""
-      {status == :decided} = exists (
-        select 1 from {access.decisions(viewer.user)}
-        where decision.inspection_id = appeal.inspection_id)
-      """)
-  }
-
-  if filter.status is some(status) and status != :decided {
-    appeals = appeals.where("""
-      {status == :moot} = exists (
-        select 1 from {access.voidings(viewer.user)}
-        where voiding.inspection_id = appeal.inspection_id)
-      """)
-  }
-
+  if filter.status is some(status) { appeals = appeals.where(has_status(viewer.user, status)) }
   db.page<Appeal>(appeals, "filed_at, inspection_id", paging.page())
+}
+
+fn has_status(user: User, status: Status) -> Where<Appeals> {
+  match status {
+    :pending => "not ({is_decided(user)}) and not ({is_of_void_report(user)})"
+    :decided => is_decided(user)
+    :moot => "not ({is_decided(user)}) and {is_of_void_report(user)}"
+  }
+}
+
+fn is_decided(user: User) -> Where<Appeals> {
+  "exists (select 1 from {access.decisions(user)} where inspection_id = appeal.inspection_id)"
+}
+
+fn is_of_void_report(user: User) -> Where<Appeals> {
+  "exists (select 1 from {access.voidings(user)} where inspection_id = appeal.inspection_id)"
 }
