@@ -7,7 +7,7 @@ import server/test_db
 import server/two_worlds
 import ./county {
   County, Person, admin, new_county, new_kitchen, new_person, post_appeal, post_checklist,
-  post_decision, post_void, report_json, test_keys, with_server,
+  post_decision, post_owner, post_void, report_json, test_keys, with_server,
 }
 
 with scenarios
@@ -99,7 +99,7 @@ fn set_up_kitchen(name: Str, has_replacement: Bool) -> Customer {
   }
 
   annex = new_kitchen(here.sue, "{name}'s annex", here.olga)
-  _ = county.post_owner(here.sue, annex, here.olga.id)
+  _ = post_owner(here.sue, annex, here.olga.id)
 
   draft = post_checklist(here.sue, "{2100 + here.olga.id}-01-01").int_at("id")
   _ = here.sue.client.delete("/checklists/{draft}")
@@ -186,7 +186,7 @@ test "another owner can't tell that a kitchen had a visit, an appeal, a decision
     })
 
     // The test couldn't make up an appeal that names the right item.
-    for item in ["pests", "floors"] { _ = post_appeal(omar, made.int_at("id"), [item]) }
+    for item in ["pests", "floor"] { _ = post_appeal(omar, made.int_at("id"), [item]) }
     worlds.also_get([
       "/appeals?limit=1", "/appeals?status=moot", "/reinspections-due?limit=1", "/premises?limit=1",
     ])

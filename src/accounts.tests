@@ -2,7 +2,7 @@ import keys
 import tasks
 import server/scenarios { anonymous, wait }
 import ./county {
-  Person, admin, new_county, new_person, post_account, test_keys, with_server, with_token,
+  Person, admin, new_person, post_account, test_keys, with_county, with_server, with_token,
 }
 
 with scenarios
@@ -34,8 +34,7 @@ test "a token works until it's replaced or revoked" {
 }
 
 test "a report that's still arriving when its token is revoked isn't saved" {
-  with_server(() => {
-    here = new_county()
+  with_county(here => {
     slow_ida = Person { ..here.ida, client: here.ida.client.with_slow_body(2s) }
     (report, revocation) = tasks.all(
       () => here.inspect(slow_ida, "2027-03-01", ["pests"]),

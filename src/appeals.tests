@@ -2,17 +2,15 @@ import keys
 import tasks
 import server/scenarios
 import ./county {
-  checklist_json, new_county, new_person, post_appeal, post_decision, refusal, result_of, skip_days,
-  test_keys, with_server,
+  County, appealed_ids, checklist_json, new_person, post_appeal, post_decision, refusal, result_of,
+  saved_id, skip_days, test_keys, with_county,
 }
-import ./kitchen { report, saved_id, with_kitchen }
 
 with scenarios
 with Keys, keys.KeyChecks = test_keys()
 
 test "only its owner appeals an inspection, and filing changes no grade" {
-  with_server(() => {
-    here = new_county()
+  with_county(here => {
     omar = new_person("Omar", "owner")
     id = here.inspect(here.ida, "2027-03-01", ["pests"]).int_at("id")
     expect post_appeal(omar, id, ["pests"]).status() == 404
@@ -28,32 +26,29 @@ test "only its owner appeals an inspection, and filing changes no grade" {
 }
 
 test "an appeal names failed items, each once" {
-  with_server(() => {
-    here = new_county()
+  with_county(here => {
     id = here.inspect(here.ida, "2027-03-01", ["pests"]).int_at("id")
-    expect refusal(post_appeal(here.olga, id, ["pests", "floors"])) == "400 not_a_breach"
+    expect refusal(post_appeal(here.olga, id, ["pests", "floor"])) == "400 not_a_breach"
     expect refusal(post_appeal(here.olga, id, ["pests", "pests"])) == "400 repeated_item"
     expect post_appeal(here.olga, id, []).status() == 400
   })
 }
 
 test "an owner has 14 days from the report, however long ago the visit was" {
-  with_server(() => {
-    here = new_county()
-    first = here.inspect(here.ida, "2027-01-05", ["floors"])
-    second = here.inspect(here.ida, "2027-01-06", ["floors"])
+  with_county(here => {
+    first = here.inspect(here.ida, "2027-01-05", ["floor"])
+    second = here.inspect(here.ida, "2027-01-06", ["floor"])
     expect first.text_at("appeal_by") == "2027-03-15"
 
     skip_days(14)
-    expect post_appeal(here.olga, first.int_at("id"), ["floors"]).status() == 201
+    expect post_appeal(here.olga, first.int_at("id"), ["floor"]).status() == 201
     skip_days(1)
-    expect refusal(post_appeal(here.olga, second.int_at("id"), ["floors"])) == "409 too_late"
+    expect refusal(post_appeal(here.olga, second.int_at("id"), ["floor"])) == "409 too_late"
   })
 }
 
 test "an inspection is appealed once, even if two appeals arrive together" {
-  with_server(() => {
-    here = new_county()
+  with_county(here => {
     id = here.inspect(here.ida, "2027-03-01", ["pests"]).int_at("id")
     statuses = tasks.map_index(2, _ => post_appeal(here.olga, id, ["pests"]).status())
     expect statuses.sorted() == [201, 409]
@@ -64,11 +59,10 @@ test "an inspection is appealed once, even if two appeals arrive together" {
 // ## Decisions
 
 test "a decision changes the grade, and leaves the findings as they were submitted" {
-  with_server(() => {
-    here = new_county()
-    submitted = here.inspect(here.ida, "2027-03-01", ["pests", "floors"])
+  with_county(here => {
+    submitted = here.inspect(here.ida, "2027-03-01", ["pests", "floor"])
     id = submitted.int_at("id")
-    _ = post_appeal(here.olga, id, ["pests", "floors"])
+    _ = post_appeal(here.olga, id, ["pests", "floor"])
     expect post_decision(here.sue, id, ["pests"]).status() == 201
 
     shown = here.olga.client.get("/inspections/{id}")
@@ -87,22 +81,20 @@ test "a decision changes the grade, and leaves the findings as they were submitt
 }
 
 test "an appeal is decided by the visit's version, even after another has come into force" {
-  with_server(() => {
-    here = new_county()
+  with_county(here => {
     id = here.inspect(here.ida, "2027-03-01", ["pests", "raw-meat"]).int_at("id")
     _ = post_appeal(here.olga, id, ["pests"])
     harsher = checklist_json("2027-03-02").replace(`"C"`, `"F"`)
     expect here.sue.client.post("/checklists", harsher).status() == 201
 
     skip_days(30)
-    expect result_of(post_decision(here.sue, id, ["pests"])) == "98 C"
+    expect result_of(post_decision(here.sue, id, ["pests"])) == "95 C"
   })
 }
 
 test "only a supervisor decides, only on what was contested, and only once" {
-  with_server(() => {
-    here = new_county()
-    id = here.inspect(here.ida, "2027-03-01", ["pests", "floors"]).int_at("id")
+  with_county(here => {
+    id = here.inspect(here.ida, "2027-03-01", ["pests", "floor"]).int_at("id")
     expect post_decision(here.sue, id, []).status() == 404
 
     _ = post_appeal(here.olga, id, ["pests"])
@@ -110,7 +102,7 @@ test "only a supervisor decides, only on what was contested, and only once" {
       expect post_decision(other, id, ["pests"]).status() == 403
     }
 
-    expect refusal(post_decision(here.sue, id, ["floors"])) == "400 not_contested"
+    expect refusal(post_decision(here.sue, id, ["floor"])) == "400 not_contested"
     expect count_appeals(here, "pending") == 1 and count_appeals(here, "decided") == 0
 
     expect result_of(post_decision(here.sue, id, [])) == "82 C"
@@ -120,24 +112,23 @@ test "only a supervisor decides, only on what was contested, and only once" {
 }
 
 test "a decision that lists an item twice is refused, and leaves the appeal pending" {
-  with_kitchen(here => {
-    id = saved_id(report(here, here.ida, "02-01", ["raw-meat", "floor"]))
+  with_county(here => {
+    id = saved_id(here.inspect(here.ida, "2026-02-01", ["raw-meat", "floor"]))
     expect result_of(post_appeal(here.olga, id, ["raw-meat", "floor"])) == "80 C"
 
     twice = post_decision(here.sue, id, ["floor", "floor"])
     expect refusal(twice) == "400 repeated_item" and twice.text_at("field") == "floor"
-    expect county.appealed_ids(here.sue, "pending") == [id]
+    expect appealed_ids(here.sue, "pending") == [id]
     expect result_of(post_decision(here.sue, id, ["floor"])) == "95 C"
   })
 }
 
-fn count_appeals(here: county.County, status: Str) -> Int {
+fn count_appeals(here: County, status: Str) -> Int {
   here.sue.client.get("/appeals?status={status}").int_at("items.size")
 }
 
 test "when two supervisors decide at once, the grade is the one whose decision was accepted" {
-  with_server(() => {
-    here = new_county()
+  with_county(here => {
     sam = new_person("Sam", "supervisor")
     id = here.inspect(here.ida, "2027-03-01", ["pests"]).int_at("id")
     _ = post_appeal(here.olga, id, ["pests"])

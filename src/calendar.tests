@@ -4,10 +4,9 @@ import time
 import server/scenarios { kill, start }
 import server/test_db
 import ./county {
-  County, new_county, new_kitchen, post_appeal, post_checklist, post_void, refusal, skip_time,
-  test_keys, with_key, with_settings,
+  County, new_county, new_kitchen, post_appeal, post_checklist, post_void, refusal, saved_id,
+  skip_time, test_keys, with_key, with_settings,
 }
-import ./kitchen { saved_id }
 
 with scenarios
 with Keys, keys.KeyChecks = test_keys()
@@ -61,20 +60,20 @@ test "the days to appeal count from the county's day of the report, and end at i
   in_each_place(place => {
     here = new_county()
     skip_to(place.march_3, early_by: 10s)
-    in_time = here.inspect(here.ida, "2027-03-01", ["floors"])
-    too_late = here.inspect(here.ida, "2027-03-01", ["floors"], same_day: "after")
+    in_time = here.inspect(here.ida, "2027-03-01", ["floor"])
+    too_late = here.inspect(here.ida, "2027-03-01", ["floor"], same_day: "after")
     expect too_late.text_at("appeal_by") == "2027-03-16"
 
     skip_to(place.march_3)
-    next_day = here.inspect(here.ida, "2027-03-01", ["floors"], same_day: "after")
+    next_day = here.inspect(here.ida, "2027-03-01", ["floor"], same_day: "after")
     expect next_day.text_at("appeal_by") == "2027-03-17"
 
     skip_to(place.march_17, early_by: 10s)
-    expect post_appeal(here.olga, in_time.int_at("id"), ["floors"]).status() == 201
+    expect post_appeal(here.olga, in_time.int_at("id"), ["floor"]).status() == 201
 
     skip_to(place.march_17)
-    expect refusal(post_appeal(here.olga, too_late.int_at("id"), ["floors"])) == "409 too_late"
-    expect post_appeal(here.olga, next_day.int_at("id"), ["floors"]).status() == 201
+    expect refusal(post_appeal(here.olga, too_late.int_at("id"), ["floor"])) == "409 too_late"
+    expect post_appeal(here.olga, next_day.int_at("id"), ["floor"]).status() == 201
 
     // The database's own check of the deadline goes by these.
     expect test_db.rows("select filed_on from appeal order by inspection_id")
@@ -89,8 +88,8 @@ test "an inspector may void a report until the county's midnight, whatever the d
     skip_to(place.march_3, early_by: 15h)
     first = saved_id(here.inspect(here.ida, "2027-03-01", []))
     second = saved_id(next_door.inspect(here.ida, "2027-03-01", []))
-    appealed = saved_id(here.inspect(here.ida, "2027-03-02", ["floors"]))
-    expect post_appeal(here.olga, appealed, ["floors"]).status() == 201
+    appealed = saved_id(here.inspect(here.ida, "2027-03-02", ["floor"]))
+    expect post_appeal(here.olga, appealed, ["floor"]).status() == 201
 
     skip_to(place.march_3, early_by: 10s)
     voided = post_void(with_key(here.ida), first)

@@ -2,10 +2,9 @@ import keys
 import tasks
 import server/scenarios { Reply, hour, wait }
 import ./county {
-  checklist_json, county_without_checklist, new_county, new_person, post_checklist, refusal,
-  test_keys, with_server, with_settings,
+  County, checklist_json, county_without_checklist, listed_ids, new_county, new_person,
+  post_checklist, race, refusal, test_keys, with_county, with_server, with_settings,
 }
-import ./kitchen
 
 with scenarios
 with Keys, keys.KeyChecks = test_keys()
@@ -32,13 +31,13 @@ test "a checklist that makes no sense is refused" {
   with_server(() => {
     sue = new_person("Sue", "supervisor")
     for (right, wrong) in [
-      (`"pests"`, `"floors"`),
+      (`"pests"`, `"floor"`),
       (`"pests"`, `"Pests"`),
       (`"a":90`, `"a":101`),
       (`"a":90`, `"a":80`),
       (`"c":70`, `"c":0`),
       (`"C"`, `"A"`),
-      (`"points":2`, `"points":-2`),
+      (`"points":5`, `"points":-5`),
       (`,"is_critical":true`, ""),
     ] {
       body = checklist_json("2027-01-01").replace(right, wrong)
@@ -108,8 +107,7 @@ test "the version in force is the last to have started, in whatever order they w
 }
 
 test "once a report is saved, a version can be withdrawn only before its first day" {
-  with_server(() => {
-    here = new_county()
+  with_county(here => {
     sue = here.sue
     today = post_checklist(sue, "2027-03-01").int_at("id")
     tomorrow = post_checklist(sue, "2027-03-02").int_at("id")
@@ -146,37 +144,35 @@ test "a county enters and mends its past versions until its first report" {
 }
 
 test "versions are listed with the latest to start first, and a withdrawn one is gone" {
-  kitchen.with_kitchen(here => {
+  with_county(here => {
     january = here.olga.client.get("/checklists/in-force").int_at("id")
     june = post_checklist(here.sue, "2026-06-01").int_at("id")
     march = post_checklist(here.sue, "2026-03-01").int_at("id")
-    expect county.listed_ids(here.olga, "/checklists") == [june, march, january]
+    expect listed_ids(here.olga, "/checklists") == [june, march, january]
 
     expect here.sue.client.delete("/checklists/{march}").status() == 204
     expect here.olga.client.get("/checklists/{march}").status() == 404
     expect here.sue.client.delete("/checklists/{march}").status() == 404
-    expect county.listed_ids(here.olga, "/checklists") == [june, january]
+    expect listed_ids(here.olga, "/checklists") == [june, january]
   })
 }
 
 test "a report that's refused settles no version" {
-  with_server(() => {
-    here = new_county()
-    expect refusal(here.inspect(here.ida, "2026-03-01", [])) == "409 no_checklist"
+  with_county(here => {
+    expect refusal(here.inspect(here.ida, "2025-03-01", [])) == "409 no_checklist"
     expect here.sue.client.delete("/checklists/1").status() == 204
-    expect post_checklist(here.sue, "2026-01-01").status() == 201
+    expect post_checklist(here.sue, "2025-01-01").status() == 201
   })
 }
 
 // Sends the county's first report, for February 1, at the same time as Sue's `change`.
-fn race_first_report(here: county.County, change: fn() -> Reply) -> (Reply, Reply) {
-  county.race(here.ida, () => here.inspect(here.ida, "2027-02-01", []), here.sue, () => change())
+fn race_first_report(here: County, change: fn() -> Reply) -> (Reply, Reply) {
+  race(here.ida, () => here.inspect(here.ida, "2027-02-01", []), here.sue, () => change())
 }
 
 test "a past version that races with the first report either grades it or is refused" {
   set_time_limit(2m)
-  with_server(() => {
-    here = new_county()
+  with_county(here => {
     (report, published) = race_first_report(here, () => post_checklist(here.sue, "2027-01-15"))
     if published.status() == 201 {
       expect report.int_at("checklist_id") == published.int_at("id")
@@ -188,8 +184,7 @@ test "a past version that races with the first report either grades it or is ref
 
 test "a version that's withdrawn during the first report either goes or grades it" {
   set_time_limit(2m)
-  with_server(() => {
-    here = new_county()
+  with_county(here => {
     id = post_checklist(here.sue, "2027-01-15").int_at("id")
     (report, withdrawn) = race_first_report(here, () => here.sue.client.delete("/checklists/{id}"))
     if withdrawn.status() == 204 {

@@ -60,10 +60,10 @@ pub fn checklist_json(effective_from: Str) -> Text {
     "DAY",
     effective_from,
   )
-    + `{"code":"raw-meat","title":"Raw meat is below salad","points":2,"is_critical":true},`
+    + `{"code":"raw-meat","title":"Raw meat is below salad","points":5,"is_critical":true},`
     + `{"code":"pests","title":"No sign of pests","points":3,"is_critical":true},`
-    + `{"code":"floors","title":"Floors are clean","points":15,"is_critical":false},`
-    + `{"code":"walls","title":"Walls are clean","points":80,"is_critical":false}]}`
+    + `{"code":"floor","title":"The floor is clean","points":15,"is_critical":false},`
+    + `{"code":"rest","title":"The rest is clean","points":77,"is_critical":false}]}`
 }
 
 pub fn post_checklist(by: Person, effective_from: Str) -> Reply {
@@ -87,12 +87,14 @@ pub fn post_owner(by: Person, kitchen: Int, owner_id: Int) -> Reply {
 
 // ## Inspections
 
-// Sue supervises Ida and Jon, Olga owns the kitchen, and a checklist has been in force all year.
+// Sue supervises Ida and Jon, Olga owns the kitchen, and a checklist has been in force since 2026.
 pub data County { sue: Person, ida: Person, jon: Person, olga: Person, kitchen: Int }
+
+pub fn with_county(scene: fn(County)) { with_server(() => scene(new_county())) }
 
 pub fn new_county() -> County {
   here = county_without_checklist()
-  expect post_checklist(here.sue, "2027-01-01").status() == 201
+  expect post_checklist(here.sue, "2026-01-01").status() == 201
   here
 }
 
@@ -108,7 +110,7 @@ pub fn county_without_checklist() -> County {
   }
 }
 
-const usual_items: [Str] = ["raw-meat", "pests", "floors", "walls"]
+pub const usual_items: [Str] = ["raw-meat", "pests", "floor", "rest"]
 
 pub fn report_json(
   visited_on: Str,
@@ -160,6 +162,8 @@ pub fn post_void(by: Person, inspection_id: Int, reason: Str = "Wrong kitchen") 
   by.client.post("/inspections/{inspection_id}/void", json.object().text("reason", reason).finish())
 }
 
+pub fn void(here: County, id: Int) { expect saved_id(post_void(here.sue, id)) == id }
+
 // ## Races
 
 type Winner = first | second | either
@@ -208,11 +212,18 @@ fn overtake(slow: Person, winner: fn() -> Reply, loser: fn() -> Reply) -> (Reply
 
 // ## Replies
 
+pub fn saved_id(reply: Reply) -> Int {
+  expect reply.status() == 201
+  reply.int_at("id")
+}
+
 // Returns an inspection's score and grade, as in "85 B".
 pub fn result_of(reply: Reply) -> Text { "{reply.int_at("score")} {reply.text_at("grade")}" }
 
 // Returns a refusal's status and code, as in "409 day_taken".
 pub fn refusal(reply: Reply) -> Text { "{reply.status()} {reply.text_at("code")}" }
+
+// ## What people see
 
 data Listing is json.Json { items: List<json.RawJson>, next: Text? = none }
 
@@ -238,4 +249,26 @@ pub fn listed_ids(viewer: Person, path: Str, field: Str = "id") -> List<Int> {
 pub fn appealed_ids(viewer: Person, status: Str? = none) -> List<Int> {
   query = status.map(word => "?status={word}") else ""
   listed_ids(viewer, "/appeals{query}", "inspection_id")
+}
+
+pub fn shown(here: County, id: Int) -> Reply { here.olga.client.get("/inspections/{id}") }
+pub fn due(viewer: Person) -> List<Int> { listed_ids(viewer, "/reinspections-due") }
+
+pub fn history(here: County) -> List<Int> {
+  listed_ids(here.olga, "/premises/{here.kitchen}/inspections")
+}
+
+pub fn grade(here: County) -> Text {
+  letter = here.olga.client.get("/premises/{here.kitchen}").text_at("grade")
+  expect here.olga.client.get("/premises").text_at("items.0.grade") == letter
+  letter
+}
+
+pub fn repeats(here: County, query: Str = "") -> List<Text> {
+  reply = here.sue.client.get("/reports/repeat-critical-failures{query}")
+  List.filled_by(reply.int_at("items.size"), at => {
+    ["item", "earlier_inspector_name", "later_inspector_name"]
+      .map(field => reply.text_at("items.{at}.{field}"))
+      .join(" ")
+  })
 }

@@ -7,8 +7,9 @@ import server/scenarios { day }
 import server/test_db
 import ./appeal_rules { Case }
 import ./county {
-  County, checklist_json, new_county, new_kitchen, new_person, skip_days, skip_time, test_keys,
-  with_server,
+  County, Person, listed_ids, new_county, new_kitchen, new_person, post_appeal, post_checklist,
+  post_decision, post_void, report_json, result_of, skip_days, skip_time, test_keys, with_county,
+  with_server, with_token,
 }
 import ./grading { Cap, Code, Grade, Item, Outcome, Rubric, Thresholds }
 import ./main
@@ -32,8 +33,7 @@ fn expect_refused(by_rule: Str, statement: sql.Statement) {
 }
 
 test "the database keeps findings as they were submitted" {
-  with_server(() => {
-    here = new_county()
+  with_county(here => {
     _ = here.inspect(here.ida, "2027-02-01", ["pests"])
     expect_refused("finding_is_final", "update finding set passed = true")
     expect_refused("finding_is_kept", "delete from finding where not passed")
@@ -75,8 +75,7 @@ test "the database keeps a checklist as it was published" {
 }
 
 test "the database keeps each visit under the version of its day" {
-  with_server(() => {
-    here = new_county()
+  with_county(here => {
     _ = here.inspect(here.ida, "2027-02-01", [])
     expect_refused(
       "A visit has been recorded",
@@ -89,7 +88,7 @@ test "the database keeps each visit under the version of its day" {
 
     expect_refused("checklist_id", "delete from checklist")
 
-    april = county.post_checklist(here.sue, "2027-04-01").int_at("id")
+    april = post_checklist(here.sue, "2027-04-01").int_at("id")
     skip_days(31)
     visit = Visit { ..clean_visit(here), visited_on: "2027-04-01", appeal_by: "2027-04-15" }
     expect_refused("graded_by_version_in_force", visit.insert())
@@ -98,15 +97,14 @@ test "the database keeps each visit under the version of its day" {
 }
 
 test "the database keeps an appeal and its decision" {
-  with_server(() => {
-    here = new_county()
+  with_county(here => {
     id = here.inspect(here.ida, "2027-02-01", ["pests"]).int_at("id")
-    _ = county.post_appeal(here.olga, id, ["pests"])
+    _ = post_appeal(here.olga, id, ["pests"])
     expect_refused("appeal_is_final", "update appeal set reason = 'Another'")
     expect_refused("appeal_is_kept", "delete from appeal")
     expect_refused("appeal_pkey", "insert into appeal select * from appeal")
 
-    _ = county.post_decision(here.sue, id, [])
+    _ = post_decision(here.sue, id, [])
     expect_refused("decision_is_final", "update decision set grade = 'A'")
     expect_refused("decision_is_kept", "delete from decision")
     expect_refused("decision_pkey", "insert into decision select * from decision")
@@ -114,8 +112,7 @@ test "the database keeps an appeal and its decision" {
 }
 
 test "the database refuses a visit after its inspector's poor result, until another has been" {
-  with_server(() => {
-    here = new_county()
+  with_county(here => {
     _ = here.inspect(here.ida, "2027-02-10", [])
     _ = here.inspect(here.ida, "2027-02-01", ["pests"])
     _ = here.inspect(here.jon, "2027-02-15", [])
@@ -130,8 +127,7 @@ test "the database refuses a visit after its inspector's poor result, until anot
 }
 
 test "the database goes by a visit's place in its day, and not by when it was saved" {
-  with_server(() => {
-    here = new_county()
+  with_county(here => {
     _ = here.inspect(here.ida, "2027-02-01", ["pests"])
     expect here.inspect(here.jon, "2027-02-01", [], same_day: "before").status() == 201
     visit = clean_visit(here)
@@ -202,9 +198,9 @@ test "the database refuses an A beside a failed critical item, however it's dres
 fn close_rubric(critical_cap: Cap) -> Rubric {
   Rubric {
     items: [
-      Item { code: "floors", title: "Floors", points: 1, is_critical: true },
+      Item { code: "floor", title: "Floor", points: 1, is_critical: true },
       Item { code: "raw-meat", title: "Raw meat", points: 1, is_critical: false },
-      Item { code: "walls", title: "Walls", points: 10, is_critical: false },
+      Item { code: "rest", title: "Rest", points: 10, is_critical: false },
       Item { code: "pests", title: "Pests", points: 20, is_critical: false },
     ],
     thresholds: Thresholds { a: 22, b: 12, c: 2 },
@@ -309,7 +305,7 @@ fn Plea.insert(self) -> sql.Statement {
 
 // A valid appeal, against a report that's filed today.
 fn olgas_plea(here: County) -> Plea {
-  inspection = here.inspect(here.ida, "2027-02-01", ["pests", "floors"]).int_at("id")
+  inspection = here.inspect(here.ida, "2027-02-01", ["pests", "floor"]).int_at("id")
   Plea { inspection, by: here.olga.id, items: ["pests"] }
 }
 
@@ -318,8 +314,7 @@ fn new_owner(kitchen: Int, owner: Int) -> sql.Statement {
 }
 
 test "the database saves an appeal only from the kitchen's owner, who then never changes" {
-  with_server(() => {
-    here = new_county()
+  with_county(here => {
     omar = new_person("Omar", "owner")
     his = new_kitchen(here.sue, "Omar's", omar)
     plea = olgas_plea(here)
@@ -340,16 +335,15 @@ test "the database saves an appeal only from the kitchen's owner, who then never
 }
 
 test "the database saves an appeal only against items that its own visit failed" {
-  with_server(() => {
-    here = new_county()
+  with_county(here => {
     plea = olgas_plea(here)
-    expect here.inspect(here.jon, "2027-02-02", ["walls"]).status() == 201
-    wrong: List<List<Code>> = [[], ["walls"], ["pests", "walls"], ["rats"], ["pests", "pests"]]
+    expect here.inspect(here.jon, "2027-02-02", ["rest"]).status() == 201
+    wrong: List<List<Code>> = [[], ["rest"], ["pests", "rest"], ["rats"], ["pests", "pests"]]
     for items in wrong {
       expect_refused("appeal_contests_only_breaches", Plea { ..plea, items }.insert())
     }
 
-    expect_accepted(Plea { ..plea, items: ["floors", "pests"] }.insert())
+    expect_accepted(Plea { ..plea, items: ["floor", "pests"] }.insert())
   })
 }
 
@@ -402,7 +396,7 @@ fn Ruling.insert(self) -> sql.Statement {
     """
 }
 
-// A valid decision, which rejects Olga's appeal about the pests. She didn't contest the floors.
+// A valid decision, which rejects Olga's appeal about the pests. She didn't contest the floor.
 fn rejection(here: County) -> Ruling {
   plea = olgas_plea(here)
   expect_accepted(plea.insert())
@@ -411,18 +405,17 @@ fn rejection(here: County) -> Ruling {
 }
 
 test "the database refuses a decision that goes beyond the appeal, or punishes it" {
-  with_server(() => {
-    here = new_county()
+  with_county(here => {
     ruling = rejection(here)
 
-    // The floors are contested on another visit, which doesn't count.
-    other = here.inspect(here.jon, "2027-02-02", ["floors"]).int_at("id")
-    expect county.post_appeal(here.olga, other, ["floors"]).status() == 201
+    // The floor is contested on another visit, which doesn't count.
+    other = here.inspect(here.jon, "2027-02-02", ["floor"]).int_at("id")
+    expect post_appeal(here.olga, other, ["floor"]).status() == 201
 
     outcome = Outcome { score: 100, grade: :a, has_critical_breach: false }
     expect_refused(
       "decision_overturns_only_contested",
-      Ruling { ..ruling, overturned: ["pests", "floors"], outcome }.insert(),
+      Ruling { ..ruling, overturned: ["pests", "floor"], outcome }.insert(),
     )
 
     for worse in [
@@ -441,12 +434,12 @@ test "the database saves a decision with the proved result, and with no other" {
   with_server(() => {
     (here, rubric) = (new_county(), close_rubric(each(Grade.b, Grade.c, Grade.f)))
     first = visit_under(here, rubric)
-    failed: List<Code> = each(["floors", "raw-meat", "walls", "pests"], ["floors", "walls"])
+    failed: List<Code> = each(["floor", "raw-meat", "rest", "pests"], ["floor", "rest"])
     for at, overturned in subsets(failed) {
       inspector = if at % 2 == 0 { here.ida.id } else { here.jon.id }
       expect_accepted(Visit { ..first, inspector, failed, outcome: rubric.assess(failed) }.insert())
       inspection = at + 1
-      expect county.post_appeal(here.olga, inspection, failed.map(code => code)).status() == 201
+      expect post_appeal(here.olga, inspection, failed.map(code => code)).status() == 201
 
       right = appeal_rules.decide(
         rubric,
@@ -470,8 +463,7 @@ fn voiding(inspection: Int, by: Int) -> sql.Statement {
 }
 
 test "the database lets only a supervisor or its inspector void a report, once and for good" {
-  with_server(() => {
-    here = new_county()
+  with_county(here => {
     id = here.inspect(here.ida, "2027-02-01", []).int_at("id")
     expect here.inspect(here.jon, "2027-02-02", []).status() == 201
     for by in [1, here.jon.id, here.olga.id] {
@@ -486,13 +478,12 @@ test "the database lets only a supervisor or its inspector void a report, once a
 }
 
 test "the database lets only a supervisor void a poor result, or an appealed report" {
-  with_server(() => {
-    here = new_county()
-    appealed = here.inspect(here.ida, "2027-02-01", ["floors"]).int_at("id")
-    expect county.post_appeal(here.olga, appealed, ["floors"]).status() == 201
+  with_county(here => {
+    appealed = here.inspect(here.ida, "2027-02-01", ["floor"]).int_at("id")
+    expect post_appeal(here.olga, appealed, ["floor"]).status() == 201
     expect_refused("inspector_voids_no_appealed_report", voiding(appealed, here.ida.id))
 
-    fair = here.inspect(here.ida, "2027-02-02", ["floors"]).int_at("id")
+    fair = here.inspect(here.ida, "2027-02-02", ["floor"]).int_at("id")
     poor = here.inspect(here.ida, "2027-02-03", ["pests"]).int_at("id")
     expect_refused("inspector_voids_no_poor_result", voiding(poor, here.ida.id))
 
@@ -502,8 +493,7 @@ test "the database lets only a supervisor void a poor result, or an appealed rep
 }
 
 test "once a report's day of filing is over everywhere, only a supervisor's void is saved" {
-  with_server(() => {
-    here = new_county()
+  with_county(here => {
     first = here.inspect(here.ida, "2027-02-01", []).int_at("id")
     second = here.inspect(here.ida, "2027-02-02", []).int_at("id")
     skip_time(day + 3h)  // It's 12:00 UTC on March 2, and March 1 is just ending in the far west.
@@ -516,8 +506,7 @@ test "once a report's day of filing is over everywhere, only a supervisor's void
 }
 
 test "the database leaves void reports out when it asks who may visit" {
-  with_server(() => {
-    here = new_county()
+  with_county(here => {
     poor = here.inspect(here.ida, "2027-01-10", ["pests"]).int_at("id")
     follow_up = here.inspect(here.jon, "2027-01-20", []).int_at("id")
     expect_accepted(voiding(follow_up, here.sue.id))
@@ -528,8 +517,7 @@ test "the database leaves void reports out when it asks who may visit" {
 }
 
 test "the database saves no appeal or decision on a void report" {
-  with_server(() => {
-    here = new_county()
+  with_county(here => {
     ruling = rejection(here)
     inspection = here.inspect(here.jon, "2027-02-02", ["pests"]).int_at("id")
     for id in [ruling.inspection, inspection] { expect_accepted(voiding(id, here.sue.id)) }
@@ -541,8 +529,7 @@ test "the database saves no appeal or decision on a void report" {
 }
 
 test "the database lets a void report be replaced once, by its inspector at its kitchen" {
-  with_server(() => {
-    here = new_county()
+  with_county(here => {
     id = here.inspect(here.ida, "2027-01-10", []).int_at("id")
     visit = Visit { ..clean_visit(here), replaces: id }
     expect_refused("replaces_own_void_report", visit.insert())
@@ -557,8 +544,7 @@ test "the database lets a void report be replaced once, by its inspector at its 
 }
 
 test "the database gives a void report's place to its replacement for that day, and to no other" {
-  with_server(() => {
-    here = new_county()
+  with_county(here => {
     id = here.inspect(here.ida, "2027-02-01", []).int_at("id")
     expect_accepted(voiding(id, here.sue.id))
     visit = Visit { ..clean_visit(here), replaces: id, inherited_turn: id }
@@ -580,8 +566,7 @@ test "the database gives a void report's place to its replacement for that day, 
 }
 
 test "the database goes by a replacement's turn, and not by when it was saved" {
-  with_server(() => {
-    here = new_county()
+  with_county(here => {
     jons = here.inspect(here.jon, "2027-02-01", []).int_at("id")
     expect here.inspect(here.ida, "2027-02-01", ["pests"], same_day: "after").status() == 201
     expect_accepted(voiding(jons, here.sue.id))
@@ -598,8 +583,8 @@ fn replacement_after_win(here: County, rubric: Rubric, won: [Code]) -> Visit {
   (first, failed) = (visit_under(here, rubric), rubric.items.map(item => item.code))
   visit = Visit { ..first, failed, outcome: rubric.assess(failed) }
   expect_accepted(visit.insert())
-  expect county.post_appeal(here.olga, 1, failed.map(code => code)).status() == 201
-  expect county.post_decision(here.sue, 1, won.map(code => code)).status() == 201
+  expect post_appeal(here.olga, 1, failed.map(code => code)).status() == 201
+  expect post_decision(here.sue, 1, won.map(code => code)).status() == 201
   expect_accepted(voiding(1, here.sue.id))
   expect_accepted(
     Visit { ..first, replaces: 1, inherited_turn: 1, outcome: rubric.assess([]) }.insert()
@@ -619,8 +604,7 @@ test "the database saves a replacement with just what was overturned, and the pr
   set_time_limit(2m)
   with_server(() => {
     (here, rubric) = (new_county(), close_rubric(:c))
-    won: List<Code> =
-      each(["floors"], ["pests"], ["floors", "raw-meat", "walls"], ["floors", "walls"])
+    won: List<Code> = each(["floor"], ["pests"], ["floor", "raw-meat", "rest"], ["floor", "rest"])
     visit = replacement_after_win(here, rubric, won)
     for items in subsets(visit.failed) {
       if items == won { continue }
@@ -642,12 +626,12 @@ test "the database saves a replacement with just what was overturned, and the pr
 test "the database refuses a decision that brings back an item that was carried over" {
   with_server(() => {
     (here, rubric) = (new_county(), close_rubric(:c))
-    visit = replacement_after_win(here, rubric, ["floors"])
+    visit = replacement_after_win(here, rubric, ["floor"])
     expect_accepted(visit.insert())
-    expect county.post_appeal(here.olga, 3, ["floors", "pests"]).status() == 201
+    expect post_appeal(here.olga, 3, ["floor", "pests"]).status() == 201
 
     overturned: List<Code> = each([], ["pests"])
-    case = Case { breaches: visit.failed, carried_over: ["floors"], contested: overturned }
+    case = Case { breaches: visit.failed, carried_over: ["floor"], contested: overturned }
     ruling = Ruling {
       inspection: 3,
       by: here.sue.id,
@@ -664,8 +648,7 @@ test "the database refuses a decision that brings back an item that was carried 
 // ## Roles
 
 test "the database saves each record only in the name of someone whose job it is" {
-  with_server(() => {
-    here = new_county()
+  with_county(here => {
     (ruling, visit) = (rejection(here), Visit { ..clean_visit(here), inspector: here.jon.id })
     (admin, sue, jon, olga) = (1, here.sue.id, here.jon.id, here.olga.id)
     for by in [admin, jon, olga] {
@@ -737,8 +720,8 @@ const old_rows: [Sql] = [
 
 test "an appeal from the first release, whose last day is long past, can still be decided" {
   after_upgrade(first_release, old_rows, () => {
-    sue = county.Person { id: 2, client: county.with_token("Sue", "sue") }
-    expect county.result_of(county.post_decision(sue, 1, ["pests"])) == "3 A"
+    sue = Person { id: 2, client: with_token("Sue", "sue") }
+    expect result_of(post_decision(sue, 1, ["pests"])) == "3 A"
     expect test_db.rows("select filed_on from appeal") == [[none]]
   })
 }
@@ -757,27 +740,27 @@ const old_same_day_visit: [Sql] = [
 
 test "one day's visits from the first release keep their order, and new ones go around them" {
   after_upgrade(first_release, old_rows + old_same_day_visit, () => {
-    jon = county.Person { id: 5, client: county.with_token("Jon", "jon") }
+    jon = Person { id: 5, client: with_token("Jon", "jon") }
     for word in ["before", "after"] {
-      report = county.report_json("2026-06-01", [], ["pests"], word)
+      report = report_json("2026-06-01", [], ["pests"], word)
       expect jon.client.post("/premises/1/inspections", report).status() == 201
     }
 
-    expect county.listed_ids(jon, "/premises/1/inspections") == [4, 2, 1, 3]
+    expect listed_ids(jon, "/premises/1/inspections") == [4, 2, 1, 3]
     expect jon.client.get("/inspections/2").int_at("reinspection_of") == 1
   })
 }
 
 test "a report from the first release can be voided and replaced" {
   after_upgrade(first_release, old_rows + old_same_day_visit, () => {
-    sue = county.Person { id: 2, client: county.with_token("Sue", "sue") }
-    expect county.post_void(sue, 2).status() == 201
+    sue = Person { id: 2, client: with_token("Sue", "sue") }
+    expect post_void(sue, 2).status() == 201
     expect sue.client.get("/premises/1").text_at("grade") == "F"
 
-    report = county.report_json("2026-06-01", [], ["pests"], replaces: 2)
-    new = county.with_token("Jon", "jon").post("/premises/1/inspections", report)
+    report = report_json("2026-06-01", [], ["pests"], replaces: 2)
+    new = with_token("Jon", "jon").post("/premises/1/inspections", report)
     expect new.int_at("reinspection_of") == 1
-    expect county.listed_ids(sue, "/premises/1/inspections") == [3, 2, 1]
+    expect listed_ids(sue, "/premises/1/inspections") == [3, 2, 1]
   })
 }
 
@@ -810,16 +793,16 @@ const undone_appeal: [Sql] = [
 
 test "a replacement that's already saved keeps its grade, and the next one keeps the earlier win" {
   after_upgrade(before_carry_over, old_rows[..3] + undone_appeal, () => {
-    sue = county.Person { id: 2, client: county.with_token("Sue", "sue") }
-    olga = county.Person { id: 4, client: county.with_token("Olga", "olga") }
+    sue = Person { id: 2, client: with_token("Sue", "sue") }
+    olga = Person { id: 4, client: with_token("Olga", "olga") }
     saved = olga.client.get("/inspections/2")
-    expect county.result_of(saved) == "0 F" and saved.json_at("carried_over") == "[]"
-    expect county.post_appeal(olga, 2, ["pests"]).status() == 201
-    expect county.result_of(county.post_decision(sue, 2, [])) == "0 F"
+    expect result_of(saved) == "0 F" and saved.json_at("carried_over") == "[]"
+    expect post_appeal(olga, 2, ["pests"]).status() == 201
+    expect result_of(post_decision(sue, 2, [])) == "0 F"
 
-    expect county.post_void(sue, 2).status() == 201
-    report = county.report_json("2026-06-01", ["pests"], ["pests"], replaces: 2)
-    new = county.with_token("Ida", "ida").post("/premises/1/inspections", report)
-    expect county.result_of(new) == "3 A" and new.json_at("carried_over") == `["pests"]`
+    expect post_void(sue, 2).status() == 201
+    report = report_json("2026-06-01", ["pests"], ["pests"], replaces: 2)
+    new = with_token("Ida", "ida").post("/premises/1/inspections", report)
+    expect result_of(new) == "3 A" and new.json_at("carried_over") == `["pests"]`
   })
 }

@@ -3,45 +3,41 @@ import tasks
 import server/scenarios
 import server/test_db
 import ./county {
-  Person, checklist_json, new_county, new_person, refusal, report_json, result_of, skip_days,
-  test_keys, with_server,
+  Person, checklist_json, history, new_person, refusal, report_json, result_of, skip_days,
+  test_keys, with_county,
 }
-import ./kitchen
 
 with scenarios
 with Keys, keys.KeyChecks = test_keys()
 
 test "an inspection is graded, and a critical breach holds it to the cap" {
-  with_server(() => {
-    here = new_county()
+  with_county(here => {
     expect result_of(here.inspect(here.ida, "2027-02-01", [])) == "100 A"
-    expect result_of(here.inspect(here.ida, "2027-02-02", ["floors"])) == "85 B"
-    expect result_of(here.inspect(here.ida, "2027-02-03", ["raw-meat"])) == "98 C"
-    expect result_of(here.inspect(here.jon, "2027-02-04", ["raw-meat", "walls"])) == "18 F"
+    expect result_of(here.inspect(here.ida, "2027-02-02", ["floor"])) == "85 B"
+    expect result_of(here.inspect(here.ida, "2027-02-03", ["raw-meat"])) == "95 C"
+    expect result_of(here.inspect(here.jon, "2027-02-04", ["raw-meat", "rest"])) == "18 F"
   })
 }
 
 test "a late report is graded by the version of its day, and a later one changes no grade" {
-  with_server(() => {
-    here = new_county()
-    earlier = here.inspect(here.ida, "2027-02-01", ["floors"]).int_at("id")
+  with_county(here => {
+    earlier = here.inspect(here.ida, "2027-02-01", ["floor"]).int_at("id")
     stricter = checklist_json("2027-03-02").replace(`"a":90,"b":80`, `"a":95,"b":90`)
     new_version = here.sue.client.post("/checklists", stricter).int_at("id")
 
     skip_days(3)
-    expect result_of(here.inspect(here.ida, "2027-03-01", ["floors"])) == "85 B"
-    on_first_day = here.inspect(here.ida, "2027-03-02", ["floors"])
+    expect result_of(here.inspect(here.ida, "2027-03-01", ["floor"])) == "85 B"
+    on_first_day = here.inspect(here.ida, "2027-03-02", ["floor"])
     expect result_of(on_first_day) == "85 C" and on_first_day.int_at("checklist_id") == new_version
     expect result_of(here.olga.client.get("/inspections/{earlier}")) == "85 B"
   })
 }
 
 test "findings read back in the inspector's own order and words" {
-  with_server(() => {
-    here = new_county()
-    written = `[{"item":"walls","passed":true},{"item":"pests","passed":true,"note":"Traps set"},`
+  with_county(here => {
+    written = `[{"item":"rest","passed":true},{"item":"pests","passed":true,"note":"Traps set"},`
       + `{"item":"raw-meat","passed":false,"note":"  Über the \"salad\";\n 🥗 "},`
-      + `{"item":"floors","passed":true}]`
+      + `{"item":"floor","passed":true}]`
     body = `{"visited_on":"2027-03-01","findings":` + written + "}"
     id = here.ida.client.post("/premises/{here.kitchen}/inspections", body).int_at("id")
 
@@ -51,14 +47,13 @@ test "findings read back in the inspector's own order and words" {
 }
 
 test "a report needs an inspector, a kitchen, a day with a checklist, and that checklist's items" {
-  with_server(() => {
-    here = new_county()
+  with_county(here => {
     for other in [here.sue, here.olga] {
       expect here.inspect(other, "2027-03-01", []).status() == 403
     }
 
     expect refusal(here.inspect(here.ida, "2027-03-02", [])) == "400 future_visit"
-    expect refusal(here.inspect(here.ida, "2026-12-31", [])) == "409 no_checklist"
+    expect refusal(here.inspect(here.ida, "2025-12-31", [])) == "409 no_checklist"
 
     complete = report_json("2027-03-01", [])
     expect here.ida.client.post("/premises/99/inspections", complete).status() == 404
@@ -75,8 +70,8 @@ test "a report needs an inspector, a kitchen, a day with a checklist, and that c
 }
 
 test "a report can't choose its grade, its version, its inspector or what's carried over" {
-  kitchen.with_kitchen(here => {
-    valid = report_json("2026-02-01", ["raw-meat"], kitchen.items)
+  with_county(here => {
+    valid = report_json("2026-02-01", ["raw-meat"])
     for extra in [
       `"grade":"A"`,
       `"checklist_id":1`,
@@ -87,26 +82,24 @@ test "a report can't choose its grade, its version, its inspector or what's carr
       expect here.ida.client.post("/premises/{here.kitchen}/inspections", body).status() == 400
     }
 
-    expect kitchen.history(here).is_empty()
+    expect history(here).is_empty()
     expect here.ida.client.post("/premises/{here.kitchen}/inspections", valid).status() == 201
   })
 }
 
 test "a retry doesn't record a visit twice, whatever fails" {
   set_time_limit(5m)
-  with_server(() => {
-    here = new_county()
+  with_county(here => {
     ida = Person { ..here.ida, client: here.ida.client.with_header("idempotency-key", "k") }
-    _ = simulate(() => here.inspect(ida, "2027-03-01", ["floors"]))
-    expect result_of(here.inspect(ida, "2027-03-01", ["floors"])) == "85 B"
+    _ = simulate(() => here.inspect(ida, "2027-03-01", ["floor"]))
+    expect result_of(here.inspect(ida, "2027-03-01", ["floor"])) == "85 B"
     expect test_db.rows("select id from inspection").size == 1
     expect test_db.rows("select item from finding").size == 4
   })
 }
 
 test "input that the database can't hold is refused as the caller's mistake" {
-  with_server(() => {
-    here = new_county()
+  with_county(here => {
     with_nul = report_json("2027-03-01", []).replace(`true}`, `true,"note":"a\u0000b"}`)
     expect here.ida.client.post("/premises/{here.kitchen}/inspections", with_nul).status() == 400
     expect here.inspect(here.ida, "0000-01-01", []).status() == 400
@@ -118,9 +111,8 @@ test "input that the database can't hold is refused as the caller's mistake" {
 // ## Re-inspections
 
 test "the visit after a poor result goes to a different inspector" {
-  with_server(() => {
-    here = new_county()
-    poor = here.inspect(here.ida, "2027-02-01", [each("pests", "walls")]).int_at("id")
+  with_county(here => {
+    poor = here.inspect(here.ida, "2027-02-01", [each("pests", "rest")]).int_at("id")
     for later in ["2027-02-01", "2027-03-01"] {
       refused = here.inspect(here.ida, later, [], same_day: "after")
       expect refusal(refused) == "409 same_inspector" and refused.contains("another inspector")
@@ -132,13 +124,12 @@ test "the visit after a poor result goes to a different inspector" {
 }
 
 test "a C is poor, and so is a critical breach that's capped at B" {
-  with_server(() => {
-    here = new_county()
+  with_county(here => {
     lenient = checklist_json("2027-03-02").replace(`"b":80`, `"b":86`).replace(`"C"`, `"B"`)
     expect here.sue.client.post("/checklists", lenient).status() == 201
     skip_days(1)
 
-    (item, result) = each(("floors", "85 C"), ("pests", "97 B"))
+    (item, result) = each(("floor", "85 C"), ("pests", "97 B"))
     expect result_of(here.inspect(here.ida, "2027-03-02", [item])) == result
     expect refusal(here.inspect(here.ida, "2027-03-02", [], same_day: "after"))
       == "409 same_inspector"
@@ -146,8 +137,7 @@ test "a C is poor, and so is a critical breach that's capped at B" {
 }
 
 test "a late report is refused for the visits before it, and not for those after" {
-  with_server(() => {
-    here = new_county()
+  with_county(here => {
     _ = here.inspect(here.ida, "2027-02-01", ["pests"])
     _ = here.inspect(here.jon, "2027-02-20", [])
     expect refusal(here.inspect(here.ida, "2027-02-10", [])) == "409 same_inspector"
@@ -157,8 +147,7 @@ test "a late report is refused for the visits before it, and not for those after
 }
 
 test "of two poor reports that an inspector sends at once, the earlier visit's is always saved" {
-  with_server(() => {
-    here = new_county()
+  with_county(here => {
     [earlier, later] = simulate(only: [], () => {
       tasks.map_index(2, i => here.inspect(here.ida, "2027-02-0{i + 1}", ["pests"]))
     }) else panic("there are two")

@@ -30,7 +30,7 @@ fn date_of(day: Int) -> Text { "2027-03-0{day}" }
 // `versions` are in the order that they start.
 fn version_on(versions: [Version], day: Int) -> Version {
   versions.last_where(version => version.effective_from <= date_of(day))
-    else panic("the first starts in January")
+    else panic("the first starts in 2026")
 }
 
 fn Version.is_critical(self, code: Str) -> Bool {
@@ -189,15 +189,15 @@ fn repeats(visits: [Visit]) -> List<Repeat> {
 fn second_version() -> Version {
   text = checklist_json("2027-03-04")
     .replace(`"critical_cap":"C"`, `"critical_cap":"B"`)
-    .replace(`"a":90,"b":80`, `"a":97,"b":84`)
-    .replace(`2,"is_critical":true`, `2,"is_critical":false`)
+    .replace(`"a":90,"b":80`, `"a":95,"b":84`)
+    .replace(`5,"is_critical":true`, `5,"is_critical":false`)
   json.decode<Version>(text)
 }
 
 // It has four or five items, in any order, and its thresholds are close to a perfect score. Two
 // items are critical wherever they appear, so that repeats across versions are common.
 fn random_version(edit rng: random.Rng, day: Int) -> Version {
-  var codes: List<Text> = ["raw-meat", "pests", "floors", "walls", "hands"], items = List<Item>()
+  var codes: List<Text> = ["raw-meat", "pests", "floor", "rest", "hands"], items = List<Item>()
   rng.shuffle(edit codes)
   for code in codes[..4 + rng.below(2)] {
     is_critical = code == "pests" or code == "hands" or rng.below(2) == 0
@@ -378,7 +378,7 @@ fn compare_with_model(edit rng: random.Rng, revisions: [Version], is_wanted: fn(
   here = new_county()
   kitchens = [copy here, County { ..here, kitchen: new_kitchen(here.sue, "Next door", here.olga) }]
   inspectors = [here.ida, here.jon, new_person("Kim", "inspector")]
-  versions = [json.decode<Version>(checklist_json("2027-01-01"))] + revisions
+  versions = [json.decode<Version>(checklist_json("2026-01-01"))] + revisions
 
   // The last to start is published first, so that their ids don't give their order.
   for revision in reverse revisions {
@@ -489,7 +489,7 @@ test "they still agree when a few reports are appealed, voided and replaced agai
     var rng = random.new(each(1, 2, 3)), visits = List<Visit>()
     here = new_county()
     inspectors = [here.ida, here.jon, new_person("Kim", "inspector")]
-    versions = [json.decode<Version>(checklist_json("2027-01-01")), second_version()]
+    versions = [json.decode<Version>(checklist_json("2026-01-01")), second_version()]
     expect here.sue.client.post("/checklists", json.encode(versions[1])).status() == 201
     skip_days(6)
 

@@ -5,10 +5,9 @@ import keys
 import random
 import server/scenarios
 import ./county {
-  County, Person, listed_ids, new_kitchen, new_person, post_appeal, post_decision, post_owner,
-  post_void, refusal, test_keys,
+  County, Person, due, listed_ids, new_kitchen, new_person, post_appeal, post_decision, post_owner,
+  post_void, refusal, saved_id, test_keys, with_county,
 }
-import ./kitchen { due, items, saved_id, with_kitchen }
 
 with scenarios
 with Keys, keys.KeyChecks = test_keys()
@@ -46,7 +45,7 @@ fn results_of(sue: Person, id: Int) -> List<Text> {
 
 test "only a kitchen's owner, as now registered, sees or appeals its results" {
   set_time_limit(5m)
-  with_kitchen(here => {
+  with_county(here => {
     var rng = random.new(each(1, 2, 3))
     owners = [here.olga, new_person("Omar", "owner"), new_person("Oona", "owner")]
     var owner_of = Map.of_pairs([(here.kitchen, here.olga.id)]), reports = List<Filed>()
@@ -56,8 +55,7 @@ test "only a kitchen's owner, as now registered, sees or appeals its results" {
     for day in 10..28 {
       id = owner_of.keys()[rng.below(owner_of.size)]
       (there, by) = (County { ..here, kitchen: id }, [here.ida, here.jon][rng.below(2)])
-      reply =
-        there.inspect(by, "2026-02-{day}", ["raw-meat", "floor"], items, record_anyway: "true")
+      reply = there.inspect(by, "2026-02-{day}", ["raw-meat", "floor"], record_anyway: "true")
       reports.push(Filed { id: saved_id(reply), kitchen: id })
 
       (owner, before) = (owners[rng.below(3)], results_of(here.sue, id))

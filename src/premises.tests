@@ -1,10 +1,10 @@
 import keys
 import server/scenarios
 import ./county {
-  County, Person, admin, listed_ids, new_kitchen, new_person, post_appeal, post_owner,
-  post_premises, race, refusal, skip_days, test_keys, with_server,
+  County, Person, admin, due, listed_ids, new_kitchen, new_person, post_appeal, post_owner,
+  post_premises, race, refusal, saved_id, shown, skip_days, test_keys, void, with_county, with_key,
+  with_server,
 }
-import ./kitchen { due, report, saved_id, shown, void, with_kitchen }
 
 with scenarios
 with Keys, keys.KeyChecks = test_keys()
@@ -40,7 +40,7 @@ test "an owner sees their own kitchens, and the department sees them all" {
 
 // The scene is given a kitchen that Sue has registered to Omar, who has no other.
 fn with_omars_kitchen(scene: fn(County, Person)) {
-  with_kitchen(here => {
+  with_county(here => {
     omar = new_person("Omar", "owner")
     scene(County { ..here, kitchen: new_kitchen(here.sue, "Olga's other", omar) }, omar)
   })
@@ -48,7 +48,7 @@ fn with_omars_kitchen(scene: fn(County, Person)) {
 
 test "a corrected kitchen and its results are the new owner's alone, and are otherwise the same" {
   with_omars_kitchen((here, omar) => {
-    submitted = report(here, here.ida, "02-01", ["raw-meat"])
+    submitted = here.inspect(here.ida, "2026-02-01", ["raw-meat"])
     id = saved_id(submitted)
     skip_days(3)
 
@@ -67,13 +67,13 @@ test "a corrected kitchen and its results are the new owner's alone, and are oth
 
     expect shown(here, id).body == submitted.body and due(here.olga) == [id]
     expect post_appeal(here.olga, id, ["raw-meat"]).status() == 201
-    expect refusal(report(here, here.ida, "02-08", [])) == "409 same_inspector"
+    expect refusal(here.inspect(here.ida, "2026-02-08", [])) == "409 same_inspector"
   })
 }
 
 test "only a supervisor corrects a kitchen's owner, only to an owner, and only until an appeal" {
   with_omars_kitchen((here, omar) => {
-    id = saved_id(report(here, here.ida, "02-01", ["floor"]))
+    id = saved_id(here.inspect(here.ida, "2026-02-01", ["floor"]))
     for other in [here.ida, omar, here.olga, Person { id: 1, client: admin() }] {
       expect post_owner(other, here.kitchen, here.olga.id).status() == 403
     }
@@ -97,7 +97,7 @@ test "only a supervisor corrects a kitchen's owner, only to an owner, and only u
 
 test "a correction that's retried under its key gets its first reply, and undoes no later one" {
   with_omars_kitchen((here, omar) => {
-    sue = county.with_key(here.sue)
+    sue = with_key(here.sue)
     first = post_owner(sue, here.kitchen, here.olga.id)
     expect first.status() == 200 and first.int_at("owner_id") == here.olga.id
     expect post_owner(here.sue, here.kitchen, omar.id).status() == 200
@@ -112,7 +112,7 @@ test "a correction that's retried under its key gets its first reply, and undoes
 test "if an owner appeals just as their kitchen is corrected, only one of those is saved" {
   set_time_limit(5m)
   with_omars_kitchen((here, omar) => {
-    id = saved_id(report(here, here.ida, "02-01", ["floor"]))
+    id = saved_id(here.inspect(here.ida, "2026-02-01", ["floor"]))
     (appealed, corrected) = race(
       omar,
       () => post_appeal(omar, id, ["floor"]),

@@ -1,8 +1,8 @@
 import keys
 import server/scenarios { Reply }
 import ./county {
-  County, checklist_json, new_county, new_kitchen, post_appeal, post_decision, skip_days, test_keys,
-  with_server,
+  County, checklist_json, new_kitchen, post_appeal, post_decision, skip_days, test_keys,
+  with_county,
 }
 
 with scenarios
@@ -20,10 +20,9 @@ fn lines(reply: Reply) -> List<Text> {
 }
 
 test "the report has each pair of visits with both inspectors, and is for supervisors" {
-  with_server(() => {
-    here = new_county()
-    _ = here.inspect(here.ida, "2027-02-01", ["pests", "raw-meat", "floors"])
-    _ = here.inspect(here.jon, "2027-02-08", ["pests", "raw-meat", "floors"])
+  with_county(here => {
+    _ = here.inspect(here.ida, "2027-02-01", ["pests", "raw-meat", "floor"])
+    _ = here.inspect(here.jon, "2027-02-08", ["pests", "raw-meat", "floor"])
     _ = here.inspect(here.ida, "2027-02-15", ["pests"])
     all: List<Text> = [
       "Olga's pests: Jon 2027-02-08, Ida 2027-02-15",
@@ -43,8 +42,7 @@ test "the report has each pair of visits with both inspectors, and is for superv
 }
 
 test "another item, another kitchen or a visit in between isn't a repeat" {
-  with_server(() => {
-    here = new_county()
+  with_county(here => {
     next_door = County { ..here, kitchen: new_kitchen(here.sue, "Next door", here.olga) }
     _ = here.inspect(here.ida, "2027-02-01", ["pests"])
     _ = next_door.inspect(here.jon, "2027-02-02", ["pests"])
@@ -58,8 +56,7 @@ test "another item, another kitchen or a visit in between isn't a repeat" {
 }
 
 test "a breach counts while it's under appeal, and not once it's overturned" {
-  with_server(() => {
-    here = new_county()
+  with_county(here => {
     earlier = here.inspect(here.ida, "2027-02-01", ["pests", "raw-meat"])
     later = here.inspect(here.jon, "2027-02-08", ["pests", "raw-meat"])
     appealed = each(earlier, later).int_at("id")
@@ -72,17 +69,16 @@ test "a breach counts while it's under appeal, and not once it's overturned" {
 }
 
 test "an item is matched across versions by its code, if it's critical in both" {
-  with_server(() => {
-    here = new_county()
+  with_county(here => {
     revised = checklist_json("2027-03-02")
       .replace("No sign of pests", "Free of vermin")
-      .replace(`2,"is_critical":true`, `2,"is_critical":false`)
+      .replace(`5,"is_critical":true`, `5,"is_critical":false`)
       .replace(`15,"is_critical":false`, `15,"is_critical":true`)
     expect here.sue.client.post("/checklists", revised).status() == 201
 
     skip_days(1)
-    _ = here.inspect(here.ida, "2027-03-01", ["pests", "raw-meat", "floors"])
-    _ = here.inspect(here.jon, "2027-03-02", ["pests", "raw-meat", "floors"])
+    _ = here.inspect(here.ida, "2027-03-01", ["pests", "raw-meat", "floor"])
+    _ = here.inspect(here.jon, "2027-03-02", ["pests", "raw-meat", "floor"])
     expect lines(ask(here)) == ["Olga's pests: Ida 2027-03-01, Jon 2027-03-02"]
     expect ask(here).text_at("items.0.title") == "Free of vermin"
   })

@@ -1,19 +1,18 @@
 import keys
 import server/scenarios
-import ./county { new_county, new_person, test_keys, with_server }
+import ./county { new_person, test_keys, with_county }
 
 with scenarios
 with Keys, keys.KeyChecks = test_keys()
 
 test "a kitchen's history and grade go by the day of each visit, not by when it was reported" {
-  with_server(() => {
-    here = new_county()
+  with_county(here => {
     (olga, path) = (here.olga.client, "/premises/{here.kitchen}")
     expect olga.get(path).json_at("grade") == "null"
 
     morning = here.inspect(here.ida, "2027-02-10", []).int_at("id")
-    afternoon = here.inspect(here.ida, "2027-02-10", ["floors"], same_day: "after").int_at("id")
-    late = here.inspect(here.jon, "2027-02-01", ["walls"]).int_at("id")
+    afternoon = here.inspect(here.ida, "2027-02-10", ["floor"], same_day: "after").int_at("id")
+    late = here.inspect(here.jon, "2027-02-01", ["rest"]).int_at("id")
     expect olga.get(path).text_at("grade") == "B"
     expect olga.get("/premises").text_at("items.0.grade") == "B"
 
@@ -27,9 +26,8 @@ test "a kitchen's history and grade go by the day of each visit, not by when it 
 }
 
 test "a re-inspection is due until another inspector visits, and is offered only to the others" {
-  with_server(() => {
-    here = new_county()
-    _ = here.inspect(here.ida, "2027-01-10", ["floors"])
+  with_county(here => {
+    _ = here.inspect(here.ida, "2027-01-10", ["floor"])
     expect here.sue.client.get("/reinspections-due").int_at("items.size") == 0
 
     poor = here.inspect(here.ida, "2027-02-01", ["pests"]).int_at("id")

@@ -5,8 +5,8 @@ import tasks
 import server/scenarios { Reply, StoredRow, served_routes, wait }
 import server/test_db
 import ./county {
-  County, Person, admin, checklist_json, new_county, post_appeal, post_checklist, report_json,
-  test_keys, with_server,
+  County, Person, admin, checklist_json, new_county, new_person, post_appeal, post_checklist,
+  report_json, test_keys, with_server,
 }
 
 with scenarios
@@ -24,7 +24,7 @@ fn valid_write(here: County, method: Str, pattern: Str) -> Write {
     "POST /premises" =>
       (here.sue, 0, "\{\"name\":\"Annex\",\"address\":\"2 Main St\",\"owner_id\":{here.olga.id}}")
     "POST /premises/:id/owner" =>
-      (here.sue, here.kitchen, "\{\"owner_id\":{county.new_person("Omar", "owner").id}}")
+      (here.sue, here.kitchen, "\{\"owner_id\":{new_person("Omar", "owner").id}}")
     "POST /premises/:id/inspections" => (here.ida, here.kitchen, report_json("2027-03-01", []))
     "POST /inspections/:id/appeal" =>
       (here.olga, failed_visit, `{"items":["pests"],"reason":"Unfair"}`)

@@ -3,10 +3,9 @@ import keys
 import tasks
 import server/scenarios
 import ./county {
-  Person, admin, post_appeal, post_decision, post_void, race, refusal, result_of, test_keys,
-  with_key,
+  Person, admin, checklist_json, due, grade, post_appeal, post_decision, post_void, race, refusal,
+  result_of, saved_id, shown, test_keys, void, with_county, with_key,
 }
-import ./kitchen { due, grade, replacement, report, saved_id, shown, void, with_kitchen }
 
 with scenarios
 with Keys, keys.KeyChecks = test_keys()
@@ -14,9 +13,9 @@ with Keys, keys.KeyChecks = test_keys()
 const voided_list: Str = "/reports/voided-inspections"
 
 test "an inspector voids their own report, and the owner and supervisors see who did and why" {
-  with_kitchen(here => {
-    void(here, saved_id(report(here, here.jon, "01-20", [])))
-    submitted = report(here, here.ida, "02-01", [])
+  with_county(here => {
+    void(here, saved_id(here.inspect(here.jon, "2026-01-20", [])))
+    submitted = here.inspect(here.ida, "2026-02-01", [])
     id = saved_id(submitted)
     voided = post_void(here.ida, id, "Wrong kitchen")
     expect voided.status() == 201 and voided.body == shown(here, id).body
@@ -37,23 +36,23 @@ test "an inspector voids their own report, and the owner and supervisors see who
 }
 
 test "a breach is due again when its re-inspector voids their report, until they replace it" {
-  with_kitchen(here => {
-    breach = saved_id(report(here, here.ida, "02-01", ["raw-meat"]))
-    jons = saved_id(report(here, here.jon, "02-05", []))
+  with_county(here => {
+    breach = saved_id(here.inspect(here.ida, "2026-02-01", ["raw-meat"]))
+    jons = saved_id(here.inspect(here.jon, "2026-02-05", []))
     expect result_of(shown(here, breach)) == "95 C" and grade(here) == "A"
 
     expect post_void(here.jon, jons).status() == 201
     expect grade(here) == "C" and due(here.jon) == [breach]
 
-    new = replacement(here, here.jon, jons, "02-05", ["floor"])
+    new = here.inspect(here.jon, "2026-02-05", ["floor"], replaces: jons)
     expect result_of(new) == "85 B" and new.int_at("reinspection_of") == breach
     expect grade(here) == "B"
   })
 }
 
 test "an inspector voids only their own report, with a reason, and only once" {
-  with_kitchen(here => {
-    id = saved_id(report(here, here.ida, "02-01", []))
+  with_county(here => {
+    id = saved_id(here.inspect(here.ida, "2026-02-01", []))
     expect refusal(post_void(here.jon, id)) == "403 not_your_report"
     for other in [here.olga, Person { id: 1, client: admin() }] {
       expect refusal(post_void(other, id)) == "403 wrong_role"
@@ -71,8 +70,8 @@ test "an inspector voids only their own report, with a reason, and only once" {
 }
 
 test "only a supervisor voids a report that has been appealed, even once that's decided" {
-  with_kitchen(here => {
-    id = saved_id(report(here, here.ida, "02-01", ["floor"]))
+  with_county(here => {
+    id = saved_id(here.inspect(here.ida, "2026-02-01", ["floor"]))
     expect result_of(post_appeal(here.olga, id, ["floor"])) == "85 B"
     expect refusal(post_void(here.ida, id)) == "409 already_appealed"
     expect here.sue.client.get("/appeals?status=pending").int_at("items.0.inspection_id") == id
@@ -88,9 +87,9 @@ test "only a supervisor voids a report that has been appealed, even once that's 
 // ## Poor results
 
 test "an inspector can't clear their own poor result" {
-  with_kitchen(here => {
+  with_county(here => {
     (failed, letter) = each(("raw-meat", "C"), ("rest", "F"))
-    id = saved_id(report(here, here.ida, "02-01", [failed]))
+    id = saved_id(here.inspect(here.ida, "2026-02-01", [failed]))
     expect refusal(post_void(here.ida, id)) == "409 poor_result"
     expect grade(here) == letter and due(here.jon) == [id]
 
@@ -104,9 +103,9 @@ test "an inspector can't clear their own poor result" {
 }
 
 test "nor can they once it's re-inspected, since that visit may be voided too" {
-  with_kitchen(here => {
-    breach = saved_id(report(here, here.ida, "02-01", ["raw-meat"]))
-    jons = saved_id(report(here, here.jon, "02-05", []))
+  with_county(here => {
+    breach = saved_id(here.inspect(here.ida, "2026-02-01", ["raw-meat"]))
+    jons = saved_id(here.inspect(here.jon, "2026-02-05", []))
     expect refusal(post_void(here.ida, breach)) == "409 poor_result"
     expect post_void(here.jon, jons).status() == 201
     expect grade(here) == "C" and due(here.sue) == [breach]
@@ -114,10 +113,10 @@ test "nor can they once it's re-inspected, since that visit may be voided too" {
 }
 
 test "a critical breach is a poor result even where the cap lets it keep a B" {
-  with_kitchen(here => {
-    lenient = kitchen.checklist.replace("01-01", "02-01").replace(`"C"`, `"B"`)
+  with_county(here => {
+    lenient = checklist_json("2026-02-01").replace(`"C"`, `"B"`)
     expect here.sue.client.post("/checklists", lenient).status() == 201
-    breach = report(here, here.ida, "02-01", ["raw-meat"])
+    breach = here.inspect(here.ida, "2026-02-01", ["raw-meat"])
     expect result_of(breach) == "95 B"
     expect refusal(post_void(here.ida, saved_id(breach))) == "409 poor_result"
   })
@@ -127,8 +126,8 @@ test "a critical breach is a poor result even where the cap lets it keep a B" {
 
 test "if an inspector and a supervisor void a report at once, one is saved and named" {
   set_time_limit(5m)
-  with_kitchen(here => {
-    id = saved_id(report(here, here.ida, "02-01", []))
+  with_county(here => {
+    id = saved_id(here.inspect(here.ida, "2026-02-01", []))
     (idas, sues) =
       race(here.ida, () => post_void(here.ida, id), here.sue, () => post_void(here.sue, id))
     (winner, won, lost) = if idas.status() == 201 {
@@ -144,8 +143,8 @@ test "if an inspector and a supervisor void a report at once, one is saved and n
 
 test "if an inspector voids a report just as its owner appeals, only one of them is saved" {
   set_time_limit(5m)
-  with_kitchen(here => {
-    id = saved_id(report(here, here.ida, "02-01", ["floor"]))
+  with_county(here => {
+    id = saved_id(here.inspect(here.ida, "2026-02-01", ["floor"]))
     (voided, appealed) = race(
       here.ida,
       () => post_void(here.ida, id),
@@ -163,8 +162,8 @@ test "if an inspector voids a report just as its owner appeals, only one of them
 }
 
 test "an inspector's void that's sent twice at once under its key gets one reply" {
-  with_kitchen(here => {
-    id = saved_id(report(here, here.ida, "02-01", []))
+  with_county(here => {
+    id = saved_id(here.inspect(here.ida, "2026-02-01", []))
     for reply in tasks.map_index(2, _ => post_void(with_key(here.ida), id)) {
       expect reply.status() == 201 and reply.body == shown(here, id).body
     }

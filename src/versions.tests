@@ -2,8 +2,8 @@
 import keys
 import server/scenarios
 import ./county {
-  County, new_county, post_appeal, post_checklist, post_decision, refusal, result_of, skip_days,
-  test_keys, with_server,
+  County, new_person, post_appeal, post_checklist, post_decision, refusal, result_of, skip_days,
+  test_keys, with_county,
 }
 
 with scenarios
@@ -13,17 +13,16 @@ with Keys, keys.KeyChecks = test_keys()
 const revision: Str = `
   {"effective_from":"2027-03-02","thresholds":{"a":90,"b":80,"c":70},"critical_cap":"C","items":[
     {"code":"hands","title":"Raw meat is below salad","points":1,"is_critical":true},
-    {"code":"walls","title":"Walls are clean","points":12,"is_critical":false},
+    {"code":"rest","title":"The rest is clean","points":12,"is_critical":false},
     {"code":"pests","title":"Free of vermin","points":7,"is_critical":true},
-    {"code":"floors","title":"Floors are clean","points":80,"is_critical":false}]}
+    {"code":"floor","title":"The floor is clean","points":80,"is_critical":false}]}
   `
 
-const revised: [Str] = ["hands", "walls", "pests", "floors"]
+const revised: [Str] = ["hands", "rest", "pests", "floor"]
 
 // The revision is in force on March 2 alone. On March 3, which is today, the usual items are back.
 fn with_revision(scene: fn(County)) {
-  with_server(() => {
-    here = new_county()
+  with_county(here => {
     expect here.sue.client.post("/checklists", revision).status() == 201
     expect post_checklist(here.sue, "2027-03-03").status() == 201
     skip_days(2)
@@ -39,10 +38,10 @@ fn repeated_items(here: County) -> List<Text> {
 test "an item is worth what its own day's version says, in whatever order it's reported" {
   with_revision(here => {
     order = each(copy revised, revised.reversed())
-    expect result_of(here.inspect(here.ida, "2027-03-01", ["floors"])) == "85 B"
-    expect result_of(here.inspect(here.ida, "2027-03-01", ["walls"], same_day: "after")) == "20 F"
-    expect result_of(here.inspect(here.jon, "2027-03-02", ["walls"], order)) == "88 B"
-    expect result_of(here.inspect(here.jon, "2027-03-02", ["floors"], order, same_day: "after"))
+    expect result_of(here.inspect(here.ida, "2027-03-01", ["floor"])) == "85 B"
+    expect result_of(here.inspect(here.ida, "2027-03-01", ["rest"], same_day: "after")) == "23 F"
+    expect result_of(here.inspect(here.jon, "2027-03-02", ["rest"], order)) == "88 B"
+    expect result_of(here.inspect(here.jon, "2027-03-02", ["floor"], order, same_day: "after"))
       == "20 F"
     expect result_of(here.inspect(here.ida, "2027-03-02", ["pests"], order, same_day: "after"))
       == "93 C"
@@ -55,8 +54,8 @@ test "a report has the items of its own day, and none that were added or dropped
   with_revision(here => {
     for (day, items, code, item) in [
       ("2027-03-01", copy revised, "unknown_item", "hands"),
-      ("2027-03-02", ["raw-meat", "walls", "pests", "floors"], "unknown_item", "raw-meat"),
-      ("2027-03-02", ["walls", "pests", "floors"], "missing_item", "hands"),
+      ("2027-03-02", ["raw-meat", "rest", "pests", "floor"], "unknown_item", "raw-meat"),
+      ("2027-03-02", ["rest", "pests", "floor"], "missing_item", "hands"),
     ] {
       reply = here.inspect(here.ida, day, [], items)
       expect refusal(reply) == "400 {code}" and reply.text_at("field") == item
@@ -66,11 +65,11 @@ test "a report has the items of its own day, and none that were added or dropped
 
 test "a decision gives back the points of the visit's version, even for an item that's gone" {
   with_revision(here => {
-    id = here.inspect(here.ida, "2027-03-02", ["hands", "walls"], revised.reversed()).int_at("id")
+    id = here.inspect(here.ida, "2027-03-02", ["hands", "rest"], revised.reversed()).int_at("id")
     expect refusal(post_appeal(here.olga, id, ["raw-meat"])) == "400 not_a_breach"
-    expect post_appeal(here.olga, id, ["hands", "walls"]).status() == 201
+    expect post_appeal(here.olga, id, ["hands", "rest"]).status() == 201
 
-    (overturned, result) = each(("hands", "88 B"), ("walls", "99 C"))
+    (overturned, result) = each(("hands", "88 B"), ("rest", "99 C"))
     expect result_of(post_decision(here.sue, id, [overturned])) == result
   })
 }
@@ -89,7 +88,7 @@ test "an item that was dropped and brought back is a repeat, unless a visit came
     _ = here.inspect(here.jon, "2027-03-03", ["raw-meat"])
     expect repeated_items(here) == ["raw-meat"]
 
-    kim = county.new_person("Kim", "inspector")
+    kim = new_person("Kim", "inspector")
     expect here.inspect(kim, "2027-03-02", ["hands"], revised).status() == 201
     expect repeated_items(here).is_empty()
   })

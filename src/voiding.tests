@@ -2,18 +2,18 @@ import keys
 import tasks
 import server/scenarios { Reply }
 import ./county {
-  County, Person, admin, appealed_ids, new_person, post_appeal, post_decision, post_void, refusal,
-  result_of, skip_days, test_keys, with_key,
+  County, Person, admin, appealed_ids, checklist_json, due, grade, history, new_kitchen, new_person,
+  post_appeal, post_decision, post_void, refusal, repeats, result_of, saved_id, shown, skip_days,
+  test_keys, void, with_county, with_key,
 }
-import ./kitchen { due, grade, history, repeats, report, saved_id, shown, void, with_kitchen }
 
 with scenarios
 with Keys, keys.KeyChecks = test_keys()
 
 test "a void report stays readable, but gives no grade, settles nothing and bars nobody" {
-  with_kitchen(here => {
-    breach = saved_id(report(here, here.ida, "02-01", ["raw-meat"]))
-    submitted = report(here, here.jon, "02-05", [])
+  with_county(here => {
+    breach = saved_id(here.inspect(here.ida, "2026-02-01", ["raw-meat"]))
+    submitted = here.inspect(here.jon, "2026-02-05", [])
     mistaken = saved_id(submitted)
     expect grade(here) == "A" and submitted.json_at("is_void") == "false"
 
@@ -29,21 +29,21 @@ test "a void report stays readable, but gives no grade, settles nothing and bars
     listed = here.olga.client.get("/premises/{here.kitchen}/inspections")
     expect listed.json_at("items.0.is_void") == "true"
     expect listed.json_at("items.1.is_void") == "false"
-    expect refusal(report(here, here.ida, "02-08", [])) == "409 same_inspector"
+    expect refusal(here.inspect(here.ida, "2026-02-08", [])) == "409 same_inspector"
 
     void(here, breach)
     expect here.olga.client.get("/premises/{here.kitchen}").json_at("grade") == "null"
     expect due(here.sue).is_empty() and shown(here, breach).json_at("needs_reinspection") == "false"
-    expect report(here, here.ida, "02-08", []).status() == 201
+    expect here.inspect(here.ida, "2026-02-08", []).status() == 201
   })
 }
 
 test "re-inspections and repeat failures close up around a void report" {
-  with_kitchen(here => {
-    first = saved_id(report(here, here.ida, "02-01", ["raw-meat"]))
-    jons = saved_id(report(here, here.jon, "02-05", []))
-    second = saved_id(report(here, here.ida, "02-10", ["raw-meat", "floor"]))
-    kims = saved_id(report(here, new_person("Kim", "inspector"), "02-15", ["floor"]))
+  with_county(here => {
+    first = saved_id(here.inspect(here.ida, "2026-02-01", ["raw-meat"]))
+    jons = saved_id(here.inspect(here.jon, "2026-02-05", []))
+    second = saved_id(here.inspect(here.ida, "2026-02-10", ["raw-meat", "floor"]))
+    kims = saved_id(here.inspect(new_person("Kim", "inspector"), "2026-02-15", ["floor"]))
     expect result_of(shown(here, second)) == "80 C" and result_of(shown(here, kims)) == "85 B"
     expect repeats(here).is_empty()
 
@@ -60,8 +60,8 @@ test "re-inspections and repeat failures close up around a void report" {
 }
 
 test "a supervisor voids a report, with a reason, however old it is, and only once" {
-  with_kitchen(here => {
-    id = saved_id(report(here, here.ida, "04-01", []))
+  with_county(here => {
+    id = saved_id(here.inspect(here.ida, "2026-04-01", []))
     for other in [here.jon, here.olga, Person { id: 1, client: admin() }] {
       expect post_void(other, id).status() == 403
     }
@@ -80,16 +80,16 @@ test "a supervisor voids a report, with a reason, however old it is, and only on
 }
 
 test "a void report still counts as the county's first" {
-  with_kitchen(here => {
+  with_county(here => {
     sue = here.sue.client
-    june = sue.post("/checklists", kitchen.checklist.replace("01-01", "06-01")).int_at("id")
-    only = report(here, here.ida, "05-01", ["raw-meat"])
+    june = sue.post("/checklists", checklist_json("2026-06-01")).int_at("id")
+    only = here.inspect(here.ida, "2026-05-01", ["raw-meat"])
     void(here, saved_id(only))
     for version in [only.int_at("checklist_id"), june] {
       expect refusal(sue.delete("/checklists/{version}")) == "409 already_started"
     }
 
-    march = kitchen.checklist.replace("01-01", "03-01")
+    march = checklist_json("2026-03-01")
     expect refusal(sue.post("/checklists", march)) == "409 starts_too_soon"
   })
 }
@@ -104,9 +104,9 @@ fn appeal_statuses(here: County, id: Int) -> List<Str> {
 }
 
 test "voiding makes a pending appeal moot, and leaves others pending" {
-  with_kitchen(here => {
-    id = saved_id(report(here, here.ida, "02-01", ["raw-meat"]))
-    other = saved_id(report(here, here.jon, "02-05", ["raw-meat"]))
+  with_county(here => {
+    id = saved_id(here.inspect(here.ida, "2026-02-01", ["raw-meat"]))
+    other = saved_id(here.inspect(here.jon, "2026-02-05", ["raw-meat"]))
     for appealed in [id, other] { _ = saved_id(post_appeal(here.olga, appealed, ["raw-meat"])) }
 
     void(here, id)
@@ -119,8 +119,8 @@ test "voiding makes a pending appeal moot, and leaves others pending" {
 }
 
 test "a void report keeps its decision, and its appeal stays decided" {
-  with_kitchen(here => {
-    id = saved_id(report(here, here.ida, "02-01", ["raw-meat"]))
+  with_county(here => {
+    id = saved_id(here.inspect(here.ida, "2026-02-01", ["raw-meat"]))
     expect post_appeal(here.olga, id, ["raw-meat"]).status() == 201
     decided = post_decision(here.sue, id, ["raw-meat"])
 
@@ -135,8 +135,8 @@ test "a void report keeps its decision, and its appeal stays decided" {
 }
 
 test "a void report can't be appealed, and stays hidden from other owners" {
-  with_kitchen(here => {
-    id = saved_id(report(here, here.jon, "02-05", ["floor"]))
+  with_county(here => {
+    id = saved_id(here.inspect(here.jon, "2026-02-05", ["floor"]))
     void(here, id)
     expect refusal(post_appeal(here.olga, id, ["floor"])) == "409 report_void"
     expect post_decision(here.sue, id, []).status() == 404
@@ -148,9 +148,9 @@ test "a void report can't be appealed, and stays hidden from other owners" {
 }
 
 test "appeals are listed in the order that they were filed, each under one status" {
-  with_kitchen(here => {
+  with_county(here => {
     [first, second, third, fourth] = [1, 2, 3, 4].map(
-      day => saved_id(report(here, here.ida, "02-0{day}", ["floor"]))
+      day => saved_id(here.inspect(here.ida, "2026-02-0{day}", ["floor"]))
     ) else panic("there are four")
 
     for id in [fourth, second, third, first] { _ = saved_id(post_appeal(here.olga, id, ["floor"])) }
@@ -166,9 +166,9 @@ test "appeals are listed in the order that they were filed, each under one statu
 }
 
 test "a late appeal of a void report is refused for the void" {
-  with_kitchen(here => {
-    first = saved_id(report(here, here.ida, "02-01", ["floor"]))
-    second = saved_id(report(here, here.ida, "02-02", ["floor"]))
+  with_county(here => {
+    first = saved_id(here.inspect(here.ida, "2026-02-01", ["floor"]))
+    second = saved_id(here.inspect(here.ida, "2026-02-02", ["floor"]))
     void(here, first)
 
     skip_days(15)
@@ -180,10 +180,10 @@ test "a late appeal of a void report is refused for the void" {
 // ## Oversight
 
 test "supervisors see each void report, with the latest voided first" {
-  with_kitchen(here => {
-    next_door = County { ..here, kitchen: county.new_kitchen(here.sue, "Next door", here.olga) }
-    jons = saved_id(report(here, here.jon, "02-01", []))
-    idas = saved_id(report(next_door, here.ida, "02-10", ["raw-meat"]))
+  with_county(here => {
+    next_door = County { ..here, kitchen: new_kitchen(here.sue, "Next door", here.olga) }
+    jons = saved_id(here.inspect(here.jon, "2026-02-01", []))
+    idas = saved_id(next_door.inspect(here.ida, "2026-02-10", ["raw-meat"]))
     if each(false, true) {  // A won appeal doesn't change the grade that's listed.
       _ = saved_id(post_appeal(here.olga, idas, ["raw-meat"]))
       _ = saved_id(post_decision(here.sue, idas, ["raw-meat"]))
@@ -191,7 +191,7 @@ test "supervisors see each void report, with the latest voided first" {
 
     voided_at = post_void(here.sue, idas, "Wrong item").text_at("void.voided_at")
     void(here, jons)
-    new = saved_id(kitchen.replacement(next_door, here.ida, idas, "02-10", ["floor"]))
+    new = saved_id(next_door.inspect(here.ida, "2026-02-10", ["floor"], replaces: idas))
 
     (sue, path) = (here.sue.client, "/reports/voided-inspections")
     all = sue.get(path)
@@ -224,9 +224,9 @@ fn race_with_void(here: County, id: Int, other: fn() -> Reply) -> (Reply, Reply)
 
 test "an appeal or a decision that races with a void is either in the void's reply or refused" {
   set_time_limit(5m)
-  with_kitchen(here => {
+  with_county(here => {
     (sam, kind) = (new_person("Sam", "supervisor"), each("appeal", "decision"))
-    id = saved_id(report(here, here.ida, "02-01", ["raw-meat"]))
+    id = saved_id(here.inspect(here.ida, "2026-02-01", ["raw-meat"]))
     if kind == "decision" { _ = saved_id(post_appeal(here.olga, id, ["raw-meat"])) }
 
     (voided, other) = race_with_void(here, id, () => {
@@ -248,9 +248,9 @@ test "an appeal or a decision that races with a void is either in the void's rep
 
 test "of two voids at once, one is saved" {
   set_time_limit(5m)
-  with_kitchen(here => {
+  with_county(here => {
     sam = new_person("Sam", "supervisor")
-    id = saved_id(report(here, here.ida, "02-01", []))
+    id = saved_id(here.inspect(here.ida, "2026-02-01", []))
     (sues, sams) = race_with_void(here, id, () => post_void(sam, id, "Wrong day"))
     (won, lost) = if sues.status() == 201 { (sues, sams) } else { (sams, sues) }
     expect won.body == shown(here, id).body and refusal(lost) == "409 report_void"
@@ -259,10 +259,10 @@ test "of two voids at once, one is saved" {
 
 test "a breach is due again if its re-inspection is voided just as its inspector returns" {
   set_time_limit(5m)
-  with_kitchen(here => {
-    breach = saved_id(report(here, here.ida, "02-01", ["raw-meat"]))
-    jons = saved_id(report(here, here.jon, "02-05", []))
-    (voided, idas) = race_with_void(here, jons, () => report(here, here.ida, "02-08", []))
+  with_county(here => {
+    breach = saved_id(here.inspect(here.ida, "2026-02-01", ["raw-meat"]))
+    jons = saved_id(here.inspect(here.jon, "2026-02-05", []))
+    (voided, idas) = race_with_void(here, jons, () => here.inspect(here.ida, "2026-02-08", []))
     expect voided.status() == 201
     expect idas.status() == 201 or refusal(idas) == "409 same_inspector"
     expect due(here.sue) == [breach] and grade(here) == "C"
@@ -270,11 +270,11 @@ test "a breach is due again if its re-inspection is voided just as its inspector
 }
 
 test "a void or a replacement that's retried under its key gets its first reply" {
-  with_kitchen(here => {
+  with_county(here => {
     (sue, ida) = (with_key(here.sue), with_key(here.ida))
-    id = saved_id(report(here, here.ida, "02-01", []))
+    id = saved_id(here.inspect(here.ida, "2026-02-01", []))
     voids = tasks.map_index(2, _ => post_void(sue, id))
-    new = tasks.map_index(2, _ => saved_id(kitchen.replacement(here, ida, id, "02-01", [])))
+    new = tasks.map_index(2, _ => saved_id(here.inspect(ida, "2026-02-01", [], replaces: id)))
     later = post_void(sue, id)
     expect later.status() == 201 and voids.all(reply => reply.body == later.body)
     expect new[0] == new[1] and history(here) == [new[0], id]
