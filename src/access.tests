@@ -44,7 +44,7 @@ const roles_by_route: List<(Str, Str)> = [
 test "each route needs a token, and refuses every role but its own" {
   with_server(() => {
     clients = Role.all.map(role => {
-      (role, if role is :admin { admin() } else { new_person(role.name, role.name).client })
+      (role, (if role is :admin { admin() } else { new_person(role.name, role.name) }).client)
     })
 
     for (method, pattern) in served_routes() {
@@ -83,7 +83,7 @@ fn set_up_kitchen(name: Str, has_replacement: Bool) -> Customer {
     // With "before", a report is accepted again when the tests repeat it.
     body = report_json("2027-02-0{at + 1}", ["pests"], same_day: "before", record_anyway: "true")
       .replace(`"passed":false`, "\"passed\":false,\"note\":\"Mice at {name}\"")
-    ids.push(inspector.client.post("/premises/{here.kitchen}/inspections", body).int_at("id"))
+    ids.push(here.post_report(inspector, body).int_at("id"))
   }
 
   for id in ids[..2] { _ = post_appeal(here.olga, id, ["pests"]) }
@@ -111,7 +111,7 @@ fn set_up_kitchen(name: Str, has_replacement: Bool) -> Customer {
 
   Customer {
     people: [here.olga.client],
-    staff: [here.sue.client, here.ida.client, here.jon.client, admin()],
+    staff: [here.sue.client, here.ida.client, here.jon.client, admin().client],
     staff_only: [
       "/accounts/*",
       "POST DELETE /checklists/*",
@@ -158,7 +158,7 @@ test "no request breaks a rule of the database's, or gets a 500" (seed: request_
 // Omar's own results and appeal give each of his lists something to show.
 fn add_omar(here: County) -> Person {
   omar = new_person("Omar", "owner")
-  his = County { ..here, kitchen: new_kitchen(here.sue, "Omar's", omar) }
+  his = here.next_door(omar)
   first = his.inspect(here.jon, "2027-02-01", ["pests"]).int_at("id")
   expect post_appeal(omar, first, ["pests"]).status() == 201
   expect his.inspect(here.ida, "2027-02-03", ["pests"]).status() == 201

@@ -10,10 +10,10 @@ with Keys, keys.KeyChecks = test_keys()
 
 test "the admin adds accounts, but never another admin" {
   with_server(() => {
-    expect post_account(admin(), "Olga", "owner").status() == 201
-    expect post_account(admin(), "Eve", "admin").status() == 403
-    expect post_account(admin(), "Eve", "chef").status() == 400
-    expect post_account(admin(), " ", "owner").status() == 400
+    expect post_account(admin().client, "Olga", "owner").status() == 201
+    expect post_account(admin().client, "Eve", "admin").status() == 403
+    expect post_account(admin().client, "Eve", "chef").status() == 400
+    expect post_account(admin().client, " ", "owner").status() == 400
     expect post_account(anonymous(), "Eve", "owner").status() == 401
     expect post_account(with_token("eve", "a guess"), "Eve", "owner").status() == 401
   })
@@ -24,11 +24,12 @@ test "a token works until it's replaced or revoked" {
     sue = new_person("Sue", "supervisor")
     expect sue.client.get("/accounts").text_at("items.1.name") == "Sue"
 
-    replaced = with_token("Sue", admin().post("/accounts/{sue.id}/token", "").text_at("token"))
+    replaced =
+      with_token("Sue", admin().client.post("/accounts/{sue.id}/token", "").text_at("token"))
     expect sue.client.get("/accounts").status() == 401
     expect replaced.get("/accounts").status() == 200
 
-    expect admin().delete("/accounts/{sue.id}/token").status() == 204
+    expect admin().client.delete("/accounts/{sue.id}/token").status() == 204
     expect replaced.get("/accounts").status() == 401
   })
 }
@@ -40,7 +41,7 @@ test "a report that's still arriving when its token is revoked isn't saved" {
       () => here.inspect(slow_ida, "2027-03-01", ["pests"]),
       () => {
         wait(1s)
-        admin().delete("/accounts/{here.ida.id}/token")
+        admin().client.delete("/accounts/{here.ida.id}/token")
       },
     )
 
@@ -63,7 +64,7 @@ test "only the admin manages accounts" {
 
 test "neither the admin nor an unknown account gets a stored token" {
   with_server(() => {
-    expect admin().post("/accounts/1/token", "").status() == 404
-    expect admin().post("/accounts/99/token", "").status() == 404
+    expect admin().client.post("/accounts/1/token", "").status() == 404
+    expect admin().client.post("/accounts/99/token", "").status() == 404
   })
 }

@@ -2,8 +2,8 @@ import keys
 import tasks
 import server/scenarios
 import ./county {
-  County, appealed_ids, checklist_json, new_person, post_appeal, post_decision, refusal, result_of,
-  saved_id, skip_days, test_keys, with_county,
+  appealed_ids, checklist_json, new_person, post_appeal, post_decision, race, refusal, result_of,
+  saved_id, shown, skip_days, test_keys, with_county,
 }
 
 with scenarios
@@ -103,11 +103,13 @@ test "only a supervisor decides, only on what was contested, and only once" {
     }
 
     expect refusal(post_decision(here.sue, id, ["floor"])) == "400 not_contested"
-    expect count_appeals(here, "pending") == 1 and count_appeals(here, "decided") == 0
+    expect appealed_ids(here.sue, "pending") == [id]
+      and appealed_ids(here.sue, "decided").is_empty()
 
     expect result_of(post_decision(here.sue, id, [])) == "82 C"
     expect refusal(post_decision(here.sue, id, ["pests"])) == "409 already_decided"
-    expect count_appeals(here, "pending") == 0 and count_appeals(here, "decided") == 1
+    expect appealed_ids(here.sue, "pending").is_empty()
+      and appealed_ids(here.sue, "decided") == [id]
   })
 }
 
@@ -123,26 +125,20 @@ test "a decision that lists an item twice is refused, and leaves the appeal pend
   })
 }
 
-fn count_appeals(here: County, status: Str) -> Int {
-  here.sue.client.get("/appeals?status={status}").int_at("items.size")
-}
-
 test "when two supervisors decide at once, the grade is the one whose decision was accepted" {
+  set_time_limit(5m)
   with_county(here => {
     sam = new_person("Sam", "supervisor")
     id = here.inspect(here.ida, "2027-03-01", ["pests"]).int_at("id")
     _ = post_appeal(here.olga, id, ["pests"])
 
-    statuses = simulate(only: [], () => tasks.map_index(2, i => {
-      (if i == 0 {
-        post_decision(here.sue, id, ["pests"])
-      } else {
-        post_decision(sam, id, [])
-      }).status()
-    }))
-
-    expect statuses.sorted() == [201, 409]
-    expect result_of(here.olga.client.get("/inspections/{id}"))
-      == if statuses[0] == 201 { "100 A" } else { "97 C" }
+    (sues, sams) = race(
+      here.sue,
+      () => post_decision(here.sue, id, ["pests"]),
+      sam,
+      () => post_decision(sam, id, []),
+    )
+    expect [sues.status(), sams.status()].sorted() == [201, 409]
+    expect result_of(shown(here, id)) == if sues.status() == 201 { "100 A" } else { "97 C" }
   })
 }

@@ -4,8 +4,8 @@ import time
 import server/scenarios { kill, start }
 import server/test_db
 import ./county {
-  County, new_county, new_kitchen, post_appeal, post_checklist, post_void, refusal, saved_id,
-  skip_time, test_keys, with_key, with_settings,
+  new_county, post_appeal, post_checklist, post_void, refusal, saved_id, skip_time, test_keys,
+  with_key, with_settings,
 }
 
 with scenarios
@@ -84,7 +84,7 @@ test "the days to appeal count from the county's day of the report, and end at i
 test "an inspector may void a report until the county's midnight, whatever the day of the visit" {
   in_each_place(place => {
     here = new_county()
-    next_door = County { ..here, kitchen: new_kitchen(here.sue, "Next door", here.olga) }
+    next_door = here.next_door()
     skip_to(place.march_3, early_by: 15h)
     first = saved_id(here.inspect(here.ida, "2027-03-01", []))
     second = saved_id(next_door.inspect(here.ida, "2027-03-01", []))

@@ -35,17 +35,20 @@ pub fn with_token(name: Str, token: Str) -> TestClient {
   as_user(name).with_header("authorization", "Bearer {token}")
 }
 
-pub fn admin() -> TestClient { with_token("admin", admin_token) }
+pub data Person { id: Int, client: TestClient }
+
+pub fn admin() -> Person { Person { id: 1, client: with_token("admin", admin_token) } }
 
 pub fn post_account(client: TestClient, name: Str, role: Str) -> Reply {
   client.post("/accounts", json.object().text("name", name).text("role", role).finish())
 }
 
-pub data Person { id: Int, client: TestClient }
-
 pub fn new_person(name: Str, role: Str) -> Person {
-  id = post_account(admin(), name, role).int_at("id")
-  Person { id, client: with_token(name, admin().post("/accounts/{id}/token", "").text_at("token")) }
+  id = post_account(admin().client, name, role).int_at("id")
+  Person {
+    id,
+    client: with_token(name, admin().client.post("/accounts/{id}/token", "").text_at("token")),
+  }
 }
 
 pub fn with_key(person: Person) -> Person {
@@ -110,6 +113,11 @@ pub fn county_without_checklist() -> County {
   }
 }
 
+// The same people at a new kitchen, which is Olga's unless another owner is given.
+pub fn County.next_door(self, owner: Person? = none) -> County {
+  County { ..self, kitchen: new_kitchen(@sue, "Next door", owner else @olga) }
+}
+
 pub const usual_items: [Str] = ["raw-meat", "pests", "floor", "rest"]
 
 pub fn report_json(
@@ -138,10 +146,12 @@ pub fn County.inspect(
   replaces: Int? = none,
   record_anyway: Str? = none,
 ) -> Reply {
-  by.client.post(
-    "/premises/{@kitchen}/inspections",
-    report_json(visited_on, failed, items, same_day, replaces, record_anyway),
-  )
+  @post_report(by, report_json(visited_on, failed, items, same_day, replaces, record_anyway))
+}
+
+// This is for a body that `inspect` can't write.
+pub fn County.post_report(self, by: Person, body: Str) -> Reply {
+  by.client.post("/premises/{@kitchen}/inspections", body)
 }
 
 // ## Appeals
@@ -264,11 +274,16 @@ pub fn grade(here: County) -> Text {
   letter
 }
 
+pub const repeats_path: Str = "/reports/repeat-critical-failures"
+
+// Returns a line for each repeat failure, as in "Olga's pests: Ida 2027-02-01, Jon 2027-02-08".
 pub fn repeats(here: County, query: Str = "") -> List<Text> {
-  reply = here.sue.client.get("/reports/repeat-critical-failures{query}")
-  List.filled_by(reply.int_at("items.size"), at => {
-    ["item", "earlier_inspector_name", "later_inspector_name"]
-      .map(field => reply.text_at("items.{at}.{field}"))
-      .join(" ")
+  listed(here.sue, "{repeats_path}{query}").map(item => {
+    row = json.parse(item)
+    visits = ["earlier", "later"].map(end => {
+      "{row.at("{end}_inspector_name").text()} {row.at("{end}_visited_on").text()}"
+    })
+
+    "{row.at("premises_name").text()} {row.at("item").text()}: {visits.join(", ")}"
   })
 }

@@ -535,7 +535,7 @@ test "the database lets a void report be replaced once, by its inspector at its 
     expect_refused("replaces_own_void_report", visit.insert())
 
     expect_accepted(voiding(id, here.sue.id))
-    kitchen = new_kitchen(here.sue, "Next door", here.olga)
+    kitchen = here.next_door().kitchen
     expect_refused("replaces_own_void_report", Visit { ..visit, kitchen }.insert())
     expect_refused("replaces_own_void_report", Visit { ..visit, inspector: here.jon.id }.insert())
     expect_accepted(visit.insert())
@@ -660,7 +660,7 @@ test "the database saves each record only in the name of someone whose job it is
       expect_refused("inspected_by_an_inspector", Visit { ..visit, inspector }.insert())
     }
 
-    next_door = new_kitchen(here.sue, "Next door", here.olga)
+    next_door = here.next_door().kitchen
     for owner in [admin, sue, jon] {
       expect_refused("still_owned_by_an_owner", new_owner(next_door, owner))
       expect_refused(

@@ -3,8 +3,8 @@ import tasks
 import server/scenarios
 import server/test_db
 import ./county {
-  Person, checklist_json, history, new_person, refusal, report_json, result_of, skip_days,
-  test_keys, with_county,
+  checklist_json, history, new_person, refusal, report_json, result_of, skip_days, test_keys,
+  with_county, with_key,
 }
 
 with scenarios
@@ -39,7 +39,7 @@ test "findings read back in the inspector's own order and words" {
       + `{"item":"raw-meat","passed":false,"note":"  Über the \"salad\";\n 🥗 "},`
       + `{"item":"floor","passed":true}]`
     body = `{"visited_on":"2027-03-01","findings":` + written + "}"
-    id = here.ida.client.post("/premises/{here.kitchen}/inspections", body).int_at("id")
+    id = here.post_report(here.ida, body).int_at("id")
 
     expect here.olga.client.get("/inspections/{id}").json_at("findings") == written
     expect new_person("Omar", "owner").client.get("/inspections/{id}").status() == 404
@@ -63,8 +63,7 @@ test "a report needs an inspector, a kitchen, a day with a checklist, and that c
       (`{"item":"pests","passed":true},{"item":"pests","passed":false},`, "repeated_item"),
     ] {
       body = complete.replace(`{"item":"pests","passed":true},`, instead)
-      expect refusal(here.ida.client.post("/premises/{here.kitchen}/inspections", body))
-        == "400 {code}"
+      expect refusal(here.post_report(here.ida, body)) == "400 {code}"
     }
   })
 }
@@ -79,18 +78,18 @@ test "a report can't choose its grade, its version, its inspector or what's carr
       `"carried_over":["raw-meat"]`,
     ] {
       body = valid.replace(`"findings"`, extra + `,"findings"`)
-      expect here.ida.client.post("/premises/{here.kitchen}/inspections", body).status() == 400
+      expect here.post_report(here.ida, body).status() == 400
     }
 
     expect history(here).is_empty()
-    expect here.ida.client.post("/premises/{here.kitchen}/inspections", valid).status() == 201
+    expect here.post_report(here.ida, valid).status() == 201
   })
 }
 
 test "a retry doesn't record a visit twice, whatever fails" {
   set_time_limit(5m)
   with_county(here => {
-    ida = Person { ..here.ida, client: here.ida.client.with_header("idempotency-key", "k") }
+    ida = with_key(here.ida)
     _ = simulate(() => here.inspect(ida, "2027-03-01", ["floor"]))
     expect result_of(here.inspect(ida, "2027-03-01", ["floor"])) == "85 B"
     expect test_db.rows("select id from inspection").size == 1
@@ -101,7 +100,7 @@ test "a retry doesn't record a visit twice, whatever fails" {
 test "input that the database can't hold is refused as the caller's mistake" {
   with_county(here => {
     with_nul = report_json("2027-03-01", []).replace(`true}`, `true,"note":"a\u0000b"}`)
-    expect here.ida.client.post("/premises/{here.kitchen}/inspections", with_nul).status() == 400
+    expect here.post_report(here.ida, with_nul).status() == 400
     expect here.inspect(here.ida, "0000-01-01", []).status() == 400
     expect here.ida.client.get("/checklists/in-force?on=0000-01-01").status() == 400
     expect here.ida.client.get("/premises/{here.kitchen}/inspections").int_at("items.size") == 0

@@ -6,8 +6,8 @@ import keys
 import random
 import server/scenarios
 import ./county {
-  County, checklist_json, new_county, new_kitchen, new_person, post_appeal, post_decision, refusal,
-  result_of, skip_days, test_keys, with_server,
+  County, checklist_json, new_county, new_person, post_appeal, post_decision, refusal, result_of,
+  skip_days, test_keys, with_server,
 }
 
 with scenarios
@@ -376,7 +376,7 @@ fn in_order(rows: [Repeat]) -> List<Repeat> {
 // and replaces some of them.
 fn compare_with_model(edit rng: random.Rng, revisions: [Version], is_wanted: fn([Visit]) -> Bool) {
   here = new_county()
-  kitchens = [copy here, County { ..here, kitchen: new_kitchen(here.sue, "Next door", here.olga) }]
+  kitchens = [copy here, here.next_door()]
   inspectors = [here.ida, here.jon, new_person("Kim", "inspector")]
   versions = [json.decode<Version>(checklist_json("2026-01-01"))] + revisions
 

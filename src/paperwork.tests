@@ -3,8 +3,8 @@ import keys
 import tasks
 import server/scenarios { Reply }
 import ./county {
-  County, Person, due, grade, history, new_kitchen, new_person, post_appeal, post_decision,
-  post_void, refusal, repeats, report_json, result_of, saved_id, shown, test_keys, with_county,
+  County, due, grade, history, new_person, post_appeal, post_decision, post_void, refusal, repeats,
+  report_json, result_of, saved_id, shown, test_keys, with_county, with_key,
 }
 
 with scenarios
@@ -37,7 +37,7 @@ test "one visit settles several poor results, and names the latest" {
     earlier = saved_id(here.inspect(here.ida, "2026-02-01", ["raw-meat", "rest"]))
     expect result_of(shown(here, later)) == "95 C" and result_of(shown(here, earlier)) == "18 F"
     expect due(here.sue) == [earlier, later] and grade(here) == "F"
-    expect repeats(here) == ["raw-meat Ida Ida"]
+    expect repeats(here) == ["Olga's raw-meat: Ida 2026-02-01, Ida 2026-02-10"]
 
     expect here.inspect(here.jon, "2026-02-15", []).int_at("reinspection_of") == later
     expect grade(here) == "A" and due(here.sue).is_empty()
@@ -72,7 +72,7 @@ test "a second breach can be recorded while a colleague's visit in between is un
     expect refused.text_at("error").contains("record_anyway")
     expect recorded.json_at("reinspection_of") == "null"
     expect due(here.sue) == [first, second] and grade(here) == "C"
-    expect repeats(here) == ["raw-meat Ida Ida"]
+    expect repeats(here) == ["Olga's raw-meat: Ida 2026-02-01, Ida 2026-02-10"]
 
     expect here.inspect(here.jon, "2026-02-05", []).int_at("reinspection_of") == first
     expect due(here.sue) == [second] and repeats(here).is_empty() and grade(here) == "C"
@@ -162,7 +162,7 @@ test "re-inspections and repeat failures follow the day's order" {
     word = each("before", "after")
     jons = saved_id(here.inspect(here.jon, "2026-03-05", ["raw-meat"], same_day: word))
     if word == "before" {
-      expect repeats(here) == ["raw-meat Ida Jon"]
+      expect repeats(here) == ["Olga's raw-meat: Ida 2026-03-01, Jon 2026-03-05"]
       expect shown(here, jons).int_at("reinspection_of") == idas
       expect shown(here, kims).int_at("reinspection_of") == jons
       expect grade(here) == "A" and due(here.sue).is_empty()
@@ -188,9 +188,10 @@ test "the due list and the repeat failures are listed in the day's order" {
     _ = saved_id(here.inspect(here.jon, "2026-03-01", ["raw-meat"], same_day: "before"))
     expect due(here.sue) == [noon, evening]
 
-    expect repeats(here) == ["raw-meat Ida Ida", "raw-meat Jon Ida"]
-    next = here.sue.client.get("/reports/repeat-critical-failures?limit=1").text_at("next")
-    expect repeats(here, "?after={next}") == ["raw-meat Jon Ida"]
+    expect repeats(here) == [
+      "Olga's raw-meat: Ida 2026-03-01, Ida 2026-03-01",
+      "Olga's raw-meat: Jon 2026-03-01, Ida 2026-03-01",
+    ]
     expect here.inspect(here.jon, "2026-03-02", []).int_at("reinspection_of") == evening
   })
 }
@@ -199,7 +200,7 @@ test "on a kitchen's first visit of a day, same_day changes nothing" {
   with_county(here => {
     words: List<Str?> = ["after", none, "before"]
     ids = words.map(word => {
-      another = County { ..here, kitchen: new_kitchen(here.sue, "Another", here.olga) }
+      another = here.next_door()
       saved_id(another.inspect(here.ida, "2026-03-01", ["raw-meat"], same_day: word))
     })
 
@@ -210,7 +211,7 @@ test "on a kitchen's first visit of a day, same_day changes nothing" {
 // `same_day` is any JSON.
 fn send_same_day(here: County, same_day: Str) -> Reply {
   body = report_json("2026-03-01", [], same_day: "WORD").replace(`"WORD"`, same_day)
-  here.ida.client.post("/premises/{here.kitchen}/inspections", body)
+  here.post_report(here.ida, body)
 }
 
 test "a null same_day is left out, and any other value or fault is refused first" {
@@ -248,7 +249,7 @@ test "of a day's reports that arrive at once with no order, one is saved" {
 
 test "a retry under its key isn't a second visit that day" {
   with_county(here => {
-    ida = Person { ..here.ida, client: here.ida.client.with_header("idempotency-key", "k") }
+    ida = with_key(here.ida)
     at_once = tasks.map_index(2, _ => saved_id(here.inspect(ida, "2026-04-02", [])))
     later = saved_id(here.inspect(ida, "2026-04-02", []))
     expect at_once == [later, later] and history(here) == [later]

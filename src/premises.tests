@@ -42,7 +42,7 @@ test "an owner sees their own kitchens, and the department sees them all" {
 fn with_omars_kitchen(scene: fn(County, Person)) {
   with_county(here => {
     omar = new_person("Omar", "owner")
-    scene(County { ..here, kitchen: new_kitchen(here.sue, "Olga's other", omar) }, omar)
+    scene(here.next_door(omar), omar)
   })
 }
 
@@ -74,7 +74,7 @@ test "a corrected kitchen and its results are the new owner's alone, and are oth
 test "only a supervisor corrects a kitchen's owner, only to an owner, and only until an appeal" {
   with_omars_kitchen((here, omar) => {
     id = saved_id(here.inspect(here.ida, "2026-02-01", ["floor"]))
-    for other in [here.ida, omar, here.olga, Person { id: 1, client: admin() }] {
+    for other in [here.ida, omar, here.olga, admin()] {
       expect post_owner(other, here.kitchen, here.olga.id).status() == 403
     }
 

@@ -43,7 +43,7 @@ data Filter is http.Query { premises_id: Int? = none, item: Code? = none, since:
 
 // The latest comes first.
 fn list_repeats(supervisor: Supervisor, filter: Filter, paging: Paging) -> Page<Repeat> {
-  var rows = repeats(supervisor)
+  var rows = repeat_rows(supervisor)
   if filter.premises_id is some(id) { rows = rows.where("premises_id = {id}") }
   if filter.item is some(item) { rows = rows.where("item = {item}") }
   if filter.since is some(day) { rows = rows.where("later_visited_on >= {day}") }
@@ -57,7 +57,7 @@ data Inspected is Row { visit: Visit, has_critical_breach: Bool }
 // isn't a repeat if its owner has won it at either visit.
 // `offset 0` has Postgres look up the breaches of each pair of visits. Without it, it may pair up
 // all of the county's breaches by item first, which takes minutes.
-fn repeats(supervisor: Supervisor) -> sql.Rows<Repeat> {
+fn repeat_rows(supervisor: Supervisor) -> sql.Rows<Repeat> {
   counted = visits.reports<Inspected>(supervisor.user).where("{visits.counts}")
   breaches = critical_breaches(supervisor.user)
   inspectors = access.inspectors(supervisor)

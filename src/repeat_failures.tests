@@ -1,23 +1,12 @@
 import keys
-import server/scenarios { Reply }
+import server/scenarios
 import ./county {
-  County, checklist_json, new_kitchen, post_appeal, post_decision, skip_days, test_keys,
+  checklist_json, listed, post_appeal, post_decision, repeats, repeats_path, skip_days, test_keys,
   with_county,
 }
 
 with scenarios
 with Keys, keys.KeyChecks = test_keys()
-
-fn ask(here: County, query: Str = "") -> Reply {
-  here.sue.client.get("/reports/repeat-critical-failures{query}")
-}
-
-fn lines(reply: Reply) -> List<Text> {
-  json.decode<List<Repeat>>(reply.json_at("items")).map(row => {
-    "{row.premises_name} {row.item}: {row.earlier_inspector_name} {row.earlier_visited_on}, "
-      + "{row.later_inspector_name} {row.later_visited_on}"
-  })
-}
 
 test "the report has each pair of visits with both inspectors, and is for supervisors" {
   with_county(here => {
@@ -30,28 +19,28 @@ test "the report has each pair of visits with both inspectors, and is for superv
       "Olga's pests: Ida 2027-02-01, Jon 2027-02-08",
     ]
 
-    expect lines(ask(here)) == all
-    expect lines(ask(here, "?after={ask(here, "?limit=2").text_at("next")}")) == [all[2]]
-    expect lines(ask(here, "?item=raw-meat")) == [all[1]]
-    expect lines(ask(here, "?since=2027-02-15&premises_id={here.kitchen}")) == [all[0]]
-    expect lines(ask(here, "?premises_id=99")).is_empty()
-    for other in [here.ida, here.olga] {
-      expect other.client.get("/reports/repeat-critical-failures").status() == 403
-    }
+    expect repeats(here) == all
+    next = here.sue.client.get("{repeats_path}?limit=2").text_at("next")
+    expect here.sue.client.get("{repeats_path}?after={next}").json_at("items")
+      == "[{listed(here.sue, repeats_path)[2]}]"
+    expect repeats(here, "?item=raw-meat") == [all[1]]
+    expect repeats(here, "?since=2027-02-15&premises_id={here.kitchen}") == [all[0]]
+    expect repeats(here, "?premises_id=99").is_empty()
+    for other in [here.ida, here.olga] { expect other.client.get(repeats_path).status() == 403 }
   })
 }
 
 test "another item, another kitchen or a visit in between isn't a repeat" {
   with_county(here => {
-    next_door = County { ..here, kitchen: new_kitchen(here.sue, "Next door", here.olga) }
+    next_door = here.next_door()
     _ = here.inspect(here.ida, "2027-02-01", ["pests"])
     _ = next_door.inspect(here.jon, "2027-02-02", ["pests"])
     _ = next_door.inspect(here.ida, "2027-02-03", ["raw-meat"])
     _ = here.inspect(here.jon, "2027-02-20", ["pests"])
-    expect lines(ask(here)) == ["Olga's pests: Ida 2027-02-01, Jon 2027-02-20"]
+    expect repeats(here) == ["Olga's pests: Ida 2027-02-01, Jon 2027-02-20"]
 
     expect here.inspect(here.jon, "2027-02-10", []).status() == 201
-    expect lines(ask(here)).is_empty()
+    expect repeats(here).is_empty()
   })
 }
 
@@ -61,10 +50,10 @@ test "a breach counts while it's under appeal, and not once it's overturned" {
     later = here.inspect(here.jon, "2027-02-08", ["pests", "raw-meat"])
     appealed = each(earlier, later).int_at("id")
     _ = post_appeal(here.olga, appealed, ["pests", "raw-meat"])
-    expect lines(ask(here)).size == 2
+    expect repeats(here).size == 2
 
     _ = post_decision(here.sue, appealed, ["raw-meat"])
-    expect lines(ask(here)) == ["Olga's pests: Ida 2027-02-01, Jon 2027-02-08"]
+    expect repeats(here) == ["Olga's pests: Ida 2027-02-01, Jon 2027-02-08"]
   })
 }
 
@@ -79,7 +68,7 @@ test "an item is matched across versions by its code, if it's critical in both" 
     skip_days(1)
     _ = here.inspect(here.ida, "2027-03-01", ["pests", "raw-meat", "floor"])
     _ = here.inspect(here.jon, "2027-03-02", ["pests", "raw-meat", "floor"])
-    expect lines(ask(here)) == ["Olga's pests: Ida 2027-03-01, Jon 2027-03-02"]
-    expect ask(here).text_at("items.0.title") == "Free of vermin"
+    expect repeats(here) == ["Olga's pests: Ida 2027-03-01, Jon 2027-03-02"]
+    expect here.sue.client.get(repeats_path).text_at("items.0.title") == "Free of vermin"
   })
 }

@@ -3,8 +3,8 @@ import keys
 import tasks
 import server/scenarios
 import ./county {
-  County, checklist_json, due, grade, history, listed_ids, new_kitchen, new_person, post_appeal,
-  post_decision, post_void, refusal, repeats, report_json, result_of, saved_id, shown, skip_days,
+  checklist_json, due, grade, history, listed_ids, new_person, post_appeal, post_decision,
+  post_void, refusal, repeats, repeats_path, report_json, result_of, saved_id, shown, skip_days,
   test_keys, usual_items, void, with_county,
 }
 
@@ -18,7 +18,7 @@ test "only a void report is replaced, by its own inspector at its own kitchen, a
       == "409 not_replaceable"
 
     void(here, first)
-    next_door = County { ..here, kitchen: new_kitchen(here.sue, "Next door", here.olga) }
+    next_door = here.next_door()
     expect refusal(here.inspect(here.jon, "2026-04-01", [], replaces: first))
       == "409 not_replaceable"
     expect refusal(next_door.inspect(here.ida, "2026-04-01", [], replaces: first))
@@ -66,7 +66,7 @@ test "a null replaces is left out, and anything else has to be an id" {
   with_county(here => {
     for (value, status) in [(`"1"`, 400), ("1.5", 400), ("true", 400), ("null", 201)] {
       body = report_json("2026-03-01", [], replaces: 999).replace("999", value)
-      expect here.ida.client.post("/premises/{here.kitchen}/inspections", body).status() == status
+      expect here.post_report(here.ida, body).status() == status
     }
   })
 }
@@ -125,7 +125,8 @@ test "a replacement with the same date takes the void report's place, even betwe
     expect history(here) == [kims, new, jons, idas]
     expect shown(here, new).int_at("reinspection_of") == idas
     expect shown(here, kims).int_at("reinspection_of") == new
-    expect repeats(here) == ["raw-meat Ida Jon"] and grade(here) == "B"
+    expect repeats(here) == ["Olga's raw-meat: Ida 2026-03-01, Jon 2026-03-01"]
+    expect grade(here) == "B"
 
     void(here, new)
     for word in ["before", "after"] {
@@ -178,7 +179,7 @@ test "replacing the morning's report doesn't settle the afternoon's breach" {
 
 test "a replacement keeps its place among other kitchens' visits too" {
   with_county(here => {
-    next_door = County { ..here, kitchen: new_kitchen(here.sue, "Next door", here.olga) }
+    next_door = here.next_door()
     _ = saved_id(here.inspect(here.ida, "2026-02-01", ["raw-meat"]))
     _ = saved_id(next_door.inspect(here.jon, "2026-02-01", ["raw-meat"]))
     first = saved_id(here.inspect(here.jon, "2026-03-01", ["raw-meat"]))
@@ -187,15 +188,16 @@ test "a replacement keeps its place among other kitchens' visits too" {
     void(here, first)
     new = saved_id(here.inspect(here.jon, "2026-03-01", ["raw-meat"], replaces: first))
     expect due(here.sue) == [new, second]
-    expect repeats(here) == ["raw-meat Jon Ida", "raw-meat Ida Jon"]
-    next = here.sue.client.get("/reports/repeat-critical-failures?limit=1").text_at("next")
-    expect repeats(here, "?after={next}") == ["raw-meat Ida Jon"]
+    expect repeats(here) == [
+      "Next door raw-meat: Jon 2026-02-01, Ida 2026-03-01",
+      "Olga's raw-meat: Ida 2026-02-01, Jon 2026-03-01",
+    ]
   })
 }
 
 test "a replacement keeps its place among other kitchens' visits when it went before another" {
   with_county(here => {
-    next_door = County { ..here, kitchen: new_kitchen(here.sue, "Next door", here.olga) }
+    next_door = here.next_door()
     for there in [copy here, copy next_door] {
       _ = saved_id(there.inspect(here.jon, "2026-02-01", ["raw-meat"]))
     }
@@ -203,14 +205,13 @@ test "a replacement keeps its place among other kitchens' visits when it went be
     x = saved_id(here.inspect(here.ida, "2026-03-01", ["raw-meat"]))
     y = saved_id(next_door.inspect(here.ida, "2026-03-01", ["raw-meat"]))
     z = saved_id(next_door.inspect(here.ida, "2026-03-01", ["raw-meat"], same_day: "before"))
-    path = "/reports/repeat-critical-failures"
     expect due(here.sue) == [z, x, y]
-    expect listed_ids(here.sue, path, "later_inspection_id") == [y, x, z]
+    expect listed_ids(here.sue, repeats_path, "later_inspection_id") == [y, x, z]
 
     void(here, z)
     new = saved_id(next_door.inspect(here.ida, "2026-03-01", ["raw-meat"], replaces: z))
     expect due(here.sue) == [new, x, y]
-    expect listed_ids(here.sue, path, "later_inspection_id") == [y, x, new]
+    expect listed_ids(here.sue, repeats_path, "later_inspection_id") == [y, x, new]
   })
 }
 

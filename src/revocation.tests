@@ -56,7 +56,7 @@ fn Write.send(self, over: Duration = 0s) -> Reply {
 
 // Revokes or replaces the writer's token. Returns the rows as they are when the admin is told so.
 fn end_token(write: Write, method: Str) -> List<StoredRow>? {
-  reply = admin().call(method, "/accounts/{write.by.id}/token", "")
+  reply = admin().client.call(method, "/accounts/{write.by.id}/token", "")
   if reply.end is :status(201 | 204) { test_db.read_rows() } else { none }
 }
 

@@ -3,7 +3,7 @@ import keys
 import tasks
 import server/scenarios
 import ./county {
-  Person, admin, checklist_json, due, grade, post_appeal, post_decision, post_void, race, refusal,
+  admin, checklist_json, due, grade, post_appeal, post_decision, post_void, race, refusal,
   result_of, saved_id, shown, test_keys, void, with_county, with_key,
 }
 
@@ -54,9 +54,7 @@ test "an inspector voids only their own report, with a reason, and only once" {
   with_county(here => {
     id = saved_id(here.inspect(here.ida, "2026-02-01", []))
     expect refusal(post_void(here.jon, id)) == "403 not_your_report"
-    for other in [here.olga, Person { id: 1, client: admin() }] {
-      expect refusal(post_void(other, id)) == "403 wrong_role"
-    }
+    for other in [here.olga, admin()] { expect refusal(post_void(other, id)) == "403 wrong_role" }
 
     expect post_void(here.ida, id, "").status() == 400
     expect post_void(here.ida, 99).status() == 404

@@ -2,8 +2,8 @@
 import keys
 import server/scenarios
 import ./county {
-  County, new_person, post_appeal, post_checklist, post_decision, refusal, result_of, skip_days,
-  test_keys, with_county,
+  County, new_person, post_appeal, post_checklist, post_decision, refusal, repeats, result_of,
+  skip_days, test_keys, with_county,
 }
 
 with scenarios
@@ -28,11 +28,6 @@ fn with_revision(scene: fn(County)) {
     skip_days(2)
     scene(here)
   })
-}
-
-fn repeated_items(here: County) -> List<Text> {
-  report = here.sue.client.get("/reports/repeat-critical-failures")
-  List.filled_by(report.int_at("items.size"), at => report.text_at("items.{at}.item"))
 }
 
 test "an item is worth what its own day's version says, in whatever order it's reported" {
@@ -78,7 +73,7 @@ test "an item that has moved is a repeat, and another in its old place or words 
   with_revision(here => {
     _ = here.inspect(here.ida, "2027-03-01", ["raw-meat", "pests"])
     _ = here.inspect(here.jon, "2027-03-02", revised, revised)
-    expect repeated_items(here) == ["pests"]
+    expect repeats(here) == ["Olga's pests: Ida 2027-03-01, Jon 2027-03-02"]
   })
 }
 
@@ -86,10 +81,10 @@ test "an item that was dropped and brought back is a repeat, unless a visit came
   with_revision(here => {
     _ = here.inspect(here.ida, "2027-03-01", ["raw-meat"])
     _ = here.inspect(here.jon, "2027-03-03", ["raw-meat"])
-    expect repeated_items(here) == ["raw-meat"]
+    expect repeats(here) == ["Olga's raw-meat: Ida 2027-03-01, Jon 2027-03-03"]
 
     kim = new_person("Kim", "inspector")
     expect here.inspect(kim, "2027-03-02", ["hands"], revised).status() == 201
-    expect repeated_items(here).is_empty()
+    expect repeats(here).is_empty()
   })
 }

@@ -1,10 +1,10 @@
 import keys
 import tasks
-import server/scenarios { Reply }
+import server/scenarios
 import ./county {
-  County, Person, admin, appealed_ids, checklist_json, due, grade, history, new_kitchen, new_person,
-  post_appeal, post_decision, post_void, refusal, repeats, result_of, saved_id, shown, skip_days,
-  test_keys, void, with_county, with_key,
+  admin, appealed_ids, checklist_json, due, grade, history, new_person, post_appeal, post_decision,
+  post_void, race, refusal, repeats, result_of, saved_id, shown, skip_days, test_keys, void,
+  with_county, with_key,
 }
 
 with scenarios
@@ -48,7 +48,8 @@ test "re-inspections and repeat failures close up around a void report" {
     expect repeats(here).is_empty()
 
     void(here, jons)
-    expect repeats(here) == ["raw-meat Ida Ida"] and due(here.sue).is_empty()
+    expect repeats(here) == ["Olga's raw-meat: Ida 2026-02-01, Ida 2026-02-10"]
+    expect due(here.sue).is_empty()
     expect shown(here, kims).int_at("reinspection_of") == second and grade(here) == "B"
 
     void(here, kims)
@@ -62,9 +63,7 @@ test "re-inspections and repeat failures close up around a void report" {
 test "a supervisor voids a report, with a reason, however old it is, and only once" {
   with_county(here => {
     id = saved_id(here.inspect(here.ida, "2026-04-01", []))
-    for other in [here.jon, here.olga, Person { id: 1, client: admin() }] {
-      expect post_void(other, id).status() == 403
-    }
+    for other in [here.jon, here.olga, admin()] { expect post_void(other, id).status() == 403 }
 
     for reason in ["", " ", "x".repeat(2001)] {
       expect post_void(here.sue, id, reason).status() == 400
@@ -96,13 +95,6 @@ test "a void report still counts as the county's first" {
 
 // ## Appeals
 
-// Returns each status that lists the report's appeal.
-fn appeal_statuses(here: County, id: Int) -> List<Str> {
-  ["pending", "decided", "moot"].filter(status => {
-    here.olga.client.get("/appeals?status={status}").body.contains("\"inspection_id\":{id},")
-  })
-}
-
 test "voiding makes a pending appeal moot, and leaves others pending" {
   with_county(here => {
     id = saved_id(here.inspect(here.ida, "2026-02-01", ["raw-meat"]))
@@ -111,7 +103,8 @@ test "voiding makes a pending appeal moot, and leaves others pending" {
 
     void(here, id)
     expect here.sue.client.get("/appeals").int_at("items.0.inspection_id") == id
-    expect appeal_statuses(here, id) == ["moot"] and appeal_statuses(here, other) == ["pending"]
+    expect appealed_ids(here.olga, "moot") == [id] and appealed_ids(here.olga, "pending") == [other]
+    expect appealed_ids(here.olga, "decided").is_empty()
     expect shown(here, id).json_at("appeal.items") == `["raw-meat"]`
     expect refusal(post_decision(here.sue, id, ["raw-meat"])) == "409 report_void"
     expect refusal(post_appeal(here.olga, id, ["raw-meat"])) == "409 report_void"
@@ -129,7 +122,8 @@ test "a void report keeps its decision, and its appeal stays decided" {
     expect result_of(voided) == "100 A"
     expect voided.int_at("original_score") == 95 and voided.text_at("original_grade") == "C"
     expect voided.json_at("decision") == decided.json_at("decision")
-    expect appeal_statuses(here, id) == ["decided"]
+    expect appealed_ids(here.olga, "decided") == [id]
+    for other in ["pending", "moot"] { expect appealed_ids(here.olga, other).is_empty() }
     expect refusal(post_decision(here.sue, id, [])) == "409 already_decided"
   })
 }
@@ -181,7 +175,7 @@ test "a late appeal of a void report is refused for the void" {
 
 test "supervisors see each void report, with the latest voided first" {
   with_county(here => {
-    next_door = County { ..here, kitchen: new_kitchen(here.sue, "Next door", here.olga) }
+    next_door = here.next_door()
     jons = saved_id(here.inspect(here.jon, "2026-02-01", []))
     idas = saved_id(next_door.inspect(here.ida, "2026-02-10", ["raw-meat"]))
     if each(false, true) {  // A won appeal doesn't change the grade that's listed.
@@ -217,11 +211,6 @@ test "supervisors see each void report, with the latest voided first" {
 
 // ## Races and retries
 
-// Sue voids the report while another request is sent. Returns her reply, and then the other.
-fn race_with_void(here: County, id: Int, other: fn() -> Reply) -> (Reply, Reply) {
-  simulate(only: [], () => tasks.all(() => post_void(here.sue, id), () => other()))
-}
-
 test "an appeal or a decision that races with a void is either in the void's reply or refused" {
   set_time_limit(5m)
   with_county(here => {
@@ -229,7 +218,8 @@ test "an appeal or a decision that races with a void is either in the void's rep
     id = saved_id(here.inspect(here.ida, "2026-02-01", ["raw-meat"]))
     if kind == "decision" { _ = saved_id(post_appeal(here.olga, id, ["raw-meat"])) }
 
-    (voided, other) = race_with_void(here, id, () => {
+    sender = if kind == "appeal" { here.olga } else { sam }
+    (voided, other) = race(here.sue, () => post_void(here.sue, id), sender, () => {
       if kind == "appeal" {
         post_appeal(here.olga, id, ["raw-meat"])
       } else {
@@ -251,7 +241,8 @@ test "of two voids at once, one is saved" {
   with_county(here => {
     sam = new_person("Sam", "supervisor")
     id = saved_id(here.inspect(here.ida, "2026-02-01", []))
-    (sues, sams) = race_with_void(here, id, () => post_void(sam, id, "Wrong day"))
+    (sues, sams) =
+      race(here.sue, () => post_void(here.sue, id), sam, () => post_void(sam, id, "Wrong day"))
     (won, lost) = if sues.status() == 201 { (sues, sams) } else { (sams, sues) }
     expect won.body == shown(here, id).body and refusal(lost) == "409 report_void"
   })
@@ -262,7 +253,12 @@ test "a breach is due again if its re-inspection is voided just as its inspector
   with_county(here => {
     breach = saved_id(here.inspect(here.ida, "2026-02-01", ["raw-meat"]))
     jons = saved_id(here.inspect(here.jon, "2026-02-05", []))
-    (voided, idas) = race_with_void(here, jons, () => here.inspect(here.ida, "2026-02-08", []))
+    (voided, idas) = race(
+      here.sue,
+      () => post_void(here.sue, jons),
+      here.ida,
+      () => here.inspect(here.ida, "2026-02-08", []),
+    )
     expect voided.status() == 201
     expect idas.status() == 201 or refusal(idas) == "409 same_inspector"
     expect due(here.sue) == [breach] and grade(here) == "C"
