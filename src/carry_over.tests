@@ -47,7 +47,23 @@ test "a replacement doesn't undo a won appeal, and its findings are still as sub
   })
 }
 
-test "it carries down a chain with one date, past a rejected appeal, and not to another date" {
+test "what's won on a replacement carries to the next, though the decision stays where it was" {
+  with_county(here => {
+    first = saved_id(here.inspect(here.ida, "2026-02-01", ["raw-meat"]))
+    expect post_appeal(here.olga, first, ["raw-meat"]).status() == 201
+    void(here, first)
+    second = saved_id(here.inspect(here.ida, "2026-02-01", ["raw-meat"], replaces: first))
+    expect post_appeal(here.olga, second, ["raw-meat"]).status() == 201
+    expect result_of(post_decision(here.sue, second, ["raw-meat"])) == "100 A"
+
+    void(here, second)
+    expect result_of(shown(here, second)) == "100 A"
+    third = here.inspect(here.ida, "2026-02-01", ["raw-meat"], replaces: second)
+    expect result_of(third) == "100 A" and not third.body.contains(`"decision":`)
+  })
+}
+
+test "a win carries down a chain with one date, past a rejected appeal, and not to another date" {
   with_county(here => {
     clean = here.inspect(here.ida, "2026-02-01", [], replaces: void_after_won_appeal(here))
     expect clean.json_at("carried_over") == "[]"

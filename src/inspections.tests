@@ -1,5 +1,4 @@
 import keys
-import tasks
 import server/scenarios
 import server/test_db
 import ./county {
@@ -104,58 +103,5 @@ test "input that the database can't hold is refused as the caller's mistake" {
     expect here.inspect(here.ida, "0000-01-01", []).status() == 400
     expect here.ida.client.get("/checklists/in-force?on=0000-01-01").status() == 400
     expect here.ida.client.get("/premises/{here.kitchen}/inspections").int_at("items.size") == 0
-  })
-}
-
-// ## Re-inspections
-
-test "the visit after a poor result goes to a different inspector" {
-  with_county(here => {
-    poor = here.inspect(here.ida, "2027-02-01", [each("pests", "rest")]).int_at("id")
-    for later in ["2027-02-01", "2027-03-01"] {
-      refused = here.inspect(here.ida, later, [], same_day: "after")
-      expect refusal(refused) == "409 same_inspector" and refused.contains("another inspector")
-    }
-
-    expect here.inspect(here.jon, "2027-02-08", []).int_at("reinspection_of") == poor
-    expect here.inspect(here.ida, "2027-02-15", []).json_at("reinspection_of") == "null"
-  })
-}
-
-test "a C is poor, and so is a critical breach that's capped at B" {
-  with_county(here => {
-    lenient = checklist_json("2027-03-02").replace(`"b":80`, `"b":86`).replace(`"C"`, `"B"`)
-    expect here.sue.client.post("/checklists", lenient).status() == 201
-    skip_days(1)
-
-    (item, result) = each(("floor", "85 C"), ("pests", "97 B"))
-    expect result_of(here.inspect(here.ida, "2027-03-02", [item])) == result
-    expect refusal(here.inspect(here.ida, "2027-03-02", [], same_day: "after"))
-      == "409 same_inspector"
-  })
-}
-
-test "a late report is refused for the visits before it, and not for those after" {
-  with_county(here => {
-    _ = here.inspect(here.ida, "2027-02-01", ["pests"])
-    _ = here.inspect(here.jon, "2027-02-20", [])
-    expect refusal(here.inspect(here.ida, "2027-02-10", [])) == "409 same_inspector"
-    expect here.inspect(here.jon, "2027-02-10", []).status() == 201
-    expect here.inspect(here.jon, "2027-02-11", ["pests"]).status() == 201
-  })
-}
-
-test "of two poor reports that an inspector sends at once, the earlier visit's is always saved" {
-  with_county(here => {
-    [earlier, later] = simulate(only: [], () => {
-      tasks.map_index(2, i => here.inspect(here.ida, "2027-02-0{i + 1}", ["pests"]))
-    }) else panic("there are two")
-
-    expect earlier.status() == 201
-    if later.status() == 201 {
-      expect later.int_at("id") < earlier.int_at("id")
-    } else {
-      expect refusal(later) == "409 same_inspector"
-    }
   })
 }

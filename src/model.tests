@@ -81,7 +81,7 @@ fn overturned_before(visits: [Visit], visit: Visit) -> List<Text> {
   replaced.overturned + overturned_before(visits, replaced)
 }
 
-// Returns none if that inspector may void it. The last of these is rule 3's.
+// Returns none if that inspector may void it.
 fn Visit.void_refusal(self, inspector: Int) -> Str? {
   if inspector != @inspector { return "403 not_your_report" }
   if @is_void { return "409 report_void" }

@@ -33,7 +33,7 @@ fn kitchens(user: User) -> sql.Rows<Kitchen> {
       (select grade from {standing.reports(user)} visit
         where visit.premises_id = kitchen.id and {visits.counts}
         order by {visits.latest_first} limit 1),
-      (select max(grade) from {reinspections.due(user)} visit
+      (select max(grade) from {reinspections.due_results(user)} visit
         where visit.premises_id = kitchen.id)) as grade
     from {access.premises(user)} kitchen
     """

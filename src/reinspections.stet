@@ -22,7 +22,7 @@ fn with_need(user: User, counted: Rows<Visit>) -> Rows<WithNeed> {
 }
 
 // The poor results that await a re-inspection.
-pub fn due(user: User) -> Rows<WithNeed> {
+pub fn due_results(user: User) -> Rows<WithNeed> {
   with_need(user, visits.counted(user)).where("needs_reinspection")
 }
 

@@ -91,7 +91,7 @@ test "an inspector can't clear their own poor result" {
     expect refusal(post_void(here.ida, id)) == "409 poor_result"
     expect grade(here) == letter and due(here.jon) == [id]
 
-    // The ticket's refusals come first.
+    // Any other refusal that applies comes before `poor_result`.
     expect post_void(here.jon, id).status() == 403
     expect post_appeal(here.olga, id, [failed]).status() == 201
     expect refusal(post_void(here.ida, id)) == "409 already_appealed"
@@ -100,7 +100,7 @@ test "an inspector can't clear their own poor result" {
   })
 }
 
-test "nor can they once it's re-inspected, since that visit may be voided too" {
+test "an inspector can't void their re-inspected poor result, since that visit may be voided too" {
   with_county(here => {
     breach = saved_id(here.inspect(here.ida, "2026-02-01", ["raw-meat"]))
     jons = saved_id(here.inspect(here.jon, "2026-02-05", []))

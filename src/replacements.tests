@@ -87,7 +87,7 @@ test "a replacement with another date is graded by that day's version" {
   })
 }
 
-test "a replacement inherits no appeal or decision, and has its own 14 days" {
+test "a replacement doesn't inherit a pending appeal, and has 14 days for one of its own" {
   with_county(here => {
     first = saved_id(here.inspect(here.ida, "2026-02-01", ["raw-meat"]))
     expect post_appeal(here.olga, first, ["raw-meat"]).status() == 201
@@ -99,11 +99,6 @@ test "a replacement inherits no appeal or decision, and has its own 14 days" {
     expect not new.body.contains(`"appeal":`) and new.text_at("appeal_by") == "2027-04-04"
     expect post_appeal(here.olga, second, ["raw-meat"]).status() == 201
     expect result_of(post_decision(here.sue, second, ["raw-meat"])) == "100 A"
-
-    void(here, second)
-    expect result_of(shown(here, second)) == "100 A"
-    third = here.inspect(here.ida, "2026-02-01", ["raw-meat"], replaces: second)
-    expect result_of(third) == "100 A" and not third.body.contains(`"decision":`)
   })
 }
 
