@@ -75,7 +75,7 @@ fn set_up_kitchen(name: Str, has_replacement: Bool) -> Customer {
   (sue, olga) = (new_person("Sue", "supervisor"), new_person(name, "owner"))
   (ida, jon) = (new_person("Ida", "inspector"), new_person("Jon", "inspector"))
 
-  // `new_county` would publish a checklist again for each owner.
+  // Each owner gets staff and a kitchen of their own, but the checklists are already published.
   here = County { sue, ida, jon, olga, kitchen: new_kitchen(sue, name, olga) }
 
   var ids = List<Int>()
