@@ -1,44 +1,28 @@
 # Hygiene inspection grading
 
-An HTTP service on Postgres that grades a county's kitchen inspections. Supervisors publish versions
-of a checklist, inspectors report a pass or a fail for each item, and owners see and appeal their
-own results. A supervisor can void a mistaken report, and its inspector can then replace it. An
-inspector can also take back a slip on the day that they filed it. NOTES.md has the rules, and the
-choices that were made where SPEC.md is silent.
+This is an HTTP service on Postgres that grades a county's kitchen inspections. Supervisors publish
+versions of the county's one checklist, and inspectors report a pass or a fail for each item. A visit
+gets an A, a B, a C or an F under the version that was in force on its day.
 
-## Running it
-Build it with `stet build`, which writes tmp/main, or for production with `stet release`. It needs
-Postgres 14 or later, and creates its own tables. Several copies can share a database.
+Some items are critical, such as raw meat stored above salad. Failing one is a critical breach, which
+holds the grade to that version's cap however good the score. A C, an F or any critical breach is a
+poor result, and needs a re-inspection by a different inspector. Supervisors can ask which kitchens
+failed the same critical item on two visits in a row.
 
-    export DATABASE_URL=postgres://hygiene@127.0.0.1/hygiene
-    export ADMIN_TOKEN=$(openssl rand -hex 16)
-    TIME_ZONE=America/Chicago tmp/main
-
-`TIME_ZONE` says when the county's days begin, and is UTC if it's unset. `HOST` and `PORT` are
-127.0.0.1 and 8080 unless they're set, and `HOSTS` lists the names that the server answers to.
-
-The admin is trusted with tokens. Whoever has `ADMIN_TOKEN` can issue a token for any account, and
-so could act as that person.
-
-When you upgrade from a build whose replacements don't keep what was overturned, stop its copies
-first. They would count those items again. Older builds would also leave an inspector's void out of
-the supervisors' list, or count void reports. None of them will start on the upgraded database.
-
-## After restoring a backup
-**A restore brings back every token that was revoked or replaced since the backup was made,** and such
-a token can file reports again. Tokens that were issued since then stop working. So the admin has to:
-1. Start the server where nobody else can reach it.
-2. Revoke each of those tokens again with `DELETE /accounts/:id/token`, or replace it with `POST` if
-   its holder should still have one. The restored database doesn't say which they are, so without a
-   record of your own, do this for every account in `GET /accounts` but the admin's.
-3. Add again any account that was made since, which may get another id, and hand out the new tokens.
-
-A supervisor should also repeat any later correction of a kitchen's owner, or its mistaken owner will
-see its results again. Only then let others in. `ADMIN_TOKEN` is a setting, so a restore doesn't
-change it.
+Owners see their own results, and have 14 days to appeal. A supervisor's decision can raise the grade,
+but the findings stay readable as they were submitted. A mistaken report can be voided and replaced.
 
 ## From a checklist to an appeal
-This is for an empty database, where the admin is account 1.
+You need Stet, Postgres 14 or later, and curl 7.82 or later. This starts the server on port 8080, with
+a development database that's empty the first time. Wait until it says that it's listening.
+
+```sh
+export ADMIN_TOKEN=$(openssl rand -hex 16)
+stet run &
+```
+
+Then, in the same shell, add three people, grade a kitchen and appeal the result. The ids below are
+the ones that an empty database gives, where the admin is account 1.
 
 ```sh
 api() { curl -s "127.0.0.1:${PORT:-8080}$2" -H "Authorization: Bearer $1" ${3:+--json "$3"}; echo; }
@@ -64,6 +48,10 @@ api "$OLGA" /inspections/1/appeal '{"items": ["raw-meat"], "reason": "The chicke
 api "$SUE" /inspections/1/appeal/decision '{"overturned": ["raw-meat"], "reason": "It was."}'
 api "$OLGA" /inspections/1
 ```
+
+Each call prints its reply. The last one has `"grade":"A"` and `"original_grade":"C"`, with Ida's
+findings, the appeal and the decision. It still has `"needs_reinspection":true`, since a won appeal
+doesn't cancel a re-inspection. Stop the server with `kill %1`.
 
 ## Routes
 "All" means owners, inspectors and supervisors. An owner gets 404 for another owner's kitchen.
@@ -96,13 +84,7 @@ A list has up to 100 `items`, or `limit`. If it has a `next`, pass that as `afte
 refusal has an `error`, and often a `code` and the `field` or item at fault. To retry a write safely,
 send it with an `Idempotency-Key` header.
 
-## Correcting a kitchen's owner
-`POST /premises/:id/owner` is for mistakes, such as a mistyped `owner_id`. A kitchen that's sold is
-still registered again, so that its buyer starts with no history.
-
-The kitchen and all its results are then the named owner's alone. Grades, re-inspections and appeal
-deadlines don't change. An id that isn't an owner's gets 400 `unknown_owner`. Once any of the
-kitchen's reports has been appealed, even a void one, it gets 409 `already_appealed`.
+The next sections give the main rules, and NOTES.md has the rest.
 
 ## The order of visits
 A report may be filed late, and takes its place by `visited_on`. If the kitchen already has a visit
@@ -110,6 +92,7 @@ on that day, the report must say `"same_day": "before"` or `"same_day": "after"`
 `same_day_visit`. It then counts before, or after, all of that day's visits saved so far. Only a
 replacement can go between two.
 
+## Re-inspections
 A poor result's re-inspection is the first later visit by another inspector. A report gets 409
 `same_inspector` if it would come after its own inspector's poor result, with nobody else's visit
 between.
@@ -153,8 +136,16 @@ for its score, cap and grade, and for repeat failures. When it's read alone, it 
 it's poor are as submitted. It may be appealed as usual, and no decision brings those items back.
 Nothing carries over to another date, and replacements that an older build saved keep their grades.
 
+## Correcting a kitchen's owner
+`POST /premises/:id/owner` is for mistakes, such as a mistyped `owner_id`. A kitchen that's sold is
+still registered again, so that its buyer starts with no history.
+
+The kitchen and all its results are then the named owner's alone. Grades, re-inspections and appeal
+deadlines don't change. An id that isn't an owner's gets 400 `unknown_owner`. Once any of the
+kitchen's reports has been appealed, even a void one, it gets 409 `already_appealed`.
+
 ## What's proved, and what isn't
-**Proved,** of the functions that make these decisions:
+**These are proved** of the functions that make the decisions:
 - Given a version and the failed items, the score is the points of the other items, and the grade is
   the best whose threshold that reaches. A critical breach holds it to the cap, and never leaves an A.
 - A report fits a checklist exactly when it answers each item once and nothing else. The items that
@@ -183,7 +174,7 @@ and the rest is only tested. That includes the county's exact day, that answers 
 `same_day` gave, that sign-in finds the right account, and that each route asks for the right kind of
 caller.
 
-**Checked by the database** at run time, whichever route or copy writes:
+**The database checks these** at run time, whichever route or copy writes:
 - An inspection names the version in force on its day, and no later version can take that day over.
   A version that has graded a visit can't be withdrawn.
 - Its original score, grade and critical breach are the ones that its findings and that version give.
@@ -210,33 +201,68 @@ caller.
 
 These rules check a row as it's saved, and don't look back at rows from before they were added. The
 tests send each a write that breaks it, and compare the rules on results with the proved functions.
+src/database/rules.stet lists them by table.
 
-**Only tested:**
-- Who may see and do what. Another owner gets the same replies whether or not a kitchen had a visit,
-  an appeal, a decision or a void. But ids count up, so the gaps between an owner's own show roughly
-  how many kitchens and visits the county has.
-- That a corrected kitchen's results are its new owner's alone, and are otherwise the same, and that
-  a correction which races with an appeal ends as if one came first.
-- That the second check of a token works, so that nothing is saved with one after it's revoked or
-  replaced.
-- That days turn at the county's midnight, and that once a report is saved, no version can be added
-  or withdrawn for a day that has begun. That includes a race with the first report, in both orders.
-- That an inspector's time to void ends at the county's midnight, and that supervisors see every
-  void in their list, with who made it and why.
-- That only another inspector's visit settles a poor result, that the kitchen shows no better grade
-  until then, and that a later visit never shuts a report out.
-- That a poor report may follow its own inspector's poor result with `record_anyway`, and not
-  without it.
-- That a report finds its day's visits, even when several arrive at once, and that each answer puts
-  them in order.
-- That a void report gives no kitchen its grade, is never due, settles no poor result, and neither
-  makes nor hides a repeat failure.
-- That a void which races with a report, an appeal, a decision or another void ends as if one came
-  first.
-- That the saved findings are the ones that the inspector sent, and that replies show what's saved.
-- The report of repeat failures, the lists, and retries after crashes.
+**These are only tested:**
+- Each person sees and does only what their role allows. Another owner gets the same replies whether
+  or not a kitchen had a visit, an appeal, a decision or a void. But ids count up, so the gaps between
+  an owner's own show roughly how many kitchens and visits the county has.
+- A corrected kitchen's results are its new owner's alone, and are otherwise the same. A correction
+  that races with an appeal ends as if one came first.
+- The second check of a token works, so nothing is saved with one after it's revoked or replaced.
+- Days turn at the county's midnight. Once a report is saved, no version can be added or withdrawn
+  for a day that has begun. That includes a race with the first report, in both orders.
+- An inspector's time to void ends at the county's midnight, and supervisors see every void in their
+  list, with who made it and why.
+- Only another inspector's visit settles a poor result, the kitchen shows no better grade until then,
+  and a later visit never shuts a report out.
+- A poor report may follow its own inspector's poor result with `record_anyway`, and not without it.
+- A report finds its day's visits, even when several arrive at once, and each answer puts them in
+  order.
+- A void report gives no kitchen its grade, is never due, settles no poor result, and neither makes
+  nor hides a repeat failure.
+- A void that races with a report, an appeal, a decision or another void ends as if one came first.
+- The saved findings are the ones that the inspector sent, and replies show what's saved.
+- The report of repeat failures and the other lists have the right rows, and a retry after a crash
+  doesn't record a visit twice.
+- The server doesn't start without a long enough `ADMIN_TOKEN`, or with an unknown `TIME_ZONE`.
 
 Grades, re-inspections, the order of visits and the report are compared with a plain model on random
 histories, with voids, chains of appealed replacements and reports that are recorded anyway, under
 versions that add, drop, move and reweight items. Scripts run the largest requests, races between two
 copies, and the lists and writes over 100,000 visits.
+
+To check all of this, run `stet prove --thorough` and then `stet test --thorough --scripts`.
+
+## Running it in production
+Build it with `stet release`, which writes out/main. It creates its own tables, and several copies can
+share a database.
+
+    export DATABASE_URL=postgres://hygiene@127.0.0.1/hygiene
+    export ADMIN_TOKEN=$(openssl rand -hex 16)
+    TIME_ZONE=America/Chicago out/main
+
+`ADMIN_TOKEN` needs at least 16 bytes. `TIME_ZONE` says when the county's days begin, and is UTC if
+it's unset. `HOST` and `PORT` are 127.0.0.1 and 8080 unless they're set, and `HOSTS` lists the names
+that the server answers to.
+
+The admin is trusted with tokens. Whoever has `ADMIN_TOKEN` can issue a token for any account, and
+so could act as that person.
+
+### Upgrading
+When you upgrade from a build whose replacements don't keep what was overturned, stop its copies
+first. They would count those items again. Older builds would also leave an inspector's void out of
+the supervisors' list, or count void reports. None of them will start on the upgraded database.
+
+### After restoring a backup
+**A restore brings back every token that was revoked or replaced since the backup was made,** and such
+a token can file reports again. Tokens that were issued since then stop working. So the admin has to:
+1. Start the server where nobody else can reach it.
+2. Revoke each of those tokens again with `DELETE /accounts/:id/token`, or replace it with `POST` if
+   its holder should still have one. The restored database doesn't say which they are, so without a
+   record of your own, do this for every account in `GET /accounts` but the admin's.
+3. Add again any account that was made since, which may get another id, and hand out the new tokens.
+
+A supervisor should also repeat any later correction of a kitchen's owner, or its mistaken owner will
+see its results again. Only then let others in. `ADMIN_TOKEN` is a setting, so a restore doesn't
+change it.

@@ -1,6 +1,6 @@
 // Grades a county's kitchen inspections. Any number of copies can share the database.
-// database.stet has the tables, access.stet says who may do what, and NOTES.md has the rules that
-// must always hold.
+// database.stet has the tables, access.stet says who may do what, visits.stet says which reports
+// count and in what order, and NOTES.md has the rules that must always hold.
 
 import cores
 import keys
