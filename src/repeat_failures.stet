@@ -76,9 +76,9 @@ fn repeat_rows(supervisor: Supervisor) -> sql.Rows<Repeat> {
       select item, title from {breaches} breach
       where breach.inspection_id = later.id and breach.item = any(array(
         select before.item from {breaches} before where before.inspection_id = earlier.id))
-        and not exists (
-          select 1 from {standing.wins(supervisor.user)} won
-          where won.inspection_id in (earlier.id, later.id) and breach.item = any(won.items))
+        and breach.item <> all(array(
+          select unnest(won.items) from {standing.wins(supervisor.user)} won
+          where won.inspection_id in (earlier.id, later.id)))
       offset 0) again
     join {access.premises(supervisor.user)} on premises.id = later.premises_id
     join {inspectors} earlier_by on earlier_by.id = earlier.inspector_id
